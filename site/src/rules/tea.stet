@@ -1,0 +1,51 @@
+// The three rounds of attaya, and what makes a glass of it good.
+
+pub const hot_minutes = 25
+const stewing_penalty = 4
+
+pub table Round | number: Int | wolof: Str | taste: Str           | brew_minutes: Int {
+  first         | 1           | "Lëwël"    | "strong and bitter"  | 10
+  second        | 2           | "Ñaareel"  | "sweet, with mint"   | 8
+  third         | 3           | "Ñetteel"  | "light and sweetest" | 7
+}
+
+// The round that comes once `count` of them are over.
+pub fn round_after(count: Int) -> Round? {
+  claim (result is none) == (count < 0 or count >= 3)
+  claim if result is some(round) { round.number == count + 1 }
+
+  match count {
+    0 => :first
+    1 => :second
+    2 => :third
+    else => none
+  }
+}
+
+pub table Foam | minutes: Int {
+  flat         | 4
+  thin         | 7
+  thick        | 10
+}
+
+pub data Tea {
+  round: Round,
+  is_stewed: Bool = false,
+  foam: Foam = :flat,
+  hot_for: Int = hot_minutes,
+}
+
+// How many more minutes a guest finds to spare after being handed this.
+pub fn Tea.minutes_earned(self) -> Int {
+  claim result >= 0
+
+  @foam.minutes - (if @is_stewed { stewing_penalty } else { 0 })
+}
+
+// The same tea a minute later, or none if it has gone cold.
+pub fn Tea.cooled(self) -> Tea? {
+  if @hot_for <= 1 { none } else { Tea { ..self, hot_for: @hot_for - 1 } }
+}
+
+expect Tea { round: :first, foam: :thick }.minutes_earned() == 10
+expect Tea { round: :first, foam: :thin, is_stewed: true }.minutes_earned() == 3
