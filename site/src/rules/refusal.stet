@@ -1,7 +1,11 @@
 // Why the host can't do something, in the words that the page shows.
-pub table Refusal | message: Str {
-  leaves_spent    | "These leaves have given three rounds. The pot needs fresh ones."
-  pot_in_use      | "That pot still has tea in it."
-  not_boiled      | "That pot hasn't boiled yet."
-  nothing_to_pour | "That pot has no sweetened tea in it."
+pub table Refusal  | message: Str {
+  leaves_spent     | "These leaves have given three rounds. The pot needs fresh ones."
+  pot_in_use       | "That pot still has tea in it."
+  not_boiled       | "That pot hasn't boiled yet."
+  nothing_to_pour  | "That pot has no sweetened tea in it."
+  burners_busy     | "Both burners are taken. Sweetening a boiled pot frees one."
+  no_clean_glass   | "There's no clean glass. A used one has to be rinsed first."
+  nothing_to_rinse | "That glass can't be rinsed just now."
+  nothing_to_serve | "There's no tea in that glass."
 }

@@ -1,0 +1,57 @@
+// A tea glass, which goes from the tray to a guest, and through the basin back to the tray.
+import ./refusal { Refusal }
+import ./tea { Round, Tea }
+
+pub const sipping_minutes = 5
+pub const rinsing_minutes = 2
+
+pub type State = clean | full(Tea) | with_guest(minutes: Int) | used | rinsing(minutes: Int)
+
+pub type Glass { pub readonly state: State = :clean }
+
+pub fn Glass.new() -> Glass { Glass {} }
+
+pub fn Glass.tea(self) -> Tea? {
+  if @state is :full(tea) { tea } else { none }
+}
+
+// The rule of the glasses, as what one step may do to one of them. Only a clean glass gets new tea,
+// and a glass only gets clean by coming out of the basin.
+pub spec fn is_hygienic_step(before: Glass, after: Glass) -> Bool {
+  match after.state {
+    :full(tea) => before.state is :clean
+      or (before.state is :full(earlier) and (tea == earlier or earlier.cooled() == tea))
+    :clean => before.state is :clean | :rinsing(_)
+    else => true
+  }
+}
+
+pub fn Glass.fill(edit self, tea: Tea) {
+  claim succeeds == (old @state is :clean)
+  claim if fails { identical(self, old self) } else { @tea() == tea }
+
+  if @state is not :clean { fail Refusal.no_clean_glass }
+  @state = :full(tea)
+}
+
+pub fn Glass.hand_over(edit self) {
+  if @state is not :full(_) { fail Refusal.nothing_to_serve }
+  @state = :with_guest(sipping_minutes)
+}
+
+// Rinsing a full glass throws its tea away.
+pub fn Glass.rinse(edit self) {
+  if @state is not :used | :full(_) { fail Refusal.nothing_to_rinse }
+  @state = :rinsing(rinsing_minutes)
+}
+
+pub fn Glass.pass_minute(edit self) {
+  claim is_hygienic_step(old self, self)
+
+  @state = match @state {
+    :clean | :used => return
+    :full(tea) => if tea.cooled() is some(cooler) { :full(cooler) } else { :used }
+    :with_guest(minutes) => if minutes > 1 { :with_guest(minutes - 1) } else { :used }
+    :rinsing(minutes) => if minutes > 1 { :rinsing(minutes - 1) } else { :clean }
+  }
+}

@@ -1,0 +1,105 @@
+// All that the host has to work with: three pots, two burners and four glasses.
+import ./glass { Glass, is_hygienic_step }
+import ./pot { Burner, Pot }
+import ./refusal { Refusal }
+import ./tea { Foam, Round, Tea }
+
+pub const pot_count = 3
+pub const glass_count = 4
+
+pub type PotIndex = Int where 0 <= it < pot_count
+pub type GlassIndex = Int where 0 <= it < glass_count
+
+pub type Chore =
+  | brew(PotIndex)
+  | sweeten(PotIndex)
+  | pour(PotIndex, Foam)
+  | tip_out(PotIndex)
+  | change_leaves(PotIndex)
+  | rinse(GlassIndex)
+
+pub type TeaSet { pub readonly pots: [Pot; pot_count], pub readonly glasses: [Glass; glass_count] }
+  // No two pots share a burner, so at most two brew at once.
+  claim every a in 0..pot_count {
+    every b in 0..a {
+      @pots[a].burner() is none or @pots[a].burner() != @pots[b].burner()
+    }
+  }
+
+pub fn TeaSet.new() -> TeaSet {
+  TeaSet { pots: [Pot(); pot_count], glasses: [Glass(); glass_count] }
+}
+
+pub fn TeaSet.free_burner(self) -> Burner? {
+  Burner.all.first_where(burner => @pots.all(pot => pot.burner() != burner))
+}
+
+pub fn TeaSet.clean_glass(self) -> GlassIndex? {
+  @glasses.find_where(glass => glass.state is :clean)
+}
+
+pub fn TeaSet.used_glass(self) -> GlassIndex? { @glasses.find_where(glass => glass.state is :used) }
+
+// Of the glasses on the tray that hold this round, the one that will go cold first.
+pub fn TeaSet.glass_of(self, round: Round) -> GlassIndex? {
+  var found: GlassIndex? = none, least_heat = Int.max_value()
+  for index, glass in @glasses {
+    if glass.tea() is some(tea) and tea.round == round and tea.hot_for < least_heat {
+      found = index
+      least_heat = tea.hot_for
+    }
+  }
+
+  found
+}
+
+pub spec fn keeps_hygiene(before: TeaSet, after: TeaSet) -> Bool {
+  every i in 0..glass_count { is_hygienic_step(before.glasses[i], after.glasses[i]) }
+}
+
+pub fn TeaSet.work(edit self, chore: Chore) {
+  claim if fails { identical(self, old self) }
+  claim keeps_hygiene(old self, self)
+
+  // Every brew is counted against the leaves, and only fresh leaves start the count again.
+  claim if succeeds {
+    every i in 0..pot_count {
+      @pots[i].rounds_brewed == match chore {
+        :brew(pot) if pot == i => old @pots[i].rounds_brewed + 1
+        :change_leaves(pot) if pot == i => 0
+        else => old @pots[i].rounds_brewed
+      }
+    }
+  }
+
+  // A pot never gains tea except from a brew that has boiled.
+  claim every i in 0..pot_count {
+    @pots[i].glasses_left() <= (old @pots[i]).glasses_left() or (old @pots[i]).has_boiled()
+  }
+
+  match chore {
+    :brew(pot) => {
+      burner = @free_burner() else fail Refusal.burners_busy
+      @pots[pot].brew(burner)
+    }
+    :sweeten(pot) => @pots[pot].sweeten()
+    :pour(pot, foam) => {
+      glass = @clean_glass() else fail Refusal.no_clean_glass
+      tea = @pots[pot].pour()
+      @glasses[glass].fill(Tea { ..tea, foam })
+    }
+    :tip_out(pot) => @pots[pot].tip_out()
+    :change_leaves(pot) => @pots[pot].change_leaves()
+    :rinse(glass) => @glasses[glass].rinse()
+  }
+}
+
+pub fn TeaSet.hand_over(edit self, glass: GlassIndex) { @glasses[glass].hand_over() }
+
+pub fn TeaSet.pass_minute(edit self) {
+  claim keeps_hygiene(old self, self)
+  claim every i in 0..pot_count { @pots[i].rounds_brewed == old @pots[i].rounds_brewed }
+
+  for edit pot in @pots { pot.pass_minute() }
+  for edit glass in @glasses { glass.pass_minute() }
+}
