@@ -8,4 +8,9 @@ pub table Refusal  | message: Str {
   no_clean_glass   | "There's no clean glass. A used one has to be rinsed first."
   nothing_to_rinse | "That glass can't be rinsed just now."
   nothing_to_serve | "There's no tea in that glass."
+  not_here         | "That guest has gone."
+  not_seated       | "Nobody drinks standing at the gate. Find them a seat first."
+  still_sipping    | "They're still sipping their last glass."
+  out_of_order     | "That isn't their next round. Everyone drinks the three in order."
+  had_all_three    | "They've had their three glasses."
 }
