@@ -13,4 +13,5 @@ pub table Refusal  | message: Str {
   still_sipping    | "They're still sipping their last glass."
   out_of_order     | "That isn't their next round. Everyone drinks the three in order."
   had_all_three    | "They've had their three glasses."
+  seat_taken       | "That seat is taken. Only someone who has finished all three will give theirs up."
 }

@@ -1,0 +1,101 @@
+// Everyone who has come through the gate, where they sit, and who they talk to.
+import ./bonds { Bonds, Pair }
+import ./guest { Conversations, Guest, Place, Seat, seat_count }
+import ./neighbors { Neighbor, common_topic }
+import ./refusal { Refusal }
+import ./tea { Tea }
+
+pub const seats_per_bench = 4
+
+pub type Gathering { pub readonly guests: List<Guest> = [], pub readonly bonds: Bonds }
+  // No two guests share a seat.
+  claim every a in 0..@guests.size {
+    every b in 0..@guests.size {
+      a == b or @guests[a].seat() is none or @guests[a].seat() != @guests[b].seat()
+    }
+  }
+
+pub fn Gathering.new() -> Gathering { Gathering { bonds: Bonds() } }
+
+// The gate stands between the two benches, and nobody talks across it.
+pub fn are_side_by_side(a: Seat, b: Seat) -> Bool {
+  (a - b).abs() == 1 and a / seats_per_bench == b / seats_per_bench
+}
+
+pub fn Gathering.guest(self, who: Neighbor) -> Guest? {
+  @guests.first_where(guest => guest.who == who)
+}
+
+pub fn Gathering.guest_in(self, seat: Seat) -> Guest? {
+  @guests.first_where(guest => guest.seat() == seat)
+}
+
+pub fn Gathering.at_gate(self) -> List<Guest> { @guests.filter(guest => guest.place is :gate) }
+
+// The conversation between this seat and the next one to its right, if there is one.
+pub fn Gathering.talk_after(self, seat: Int) -> Pair? {
+  (left, right) = (try Seat.of(seat), try Seat.of(seat + 1))
+  if not are_side_by_side(left, right) { return none }
+  (a, b) = (try @guest_in(left), try @guest_in(right))
+  Pair(a.who, b.who, try common_topic(a.who, b.who))
+}
+
+pub fn Gathering.conversations(self, guest: Guest) -> Conversations {
+  seat = guest.seat() else return 0
+  [seat - 1, seat].count(left => @talk_after(left) is not none)
+}
+
+pub fn Gathering.patience(self, guest: Guest) -> Int { guest.patience(@conversations(guest)) }
+
+pub fn Gathering.welcome(edit self, who: Neighbor) { @guests.push(Guest(who)) }
+
+fn Gathering.index_of(self, who: Neighbor) -> Int {
+  @guests.find_where(guest => guest.who == who and guest.is_here()) else fail Refusal.not_here
+}
+
+// Two seated guests swap places. Someone from the gate can take a seat that's in use only if its
+// guest has finished, and that guest then goes home.
+pub fn Gathering.seat(edit self, who: Neighbor, seat: Seat) {
+  mover = @index_of(who)
+  from = @guests[mover].place
+  if @guests.find_where(guest => guest.seat() == seat) is some(sitter) {
+    has_finished = @guests[sitter].has_had_all_three() and not @guests[sitter].is_sipping()
+    if from is :gate and not has_finished { fail Refusal.seat_taken }
+    @guests[sitter].go_to(if from is :gate { :gone } else { from })
+  }
+
+  @guests[mover].go_to(:seated(seat))
+}
+
+pub fn Gathering.serve(edit self, who: Neighbor, tea: Tea) {
+  index = @index_of(who)
+  @guests[index].drink(tea)
+}
+
+pub fn Gathering.pass_minute(edit self) {
+  claim @guests.size == old @guests.size
+
+  // A guest leaves exactly when their spare time, stretched by the company beside them, runs out.
+  claim every i, guest in old @guests { has_waited_a_minute(old self, guest, @guests[i]) }
+
+  // Everyone's company is read before anyone leaves, so the order of the list doesn't matter.
+  later = @guests.map(guest => @a_minute_later(guest))
+  for seat in 0..seat_count {
+    if @talk_after(seat) is some(pair) { @bonds.talk_for_a_minute(pair) }
+  }
+
+  @guests = later
+}
+
+pub spec fn has_waited_a_minute(gathering: Gathering, before: Guest, after: Guest) -> Bool {
+  gives_up = not before.is_sipping() and gathering.patience(before) <= 1
+  after.who == before.who
+    and after.drunk == before.drunk
+    and after.place == if gives_up { Place.gone } else { before.place }
+}
+
+fn Gathering.a_minute_later(self, guest: Guest) -> Guest {
+  var later = guest
+  later.pass_minute(@conversations(guest))
+  later
+}
