@@ -14,4 +14,5 @@ pub table Refusal  | message: Str {
   out_of_order     | "That isn't their next round. Everyone drinks the three in order."
   had_all_three    | "They've had their three glasses."
   seat_taken       | "That seat is taken. Only someone who has finished all three will give theirs up."
+  afternoon_over   | "The afternoon is over."
 }

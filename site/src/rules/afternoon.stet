@@ -1,0 +1,98 @@
+// A whole afternoon. It changes in just two ways: the host makes a move, or a minute passes.
+import ./gathering { Gathering, has_waited_a_minute }
+import ./guest { Seat }
+import ./neighbors { Neighbor }
+import ./refusal { Refusal }
+import ./tea_set { Chore, GlassIndex, TeaSet, keeps_hygiene }
+
+// Times are minutes since midnight.
+pub const sunset = 19 * 60
+
+pub data Arrival { who: Neighbor, at: Int }
+
+pub type Move = chore(Chore) | seat(Neighbor, Seat) | serve(GlassIndex, Neighbor)
+
+pub type Afternoon {
+  pub readonly now: Int,
+  pub readonly expected: List<Arrival>,
+  pub readonly tea_set: TeaSet,
+  pub readonly gathering: Gathering,
+}
+
+pub fn Afternoon.new(start: Int, arrivals: [Arrival]) -> Afternoon {
+  expected = arrivals.sorted_by(arrival => arrival.at)
+  var afternoon = Afternoon { now: start, expected, tea_set: TeaSet(), gathering: Gathering() }
+  afternoon.open_gate()
+  afternoon
+}
+
+fn Afternoon.open_gate(edit self) {
+  while @expected.first() is some(arrival) and arrival.at <= @now {
+    @gathering.welcome(@expected.remove(0).who)
+  }
+}
+
+pub fn Afternoon.is_over(self) -> Bool {
+  @now >= sunset or (@expected.is_empty() and not @gathering.guests.any(guest => guest.is_here()))
+}
+
+// Whether anyone who's here, or still to come, has a glass left to drink.
+pub fn Afternoon.needs_more_tea(self) -> Bool {
+  not @expected.is_empty()
+    or @gathering.guests.any(guest => guest.is_here() and not guest.has_had_all_three())
+}
+
+pub fn Afternoon.make(edit self, move: Move) {
+  spec guests_before = old @gathering.guests
+  claim if fails { identical(self, old self) }
+  claim keeps_hygiene(old @tea_set, @tea_set)
+  claim @gathering.guests.size == guests_before.size
+
+  // A guest drinks only what was in the glass that they're handed, and that glass leaves the tray.
+  claim every i, guest in guests_before {
+    @gathering.guests[i].drunk == guest.drunk
+      or (move is :serve(glass, who)
+        and who == guest.who
+        and (old @tea_set).glasses[glass].tea() is some(tea)
+        and @gathering.guests[i].drunk == guest.drunk + [tea.round]
+        and @tea_set.glasses[glass].state is :with_guest(_))
+  }
+
+  // Nothing that the host does turns out a guest who's still owed tea.
+  claim every i, guest in guests_before {
+    guest.has_had_all_three() or @gathering.guests[i].is_here() == guest.is_here()
+  }
+
+  if @is_over() { fail Refusal.afternoon_over }
+  match move {
+    :chore(chore) => @tea_set.work(chore)
+    :seat(who, seat) => @gathering.seat(who, seat)
+    :serve(glass, who) => {
+      tea = @tea_set.glasses[glass].tea() else fail Refusal.nothing_to_serve
+      @gathering.serve(who, tea)
+      @tea_set.hand_over(glass)
+    }
+  }
+}
+
+pub fn Afternoon.pass_minute(edit self) {
+  claim if not (old self).is_over() {
+    keeps_hygiene(old @tea_set, @tea_set)
+      and @gathering.guests.size >= old @gathering.guests.size
+      and every i, guest in old @gathering.guests {
+        has_waited_a_minute(old @gathering, guest, @gathering.guests[i])
+      }
+  }
+
+  claim if (old self).is_over() { identical(self, old self) }
+
+  if @is_over() { return }
+  @now += 1
+  @tea_set.pass_minute()
+  @gathering.pass_minute()
+  @open_gate()
+}
+
+pub fn clock_time(minute: Int) -> Text { "{minute / 60}:{(minute % 60).zero_pad(2)}" }
+
+expect clock_time(sunset - 55) == "18:05"

@@ -1,0 +1,64 @@
+// The afternoons that there are to host, and who comes to each.
+import random
+import ./afternoon { Afternoon, Arrival, sunset }
+import ./neighbors { Neighbor }
+
+pub table Day | title: Str             | blurb: Str                       | guest_count: Int | minutes: Int {
+  tuesday     | "A quiet Tuesday"      | "Time enough to learn the pots." | 6                | 150
+  friday      | "Friday after prayers" | "They come in twos and threes."  | 10               | 180
+  sunday      | "Wrestling Sunday"     | "The whole street drops in."     | 15               | 210
+  any_day     | "Any other day"        | "Different people every time."   | 12               | 200
+}
+
+// Who comes, and how many minutes into the afternoon.
+type Visit = (Neighbor, Int)
+
+const tuesday_visits: List<Visit> = [
+  (:awa, 0), (:ousmane, 0), (:fatou, 8), (:moussa, 26), (:ibou, 36), (:pape, 60),
+]
+
+const friday_visits: List<Visit> = [
+  (:ousmane, 0), (:modou, 0), (:cheikh, 4), (:khady, 20), (:binta, 23), (:ibou, 44), (:aida, 47),
+  (:awa, 50), (:coumba, 82), (:lamine, 88),
+]
+
+const sunday_visits: List<Visit> = [
+  (:lamine, 0), (:ndeye, 0), (:coumba, 5), (:modou, 15), (:aida, 24), (:pape, 27), (:moussa, 40),
+  (:binta, 52), (:yacine, 56), (:cheikh, 70), (:fatou, 82), (:khady, 86), (:ibou, 104),
+  (:awa, 120), (:ousmane, 136),
+]
+
+fn chance_visits(seed: Int) -> List<Visit> {
+  var rng = random.new(seed), visits = List<Visit>(), minute = 0
+  for who in rng.sample(Neighbor.all, Day.any_day.guest_count) {
+    visits.push((who, minute))
+    minute = visits.size * 11 - rng.below(11)
+  }
+
+  visits
+}
+
+// Only "any other day" depends on the seed.
+pub fn Day.begin(self, seed: Int = 0) -> Afternoon {
+  visits = match self {
+    :tuesday => tuesday_visits
+    :friday => friday_visits
+    :sunday => sunday_visits
+    :any_day => chance_visits(seed)
+  }
+
+  start = sunset - @minutes
+  Afternoon(start, visits.map(((who, minute)) => Arrival { who, at: start + minute }))
+}
+
+test "each day brings as many different guests as it says, with an hour left for the last" (
+  seed: Int,
+) {
+  day = each(Day.all)
+  afternoon = day.begin(seed: seed)
+  everyone = afternoon.gathering.guests.map(guest => guest.who)
+    + afternoon.expected.map(arrival => arrival.who)
+  expect everyone.size == day.guest_count and Set.of(everyone).size == day.guest_count
+  expect not afternoon.gathering.at_gate().is_empty()
+  expect afternoon.expected.all(arrival => arrival.at <= sunset - 60)
+}
