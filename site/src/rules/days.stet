@@ -14,7 +14,7 @@ pub table Day | title: Str             | blurb: Str                       | gues
 type Visit = (Neighbor, Int)
 
 const tuesday_visits: List<Visit> = [
-  (:awa, 0), (:ousmane, 0), (:fatou, 8), (:moussa, 26), (:ibou, 36), (:pape, 60),
+  (:ousmane, 0), (:awa, 0), (:fatou, 6), (:ibou, 26), (:binta, 44), (:lamine, 52),
 ]
 
 const friday_visits: List<Visit> = [
@@ -23,7 +23,7 @@ const friday_visits: List<Visit> = [
 ]
 
 const sunday_visits: List<Visit> = [
-  (:lamine, 0), (:ndeye, 0), (:coumba, 5), (:modou, 15), (:aida, 24), (:pape, 27), (:moussa, 40),
+  (:lamine, 0), (:ndeye, 0), (:coumba, 5), (:modou, 15), (:pape, 24), (:aida, 27), (:moussa, 40),
   (:binta, 52), (:yacine, 56), (:cheikh, 70), (:fatou, 82), (:khady, 86), (:ibou, 104),
   (:awa, 120), (:ousmane, 136),
 ]

@@ -99,3 +99,16 @@ fn Gathering.a_minute_later(self, guest: Guest) -> Guest {
   later.pass_minute(@conversations(guest))
   later
 }
+
+// How things would stand if this guest took this seat, or none if they can't.
+pub fn Gathering.if_seated(self, who: Neighbor, seat: Seat) -> Gathering? {
+  var imagined = self
+  imagined.seat(who, seat) catch _ { return none }
+  imagined
+}
+
+// The people that this guest is talking to.
+pub fn Gathering.company_of(self, who: Neighbor) -> List<Neighbor> {
+  seat = @guest(who)?.seat() else return []
+  [seat - 1, seat].filter_map(left => @talk_after(left)?.partner_of(who))
+}

@@ -12,6 +12,8 @@ pub const sixths = 6
 pub type Seat = Int where 0 <= it < seat_count
 pub type Place = gate | seated(Seat) | gone
 
+pub const all_seats: List<Seat> = [0, 1, 2, 3, 4, 5, 6, 7]
+
 // How many of the people beside a guest share a topic with them.
 pub type Conversations = Int where 0 <= it <= 2
 
