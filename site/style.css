@@ -21,4 +21,4 @@
   font-size: clamp(11px, min(1.25vw, 2vh), 24px);
 }
 
-body { color: var(--ink); background: var(--indigo) }
+html, main { color: var(--ink); background: var(--indigo) }

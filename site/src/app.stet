@@ -1,8 +1,5 @@
-import ./art/scenery { Scenery }
+import ./views/welcome { Welcome }
 
 view Page() {
-  <main class="welcome">
-    <svg class="backdrop" viewBox="-640 0 1280 520" aria-hidden="true"><Scenery dusk={0.3}/></svg>
-    <h1>"Three Glasses Each"</h1>
-  </main>
+  <main class="light"><Welcome/></main>
 }

@@ -91,8 +91,8 @@ view Wall() {
 
 // The doors stand open on the street, and on the sea at the end of it.
 view Gate() {
-  <path d="M-112 402V176h30q82-44 164 0h30V402z" fill="#fae3bb"/>
-  <path d="M-84 402V226q84-70 168 0V402z" fill="#fdf1d6"/>
+  <path d="M-112 402V176h30q82-44 164 0h30V402" fill="#fae3bb" stroke="#c9744a" stroke-width="4"/>
+  <path d="M-84 402V226q84-70 168 0V402z" fill="#d5ebe6"/>
   <rect x="-84" y="286" width="168" height="44" fill="#63b3c2"/>
   <path
     d="M-60 298h22m60-4h30m-12 26h26m-130 0h16"
@@ -155,4 +155,10 @@ fn scatter_leaves(seed: Int, width: F64, height: F64, leaf: F64) -> Text {
   }
 
   path
+}
+
+// A bench that's centered on the origin, at the height where a Person sits.
+pub view Bench(width: Int) {
+  <path d="M{20 - width / 2} -40v36M{width / 2 - 20} -40v36" stroke="#4f2f1f" stroke-width="10"/>
+  <rect x={-width / 2} y="-50" width={width} height="14" rx="4" fill="#71452b"/>
 }

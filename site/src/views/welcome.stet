@@ -1,0 +1,51 @@
+// The first screen.
+import ../art/person { Person }
+import ../art/scenery { Bench, Scenery }
+import ../rules/neighbors { Neighbor }
+import ../rules/tea { Round }
+
+pub view Welcome() {
+  <div class="welcome">
+    <Cover/>
+    <div class="invitation">
+      <hgroup>
+        <h1>"Three Glasses Each"</h1>
+        <p>
+          "You're making attaya in a Dakar courtyard. One set of leaves gives three rounds, and "
+          "everyone drinks them in order. But the neighbors come when they come, so seat the late "
+          "ones in good company until a first round comes again."
+        </p>
+      </hgroup>
+    </div>
+  </div>
+}
+
+view Cover() {
+  <svg
+    class="cover"
+    viewBox="-640 30 1280 460"
+    preserveAspectRatio="xMidYMax slice"
+    role="img"
+    aria-label="Neighbors talk over tea under a mango tree, as one more comes in at the gate."
+  >
+    <Scenery dusk={0.2}/>
+    <g transform="translate(-345 460) scale(1.15)">
+      <Trio left={:ousmane} middle={:awa} right={:fatou}/>
+    </g>
+    <g transform="translate(0 440) scale(1.05)">
+      <Person who={:moussa} mood={:happy} is_standing={true} gaze={1}/>
+    </g>
+    <g transform="translate(345 460) scale(1.15)">
+      <Trio left={:ibou} middle={:ndeye} right={:pape}/>
+    </g>
+  </svg>
+}
+
+view Trio(left: Neighbor, middle: Neighbor, right: Neighbor) {
+  <Bench width={350}/>
+  <g transform="translate(-110 0)"><Person who={left} mood={:happy} gaze={1}/></g>
+  <Person who={middle} mood={:happy} glass={Round.second}/>
+  <g transform="translate(110 0)">
+    <Person who={right} mood={:calm} gaze={-1} glass={Round.first}/>
+  </g>
+}
