@@ -22,3 +22,14 @@
 }
 
 html, main { color: var(--ink); background: var(--indigo) }
+
+.game { display: flex; flex-direction: column; min-height: 100dvh; user-select: none }
+
+@keyframes appear { from { opacity: 0; scale: 0.85 } }
+@keyframes nod { from { rotate: -2.5deg } to { rotate: 2.5deg } }
+@keyframes sip { 40%, 60% { transform: translate(-8px, -11px) } }
+
+@media (prefers-reduced-motion: no-preference) {
+  .head { transform-origin: 0 20px; animation: nod 2.2s ease-in-out infinite alternate }
+  .raised-arm { animation: sip 3.4s ease-in-out infinite }
+}

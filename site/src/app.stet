@@ -1,5 +1,22 @@
+// Three Glasses Each, a game about hosting an afternoon's attaya in a Dakar courtyard.
+import widgets/toasts
+import widgets/tooltips
+import ./hosting
+import ./views/courtyard { Courtyard }
+import ./views/top_bar { TopBar }
 import ./views/welcome { Welcome }
 
 view Page() {
-  <main class="light"><Welcome/></main>
+  <main class="light" on.keydown.escape={hosting.put_down()}>
+    if hosting.day is some(day) {
+      <div class="game">
+        <TopBar day={day}/>
+        <Courtyard/>
+      </div>
+    } else {
+      <Welcome/>
+    }
+    <toasts.ToastList/>
+    <tooltips.Tooltips/>
+  </main>
 }

@@ -13,3 +13,20 @@
 hgroup { display: grid; grid-template-columns: auto 1fr; gap: 0.75rem 3rem; align-items: center }
 h1 { margin: 0; color: var(--gold); font-size: 3.6rem; line-height: 1 }
 hgroup p { margin: 0; color: inherit; font-size: 1.1rem }
+
+.days { display: grid; grid-template-columns: repeat(auto-fit, minmax(14rem, 1fr)); gap: 1rem }
+
+.day {
+  display: grid;
+  align-content: start;
+  gap: 0.3rem;
+  padding: 1rem 1.1rem;
+  border-radius: 0.9rem;
+  color: var(--ink);
+  background: var(--paper);
+  cursor: pointer;
+}
+
+.day b { display: flex; justify-content: space-between; align-items: center; font: bold 1.35rem var(--font-heading) }
+.day.suggested { background: var(--gold) }
+.day:hover, .day:focus-visible { outline: 0.2rem solid var(--gold); outline-offset: 0.2rem }

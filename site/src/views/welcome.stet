@@ -1,6 +1,9 @@
 // The first screen.
+import icons { Icon }
 import ../art/person { Person }
 import ../art/scenery { Bench, Scenery }
+import ../hosting
+import ../rules/days { Day }
 import ../rules/neighbors { Neighbor }
 import ../rules/tea { Round }
 
@@ -16,8 +19,24 @@ pub view Welcome() {
           "ones in good company until a first round comes again."
         </p>
       </hgroup>
+      <div class="days" role="group" aria-label="Choose an afternoon to host">
+        for day in Day.all { <DayCard day={day}/> }
+      </div>
     </div>
   </div>
+}
+
+view DayCard(day: Day) {
+  <button
+    class="plain day"
+    class.suggested={day == :tuesday}
+    aria-label={day.title}
+    aria-describedby="about-{day.name}"
+    on.click={hosting.begin(day)}
+  >
+    <b>{day.title} <Icon name={icons.arrow_right}/></b>
+    <span id="about-{day.name}">"{day.guest_count} guests. {day.blurb}"</span>
+  </button>
 }
 
 view Cover() {

@@ -1,0 +1,57 @@
+// The afternoon that's being hosted, the clock that drives it, and what's in the host's hand.
+import widgets/toasts
+import ./rules/afternoon { Move }
+import ./rules/days { Day }
+import ./rules/guest { Seat }
+import ./rules/neighbors { Neighbor }
+import ./rules/tea_set { GlassIndex }
+
+pub type Hand = empty | guest(Neighbor) | glass(GlassIndex)
+
+// This is none on the first screen.
+pub var day: Day? = none
+pub var afternoon = Day.tuesday.begin()
+pub var hand = Hand.empty
+
+pub live gathering = @afternoon.gathering
+pub live tea_set = @afternoon.tea_set
+pub live is_under_way = @day is not none and not @afternoon.is_over()
+
+// Time stands still while something is picked up, so it can't leave or go cold in the host's hand.
+pub live is_ticking = @is_under_way and @hand is :empty
+
+task run_clock {
+  run while @is_ticking
+
+  loop {
+    await sleep(2s)
+    @afternoon.pass_minute()
+  }
+}
+
+pub fn begin(chosen: Day) {
+  @day = chosen
+  @afternoon = chosen.begin(seed: Random.below(1_000_000))
+  @hand = :empty
+}
+
+// Makes a move and empties the hand, or else says why it can't be made.
+pub fn attempt(move: Move) {
+  @afternoon.make(move) catch refusal {
+    toasts.show(refusal.message, kind: :warning)
+    return
+  }
+
+  @hand = :empty
+}
+
+// Picking up what's already in hand puts it down.
+pub fn pick_up(thing: Hand) {
+  @hand = if @hand == thing { :empty } else { thing }
+}
+
+pub fn put_down() { @hand = :empty }
+
+pub fn choose_seat(seat: Seat) {
+  if @hand is :guest(who) { attempt(:seat(who, seat)) }
+}

@@ -1,0 +1,33 @@
+// Steps and questions that the page tests share.
+import test_tabs { BrowserTab, css, open_tab, role, wait }
+
+pub fn host(day: Str) -> BrowserTab {
+  tab = open_tab("/")
+  tab.click(day)
+
+  // From here on, every wait ends safely between two ticks of the clock.
+  wait(300ms)
+  tab
+}
+
+pub fn time(tab: BrowserTab) -> Text { tab.texts(role(:timer)).join("") }
+
+pub fn wait_until(tab: BrowserTab, wanted: Str) {
+  for _ in 0..500 {
+    if time(tab) == wanted { return }
+    wait(1s)
+  }
+
+  panic("the clock never showed {wanted}")
+}
+
+pub fn seat(tab: BrowserTab, name: Str, number: Int) {
+  tab.click("Seat {name}")
+  tab.click("Seat {number}")
+}
+
+pub fn patience(tab: BrowserTab, name: Str) -> Text {
+  tab.texts(css("[data-guest={name}] .patience")).join("")
+}
+
+pub fn last_toast(tab: BrowserTab) -> Text { tab.texts(css(".toast")).last() else "" }

@@ -1,0 +1,77 @@
+.courtyard {
+  --figure-width: 7.2rem;
+  position: relative;
+  display: grid;
+  flex: 1 0 auto;
+  grid-template: "left gate right" / 30rem minmax(0, 19rem) 30rem;
+  justify-content: center;
+  align-items: end;
+  min-height: 24rem;
+  padding-bottom: 0.7rem;
+  overflow: clip;
+  background: var(--sand);
+}
+
+/* The scenery runs on past its viewBox, to fill a window of any shape. */
+.backdrop { position: absolute; bottom: 0; left: 50%; width: 80rem; max-width: none; overflow: visible; translate: -50% }
+
+.gateway { position: relative; display: flex; grid-area: gate; justify-content: center; margin-bottom: 1.4rem }
+.newcomer, .sitter { position: relative; display: flex; flex-direction: column; align-items: center; min-width: 0 }
+.newcomer { flex: 0 1 7.1rem }
+.handle { cursor: pointer }
+
+/* A crowd at the gate stands further back, so that every tag can be read. */
+.gateway:has(.newcomer:nth-child(3)) .newcomer { zoom: 0.87 }
+.gateway:has(.newcomer:nth-child(4)) .newcomer { zoom: 0.66 }
+
+.bench { position: relative; display: grid; grid-template-columns: repeat(4, minmax(0, 1fr)) }
+
+.bench::before {
+  content: "";
+  position: absolute;
+  inset: auto 0.4rem 4rem;
+  height: calc(var(--figure-width) * 0.46);
+  border-top: calc(var(--figure-width) * 0.13) solid #71452b;
+  border-radius: 0.3rem 0.3rem 0 0;
+  background: linear-gradient(90deg, #0000 3%, #4f2f1f 0 5.5%, #0000 0 48.75%, #4f2f1f 0 51.25%, #0000 0 94.5%, #4f2f1f 0 97%, #0000 0);
+}
+
+.seat { position: relative; display: grid; align-items: end; height: calc(var(--figure-width) * 1.7 + 6.6rem) }
+
+.conversation {
+  position: absolute;
+  z-index: 1;
+  bottom: calc(var(--figure-width) * 1.15 + 3.7rem);
+  left: 100%;
+  display: grid;
+  place-items: center;
+  width: 2.4em;
+  height: 2.4em;
+  translate: -50%;
+  pointer-events: none;
+  animation: appear 0.4s;
+}
+
+.ring { position: absolute; z-index: -1; inset: 0; rotate: -90deg }
+.progress { fill: none; stroke: #e2477a; stroke-width: 4; transition: stroke-dasharray 1s }
+.heart { position: absolute; top: -1.1em; color: var(--paper); animation: appear 0.6s }
+.heart :global(svg) { width: 1.4em; height: 1.4em; fill: #e2477a }
+
+.seat-choice {
+  position: absolute;
+  z-index: 2;
+  inset: -0.6rem 0.15rem -0.25rem;
+  display: flex;
+  justify-content: center;
+  align-items: start;
+  border: 0.15rem dashed var(--paper);
+  border-radius: 0.9rem;
+  background: #fff2;
+  cursor: pointer;
+}
+
+.seat-choice:hover { background: #fff5 }
+.seat-choice.sociable { border: 0.2rem solid var(--gold) }
+.forecast { display: grid; justify-items: center; min-width: 80%; margin-top: 0.2rem; padding: 0.2rem; border-radius: 0.6rem; background: var(--paper); font-size: 0.9rem; line-height: 1.25 }
+.sociable .forecast { background: var(--gold) }
+.topics { display: flex; gap: 0.15em; align-items: center; height: 1.5em }

@@ -1,0 +1,59 @@
+import test_tabs { css, wait }
+import ../steps { host, patience, seat, time, wait_until }
+
+with test_tabs
+
+test "each seat's forecast comes true, and a taken seat isn't offered to a newcomer" {
+  tab = host("A quiet Tuesday")
+  expect tab.texts(css(".gateway .name")) == ["Ousmane", "Awa"]
+  seat(tab, "Ousmane", 4)
+  tab.click("Seat Awa")
+  expect tab.texts(css(".forecast b"))
+    == ["24 min", "24 min", "48 min", "24 min", "24 min", "24 min", "24 min"]
+  expect tab.name_of(css(".forecast .topic")) == "the sea"
+  tab.click("Seat 3")
+  expect patience(tab, "Awa") == "48 min" and patience(tab, "Ousmane") == "68 min"
+  expect tab.name_of(css("[data-seat='3'] .conversation .topic")) == "the sea"
+  expect tab.is_focused("Move Awa")
+}
+
+test "a guest who's left at the gate goes when their tag said they would" {
+  tab = host("A quiet Tuesday")
+  expect time(tab) == "16:30" and patience(tab, "Awa") == "24 min"
+  wait_until(tab, "16:53")
+  expect patience(tab, "Awa") == "1 min"
+  expect tab.texts(css(".restless .name")) == ["Awa", "Fatou"]
+  wait_until(tab, "16:54")
+  expect tab.texts(css(".gateway .name")) == ["Ousmane", "Fatou"]
+}
+
+test "the clock stands still while a seat is being chosen" {
+  tab = host("A quiet Tuesday")
+  tab.click("Seat Awa")
+  wait(1m)
+  expect time(tab) == "16:30" and tab.count(css(".seat-choice")) == 8
+  if each(true, false) { tab.press("escape") } else { tab.click("Seat Awa") }
+  wait(5s)
+  expect time(tab) == "16:32" and tab.count(css(".seat-choice")) == 0
+}
+
+test "moving a guest to a taken seat swaps the two" {
+  tab = host("A quiet Tuesday")
+  seat(tab, "Ousmane", 1)
+  seat(tab, "Awa", 7)
+  tab.click("Move Awa")
+  tab.click("Seat 1")
+  expect tab.texts(css(".bench .name")) == ["Awa", "Ousmane"]
+}
+
+test "the ring closes over half an hour of talk, and the friendship is counted" {
+  tab = host("A quiet Tuesday")
+  seat(tab, "Ousmane", 1)
+  seat(tab, "Awa", 2)
+  wait_until(tab, "16:59")
+  expect tab.attribute(css(".progress"), "stroke-dasharray") == "29 30"
+  expect tab.texts(css(".tally li")) == ["2 to come", "0 of 6 had all three", "0 friendships"]
+  wait_until(tab, "17:00")
+  expect tab.name_of(css(".heart")) == "Awa and Ousmane are friends"
+  expect tab.is_visible("1 friendship")
+}

@@ -1,0 +1,7 @@
+header { display: flex; align-items: center; gap: 0 2rem; min-height: 3rem; padding: 0 1rem; color: var(--paper) }
+header :global(svg) { color: var(--gold) }
+h1 { margin: 0; color: var(--gold); font-size: 1.4rem; letter-spacing: 0 }
+p, li { display: flex; align-items: center; gap: 0.4em; margin: 0; white-space: nowrap }
+b { font-size: 1.2rem; font-variant-numeric: tabular-nums }
+.aside { opacity: 0.75; font-size: 0.9rem }
+.tally { display: flex; gap: 1.5em; margin: 0 0 0 auto; padding: 0 }

@@ -1,0 +1,26 @@
+.figure { display: block; width: var(--figure-width); max-width: none; overflow: visible; animation: appear 0.4s }
+
+.tag {
+  --gauge: var(--mint);
+  position: relative;
+  display: grid;
+  grid-template-columns: auto 1fr;
+  align-items: center;
+  gap: 0.2em 0;
+  width: 7.6em;
+  padding: 0.25em 0.4em 0.4em;
+  border-radius: 0.6em;
+  background: var(--paper);
+  box-shadow: 0 0.15em 0 #0002;
+  font-size: 0.9rem;
+  line-height: 1.2;
+}
+
+.tag.picked { outline: 0.25em solid var(--indigo) }
+.tag.restless { --gauge: var(--alarm); color: var(--alarm); background: #ffe4d9 }
+.tag button { position: absolute; inset: 0; border-radius: inherit; cursor: pointer }
+.name { display: flex; grid-column: 1 / -1; justify-content: space-between; align-items: center }
+.name :global(svg) { width: 0.9em; height: 0.9em; color: var(--faint-ink) }
+.topics { display: flex; gap: 0.1em }
+.patience { text-align: end; white-space: nowrap; font-variant-numeric: tabular-nums }
+.gauge { grid-column: 1 / -1; height: 0.28em; border-radius: 1em; background: var(--gauge); transition: width 0.6s }
