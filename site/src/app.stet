@@ -3,6 +3,7 @@ import widgets/toasts
 import widgets/tooltips
 import ./hosting
 import ./views/courtyard { Courtyard }
+import ./views/mat { Mat }
 import ./views/top_bar { TopBar }
 import ./views/welcome { Welcome }
 
@@ -12,6 +13,7 @@ view Page() {
       <div class="game">
         <TopBar day={day}/>
         <Courtyard/>
+        <Mat/>
       </div>
     } else {
       <Welcome/>

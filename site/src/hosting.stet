@@ -38,7 +38,7 @@ pub fn begin(chosen: Day) {
 // Makes a move and empties the hand, or else says why it can't be made.
 pub fn attempt(move: Move) {
   @afternoon.make(move) catch refusal {
-    toasts.show(refusal.message, kind: :warning)
+    toasts.show(refusal.message)
     return
   }
 

@@ -30,4 +30,14 @@ pub fn patience(tab: BrowserTab, name: Str) -> Text {
   tab.texts(css("[data-guest={name}] .patience")).join("")
 }
 
-pub fn last_toast(tab: BrowserTab) -> Text { tab.texts(css(".toast")).last() else "" }
+// The words of the newest toast, without its close button.
+pub fn last_toast(tab: BrowserTab) -> Text {
+  (tab.texts(css(".toast")).last() else "").replace(" ×", "")
+}
+
+// A pot's main button.
+pub fn step(color: Str) -> Text { css("#pot-{color} .step") }
+
+pub fn condition_of(tab: BrowserTab, color: Str) -> Text {
+  tab.texts(css("#pot-{color} .condition")).join("")
+}

@@ -1,0 +1,15 @@
+/* A woven mat, with a striped hem along its far edge. */
+.mat {
+  position: relative;
+  display: grid;
+  grid-template-columns: minmax(0, 49rem) minmax(0, 27rem);
+  justify-content: center;
+  align-items: end;
+  gap: 0.5rem 1.5rem;
+  padding: 0.6rem 1rem 0.7rem;
+  background:
+    repeating-linear-gradient(90deg, var(--gold) 0 1rem, #c9432f 0 2rem, var(--paper) 0 2.4rem, #2a9d62 0 3.4rem) top / 100% 0.4rem no-repeat,
+    repeating-conic-gradient(from 45deg, #283062 0 25%, var(--indigo) 0 50%) 0 0 / 2rem 2rem;
+}
+
+.pots { display: grid; grid-template-columns: repeat(3, minmax(0, 1fr)); gap: 0.6rem }

@@ -1,0 +1,15 @@
+// The host's mat, in the foreground, where the tea is made.
+import ../hosting
+import ./pots { PotCard }
+import ./stove { Stove }
+
+pub view Mat() {
+  <section class="mat" aria-label="Your mat">
+    <div>
+      <Stove/>
+      <div class="pots">
+        for index, pot in hosting.tea_set.pots key index { <PotCard index={index} pot={pot}/> }
+      </div>
+    </div>
+  </section>
+}
