@@ -2,8 +2,9 @@
 import widgets/toasts
 import ./rules/afternoon { Move }
 import ./rules/days { Day }
-import ./rules/guest { Seat }
+import ./rules/guest { Guest, Seat }
 import ./rules/neighbors { Neighbor }
+import ./rules/refusal { Refusal }
 import ./rules/tea_set { GlassIndex }
 
 pub type Hand = empty | guest(Neighbor) | glass(GlassIndex)
@@ -54,4 +55,25 @@ pub fn put_down() { @hand = :empty }
 
 pub fn choose_seat(seat: Seat) {
   if @hand is :guest(who) { attempt(:seat(who, seat)) }
+}
+
+pub fn choose_glass(index: GlassIndex) {
+  match @tea_set.glasses[index].state {
+    :full(_) => pick_up(:glass(index))
+    :used => attempt(:chore(:rinse(index)))
+    else => put_down()
+  }
+}
+
+// Offers the glass in hand, or else one from the tray that has the guest's next round.
+pub fn serve(guest: Guest) {
+  // With a newcomer in hand, a click on this guest was meant for their seat.
+  if @hand is :guest(_) and guest.seat() is some(seat) { return choose_seat(seat) }
+  if @hand is :glass(held) { return attempt(:serve(held, guest.who)) }
+  round = guest.next_round() else return toasts.show(Refusal.had_all_three.message)
+  if @tea_set.glass_of(round) is some(glass) {
+    attempt(:serve(glass, guest.who))
+  } else {
+    toasts.show("{guest.who.label} is due a {round.name} round, and there's none on the tray.")
+  }
 }

@@ -32,7 +32,7 @@ pub fn patience(tab: BrowserTab, name: Str) -> Text {
 
 // The words of the newest toast, without its close button.
 pub fn last_toast(tab: BrowserTab) -> Text {
-  (tab.texts(css(".toast")).last() else "").replace(" ×", "")
+  (tab.texts(css(".toast")).first() else "").replace(" ×", "")
 }
 
 // A pot's main button.
@@ -40,4 +40,20 @@ pub fn step(color: Str) -> Text { css("#pot-{color} .step") }
 
 pub fn condition_of(tab: BrowserTab, color: Str) -> Text {
   tab.texts(css("#pot-{color} .condition")).join("")
+}
+
+pub fn pour(tab: BrowserTab, color: Str) { tab.click(step(color)) }
+
+pub fn tray(tab: BrowserTab) -> List<Text> { tab.texts(css(".tray b")) }
+
+// It's 16:40 on Tuesday, Ousmane and Awa are side by side, and the blue and red pots each have a
+// sweetened first round.
+pub fn host_until_tea_is_ready() -> BrowserTab {
+  tab = host("A quiet Tuesday")
+  seat(tab, "Ousmane", 1)
+  seat(tab, "Awa", 2)
+  for color in ["blue", "red"] { tab.click(step(color)) }
+  wait_until(tab, "16:40")
+  for color in ["blue", "red"] { tab.click(step(color)) }
+  tab
 }

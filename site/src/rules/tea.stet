@@ -22,10 +22,10 @@ pub fn round_after(count: Int) -> Round? {
   }
 }
 
-pub table Foam | minutes: Int {
-  flat         | 4
-  thin         | 7
-  thick        | 10
+pub table Foam | label: Str   | minutes: Int {
+  flat         | "no foam"    | 4
+  thin         | "thin foam"  | 7
+  thick        | "thick foam" | 10
 }
 
 pub data Tea {

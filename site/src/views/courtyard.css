@@ -18,6 +18,7 @@
 .gateway { position: relative; display: flex; grid-area: gate; justify-content: center; margin-bottom: 1.4rem }
 .newcomer, .sitter { position: relative; display: flex; flex-direction: column; align-items: center; min-width: 0 }
 .newcomer { flex: 0 1 7.1rem }
+.serve { display: grid; justify-items: center; gap: 0; cursor: pointer }
 .handle { cursor: pointer }
 
 /* A crowd at the gate stands further back, so that every tag can be read. */

@@ -8,7 +8,7 @@ import ../rules/bonds { Pair, minutes_to_friendship }
 import ../rules/gathering { seats_per_bench }
 import ../rules/guest { Guest, Seat, all_seats }
 import ../rules/neighbors { Neighbor, common_topic }
-import ./visitor { Figure, NameTag }
+import ./visitor { Figure, NameTag, Rounds }
 
 // The light starts to change this many minutes before sunset.
 const fading_minutes = 210.0
@@ -54,7 +54,15 @@ view Bench(label: Str, seats: [Seat]) {
 
 view Sitter(guest: Guest) {
   <div class="sitter" data-guest={guest.who.label}>
-    <Figure guest={guest}/>
+    <button
+      class="plain serve"
+      aria-label="Serve {guest.who.label}"
+      aria-describedby="rounds-{guest.who.name}"
+      on.click={hosting.serve(guest)}
+    >
+      <Rounds guest={guest}/>
+      <Figure guest={guest}/>
+    </button>
     <NameTag guest={guest}/>
   </div>
 }

@@ -2,6 +2,7 @@
 import ../hosting
 import ./pots { PotCard }
 import ./stove { Stove }
+import ./tray { Tray }
 
 pub view Mat() {
   <section class="mat" aria-label="Your mat">
@@ -11,5 +12,6 @@ pub view Mat() {
         for index, pot in hosting.tea_set.pots key index { <PotCard index={index} pot={pot}/> }
       </div>
     </div>
+    <Tray/>
   </section>
 }

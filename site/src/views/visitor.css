@@ -24,3 +24,27 @@
 .topics { display: flex; gap: 0.1em }
 .patience { text-align: end; white-space: nowrap; font-variant-numeric: tabular-nums }
 .gauge { grid-column: 1 / -1; height: 0.28em; border-radius: 1em; background: var(--gauge); transition: width 0.6s }
+
+.rounds {
+  position: relative;
+  display: flex;
+  align-items: center;
+  gap: 0.25em;
+  min-height: 1.7em;
+  padding: 0.25em 0.55em;
+  border-radius: 0.9em;
+  background: var(--paper);
+  font-size: 1rem;
+}
+
+.rounds::after { content: ""; position: absolute; top: 98%; left: 40%; width: 0.8em; height: 0.45em; background: inherit; clip-path: polygon(0 0, 100% 0, 50% 100%) }
+.rounds.ready { background: var(--gold); box-shadow: 0 0 0 0.15em white, 0 0 1em 0.3em #fff3b0 }
+.had { color: var(--mint); stroke-width: 3.5 }
+.wanted { width: 1.9em; height: 2.6em }
+.later { width: 0.45em; height: 0.45em; margin: 0.15em; border-radius: 50%; background: #35201a44 }
+
+@media (prefers-reduced-motion: no-preference) {
+  .rounds.ready { animation: beckon 0.6s ease-in-out infinite alternate }
+}
+
+@keyframes beckon { to { translate: 0 -0.25em } }

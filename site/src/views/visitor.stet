@@ -2,9 +2,11 @@
 import icons { Icon }
 import ../art/head { Mood }
 import ../art/person { Person }
+import ../art/tea_glass { TeaGlass }
 import ../art/topics { TopicBadge }
 import ../hosting
 import ../rules/guest { Guest }
+import ../rules/tea { Round }
 
 const restless_minutes = 8
 
@@ -62,4 +64,34 @@ pub view NameTag(guest: Guest) {
       on.click={hosting.pick_up(:guest(@who))}
     ></button>
   </div>
+}
+
+// A guest's three rounds, with a tick on each that they've had. It lights up when the next one can
+// be served.
+pub view Rounds(guest: Guest) {
+  live next = if guest.is_sipping() { none } else { guest.next_round() }
+  live can_serve = @next is some(round) and match hosting.hand {
+    :glass(held) => hosting.tea_set.glasses[held].tea()?.round == round
+    else => hosting.tea_set.glass_of(round) is not none
+  }
+
+  <span
+    class="rounds"
+    class.ready={@can_serve}
+    id="rounds-{guest.who.name}"
+    role="img"
+    aria-label="Has had {guest.drunk.size} of 3"
+  >
+    for round in Round.all {
+      if guest.drunk.has(round) {
+        <Icon name={icons.check} class="had"/>
+      } else if @next == round {
+        <svg class="wanted" viewBox="-22 -58 44 60">
+          <TeaGlass round={round} is_numbered={true}/>
+        </svg>
+      } else {
+        <span class="later"></span>
+      }
+    }
+  </span>
 }

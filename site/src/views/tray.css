@@ -1,0 +1,26 @@
+.tray { --glass-height: 5.8rem; position: relative; display: grid; grid-template-columns: repeat(4, minmax(0, 1fr)); padding-inline: 1rem }
+
+.tray::before {
+  content: "";
+  position: absolute;
+  inset: calc(var(--glass-height) * 0.62) 0 auto;
+  height: calc(var(--glass-height) * 0.52);
+  border: 0.2rem solid #e8ebf2;
+  border-radius: 50%;
+  background: linear-gradient(100deg, #8d94a8, #cfd4df 45%, #9aa1b4);
+  box-shadow: 0 0.25rem 0 #666d84;
+}
+
+.place { position: relative }
+.glass { display: grid; justify-items: center; gap: calc(var(--glass-height) * 0.23); width: 100%; color: var(--paper); cursor: pointer }
+.glass.idle { cursor: default }
+.glass.idle b { font-weight: normal; opacity: 0.8 }
+svg { width: auto; height: var(--glass-height); overflow: visible; transition: translate 0.15s }
+.glass:not(.idle):hover svg { translate: 0 -0.2rem }
+.glass.picked svg { translate: 0 -0.6rem; filter: drop-shadow(0 0 0.4rem var(--gold)) }
+.caption { display: grid; align-content: start; justify-items: center; height: 3.2em; font-size: 0.9rem; line-height: 1.15; text-align: center }
+.caption b::first-letter { text-transform: uppercase }
+.caption small { max-width: 6em; color: inherit; opacity: 0.85 }
+.used b { padding: 0.45em 0.9em; border-radius: 0.6rem; color: var(--ink); background: var(--gold) }
+.pour-away { position: absolute; z-index: 1; bottom: -0.3rem; left: 50%; translate: -50%; white-space: nowrap }
+.picked small { visibility: hidden }

@@ -1,0 +1,63 @@
+// The tray of four glasses. A full one can be picked up, and a used one rinsed.
+import ../art/tea_glass { Basin, Dregs, MissingGlass, TeaGlass }
+import ../hosting
+import ../rules/glass { Glass }
+import ../rules/tea_set { GlassIndex }
+
+pub view Tray() {
+  <div class="tray" role="group" aria-label="The tray">
+    for index, glass in hosting.tea_set.glasses key index {
+      <TrayPlace index={index} glass={glass}/>
+    }
+  </div>
+}
+
+view TrayPlace(index: GlassIndex, glass: Glass) {
+  live is_picked = hosting.hand == :glass(index)
+  live is_idle = glass.state is not :used | :full(_)
+
+  <div class="place">
+    if @is_picked {
+      <button class="small pour-away" on.click={hosting.attempt(:chore(:rinse(index)))}>
+        "Pour away"
+      </button>
+    }
+    <button
+      class="plain glass"
+      class.used={glass.state is :used}
+      class.picked={@is_picked}
+      class.idle={@is_idle}
+      aria-label="Glass {index + 1}"
+      aria-describedby="glass-{index}"
+      on.click={hosting.choose_glass(index)}
+    >
+      <GlassPicture glass={glass}/>
+      <span class="caption" id="glass-{index}"><Caption glass={glass}/></span>
+    </button>
+  </div>
+}
+
+view GlassPicture(glass: Glass) {
+  <svg viewBox="-36 -62 72 66" aria-hidden="true">
+    match glass.state {
+      :clean => <TeaGlass round={none}/>
+      :full(tea) => <TeaGlass round={tea.round} foam={tea.foam} is_numbered={true}/>
+      :with_guest(_) => <MissingGlass/>
+      :used => <Dregs/>
+      :rinsing(_) => <Basin/>
+    }
+  </svg>
+}
+
+view Caption(glass: Glass) {
+  match glass.state {
+    :clean => <b>"Clean"</b>
+    :full(tea) => {
+      <b>"{tea.round.name} round "</b>
+      <small>"{tea.foam.label}, hot {tea.hot_for} min"</small>
+    }
+    :with_guest(_) => <b>"With a guest"</b>
+    :used => <b>"Rinse"</b>
+    :rinsing(_) => <b>"Rinsing…"</b>
+  }
+}

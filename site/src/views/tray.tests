@@ -1,0 +1,55 @@
+import test_tabs { css, in_row }
+import ../steps { condition_of, host_until_tea_is_ready, last_toast, pour, step, tray, wait_until }
+
+with test_tabs
+
+test "a glass goes to a guest, comes back used, and is filled only after a rinse" {
+  tab = host_until_tea_is_ready()
+  for color in ["blue", "blue", "blue", "red"] { pour(tab, color) }
+  wait_until(tab, "16:44")
+  expect tab.count(css(".rounds.ready")) == 2
+  tab.click("Serve Awa")
+  expect tray(tab) == ["With a guest", "first round", "first round", "first round"]
+  expect tab.name_of(css("#rounds-awa")) == "Has had 1 of 3"
+    and tab.count(css(".rounds.ready")) == 1
+
+  wait_until(tab, "16:49")
+  expect tab.texts(css(".wanted")) == ["1", "2"]
+  pour(tab, "red")
+  expect last_toast(tab).starts_with("There's no clean glass.") and tray(tab)[0] == "Rinse"
+  expect condition_of(tab, "red").starts_with("2 glasses")
+
+  wait_until(tab, "16:51")
+  tab.click("Glass 1")
+  expect tray(tab)[0] == "Rinsing…"
+  wait_until(tab, "16:53")
+  pour(tab, "red")
+  expect tray(tab)[0] == "first round" and condition_of(tab, "red").starts_with("1 glass of")
+}
+
+test "a second round is refused by someone who hasn't had a first, and can be poured away" {
+  tab = host_until_tea_is_ready()
+  tab.click(in_row("Blue pot", "Tip out"))
+  tab.click(step("blue"))
+  wait_until(tab, "16:48")
+  tab.click("Sweeten")
+  pour(tab, "blue")
+  tab.click("Serve Awa")
+  expect last_toast(tab) == "Awa is due a first round, and there's none on the tray."
+
+  // The glass in hand is the one that's offered, though there's now a right one on the tray.
+  pour(tab, "red")
+  tab.click("Glass 1")
+  tab.click("Serve Awa")
+  expect last_toast(tab).starts_with("That isn't their next round.")
+  expect tab.name_of(css("#rounds-awa")) == "Has had 0 of 3"
+  tab.click("Pour away")
+  expect tray(tab) == ["Rinsing…", "first round", "Clean", "Clean"]
+}
+
+test "a double click on a guest serves one glass" {
+  tab = host_until_tea_is_ready()
+  for _ in 0..2 { pour(tab, "blue") }
+  tab.double_click("Serve Awa")
+  expect tray(tab) == ["With a guest", "first round", "Clean", "Clean"]
+}
