@@ -42,7 +42,13 @@ pub fn condition_of(tab: BrowserTab, color: Str) -> Text {
   tab.texts(css("#pot-{color} .condition")).join("")
 }
 
-pub fn pour(tab: BrowserTab, color: Str) { tab.click(step(color)) }
+// The usual hold is long enough for thick foam.
+pub fn pour_from(tab: BrowserTab, color: Str, held: Duration = 1150ms) {
+  tab.hover(step(color))
+  tab.pointer_down()
+  wait(held)
+  tab.pointer_up()
+}
 
 pub fn tray(tab: BrowserTab) -> List<Text> { tab.texts(css(".tray b")) }
 

@@ -27,6 +27,7 @@ h2 { display: flex; grid-area: name; justify-content: space-between; align-items
   font-weight: bold;
   line-height: 1.1;
   white-space: normal;
+  touch-action: none;
 }
 
 .step.urgent { color: var(--ink); background: var(--gold) }

@@ -6,6 +6,7 @@ import ../rules/pot { Pot, minutes_to_stew }
 import ../rules/tea { Round, hot_minutes }
 import ../rules/tea_set { PotIndex }
 import ../tending
+import ./pour { PourCloseUp }
 
 pub view PotCard(index: PotIndex, pot: Pot) {
   live enamel = enamel_of(index)
@@ -15,6 +16,9 @@ pub view PotCard(index: PotIndex, pot: Pot) {
     <h2 style.color={@enamel.color}>{@enamel.label} <Leaves pot={pot}/></h2>
     <p class="condition">{condition(pot)}</p>
     <StepButton index={index} pot={pot}/>
+    if tending.pour is some(pour) and pour.pot == index and pot.stage is :sweetened(tea, _) {
+      <PourCloseUp round={tea.round} height={pour.height}/>
+    }
     <div class="other-steps">
       <button
         class="small ghost"
@@ -48,15 +52,31 @@ view Leaves(pot: Pot) {
   </span>
 }
 
+// This acts when it's pressed, and not when it's clicked, so that a pour can be held. Its empty
+// pointermove keeps hold of a pointer that slides off, and its click is for screen readers.
 view StepButton(index: PotIndex, pot: Pot) {
   <button
     class="step"
     class.urgent={pot.has_boiled()}
     class.waiting={pot.burner() is not none and not pot.has_boiled()}
-    on.click={tending.press(index)}
+    on.pointerdown={if event.button == 0 { tending.press(index) }}
+    on.pointermove={}
+    on.pointerup={tending.release(index)}
+    on.pointercancel={tending.cancel_pour()}
+    on.contextmenu.prevent={}
+    on.keydown={if take_over(event) and not event.repeat { tending.press(index) }}
+    on.keyup={if take_over(event) { tending.release(index) }}
+    on.click={if event.click_count == 0 { tending.press(index) }}
   >
-    {step_label(pot)}
+    if tending.pour?.pot == index { "Stop in the gold" } else { "{step_label(pot)}" }
   </button>
+}
+
+// Keeps Enter and Space from clicking the button, and says whether this key was one of them.
+fn take_over(event: KeyEvent) -> Bool {
+  if event.key is not "Enter" | " " { return false }
+  event.prevent_default()
+  true
 }
 
 fn step_label(pot: Pot) -> Text {

@@ -1,11 +1,13 @@
 import test_tabs { css, in_row }
-import ../steps { condition_of, host_until_tea_is_ready, last_toast, pour, step, tray, wait_until }
+import ../steps {
+  condition_of, host_until_tea_is_ready, last_toast, pour_from, step, tray, wait_until,
+}
 
 with test_tabs
 
 test "a glass goes to a guest, comes back used, and is filled only after a rinse" {
   tab = host_until_tea_is_ready()
-  for color in ["blue", "blue", "blue", "red"] { pour(tab, color) }
+  for color in ["blue", "blue", "blue", "red"] { pour_from(tab, color) }
   wait_until(tab, "16:44")
   expect tab.count(css(".rounds.ready")) == 2
   tab.click("Serve Awa")
@@ -15,7 +17,7 @@ test "a glass goes to a guest, comes back used, and is filled only after a rinse
 
   wait_until(tab, "16:49")
   expect tab.texts(css(".wanted")) == ["1", "2"]
-  pour(tab, "red")
+  pour_from(tab, "red")
   expect last_toast(tab).starts_with("There's no clean glass.") and tray(tab)[0] == "Rinse"
   expect condition_of(tab, "red").starts_with("2 glasses")
 
@@ -23,7 +25,7 @@ test "a glass goes to a guest, comes back used, and is filled only after a rinse
   tab.click("Glass 1")
   expect tray(tab)[0] == "Rinsing…"
   wait_until(tab, "16:53")
-  pour(tab, "red")
+  pour_from(tab, "red")
   expect tray(tab)[0] == "first round" and condition_of(tab, "red").starts_with("1 glass of")
 }
 
@@ -33,12 +35,12 @@ test "a second round is refused by someone who hasn't had a first, and can be po
   tab.click(step("blue"))
   wait_until(tab, "16:48")
   tab.click("Sweeten")
-  pour(tab, "blue")
+  pour_from(tab, "blue")
   tab.click("Serve Awa")
   expect last_toast(tab) == "Awa is due a first round, and there's none on the tray."
 
   // The glass in hand is the one that's offered, though there's now a right one on the tray.
-  pour(tab, "red")
+  pour_from(tab, "red")
   tab.click("Glass 1")
   tab.click("Serve Awa")
   expect last_toast(tab).starts_with("That isn't their next round.")
@@ -49,7 +51,7 @@ test "a second round is refused by someone who hasn't had a first, and can be po
 
 test "a double click on a guest serves one glass" {
   tab = host_until_tea_is_ready()
-  for _ in 0..2 { pour(tab, "blue") }
+  for _ in 0..2 { pour_from(tab, "blue") }
   tab.double_click("Serve Awa")
   expect tray(tab) == ["With a guest", "first round", "Clean", "Clean"]
 }

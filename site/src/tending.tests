@@ -1,0 +1,81 @@
+import test_tabs { css, wait }
+import ./steps {
+  condition_of, host_until_tea_is_ready, last_toast, patience, pour_from, step, tray,
+}
+
+with test_tabs
+
+test "the foam depends on when the button is let go" {
+  (held, foam, depth) =
+    each((350ms, "no foam", "6"), (700ms, "thin foam", "13"), (1150ms, "thick foam", "24"))
+  tab = host_until_tea_is_ready()
+  tab.hover(step("blue"))
+  tab.pointer_down()
+  wait(held)
+  expect tab.texts(css(".close-up")) == [foam]
+  tab.pointer_up()
+  expect tab.texts(css(".tray small")) == ["{foam}, hot 25 min"]
+  expect tab.attribute(css(".tray .foam"), "height") == depth
+}
+
+test "thick foam earns ten minutes, which Awa's one conversation doubles" {
+  tab = host_until_tea_is_ready()
+  pour_from(tab, "blue")
+  expect patience(tab, "Awa") == "38 min"
+  tab.click("Serve Awa")
+  expect patience(tab, "Awa") == "58 min"
+}
+
+test "holding on too long splashes, and pours just one glass" {
+  tab = host_until_tea_is_ready()
+  pour_from(tab, "blue", held: 4s)
+  expect last_toast(tab).starts_with("Too high!") and tab.has_text(css(".tray small"), "no foam")
+  expect tray(tab) == ["first round", "Clean", "Clean", "Clean"]
+}
+
+test "two taps pour as well as a hold does" {
+  tab = host_until_tea_is_ready()
+  tab.click(step("blue"))
+  wait(1150ms)
+  tab.click(step("red"))
+  tab.click(step("blue"))
+  expect tab.texts(css(".tray small")) == ["thick foam, hot 25 min"]
+  expect condition_of(tab, "red").starts_with("3 glasses")
+}
+
+test "letting go of the last glass doesn't start the next brew" {
+  tab = host_until_tea_is_ready()
+  for _ in 0..3 { pour_from(tab, "blue") }
+  expect tab.texts(step("blue")) == ["Brew second round"]
+}
+
+test "a key that's held on the button pours one glass, however it repeats" {
+  key = each("space", "enter")
+  tab = host_until_tea_is_ready()
+  tab.focus(step("blue"))
+  tab.key_down(key)
+  for _ in 0..5 {
+    wait(230ms)
+    tab.key_repeat(key)
+  }
+
+  tab.key_up(key)
+  expect tab.texts(css(".tray small")) == ["thick foam, hot 25 min"]
+  expect tab.count(css(".close-up")) == 0
+}
+
+test "a pour that's interrupted loses no tea" {
+  tab = host_until_tea_is_ready()
+  if each(true, false) {
+    tab.finger_down(step("blue"), 20.0, 20.0)
+    wait(500ms)
+    tab.cancel_touch()
+  } else {
+    tab.click(step("blue"))
+    tab.click("Seat Fatou")
+  }
+
+  wait(3s)
+  expect condition_of(tab, "blue").starts_with("3 glasses") and tray(tab)[0] == "Clean"
+  expect tab.count(css(".close-up")) == 0
+}
