@@ -2,7 +2,7 @@
 .mat {
   position: relative;
   display: grid;
-  grid-template-columns: minmax(0, 49rem) minmax(0, 27rem);
+  grid-template: "hearth hint" 1fr "hearth tray" / minmax(0, 49rem) minmax(0, 27rem);
   justify-content: center;
   align-items: end;
   gap: 0.5rem 1.5rem;
@@ -12,4 +12,5 @@
     repeating-conic-gradient(from 45deg, #283062 0 25%, var(--indigo) 0 50%) 0 0 / 2rem 2rem;
 }
 
+.hearth { grid-area: hearth }
 .pots { display: grid; grid-template-columns: repeat(3, minmax(0, 1fr)); gap: 0.6rem }

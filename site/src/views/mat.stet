@@ -1,12 +1,14 @@
 // The host's mat, in the foreground, where the tea is made.
 import ../hosting
+import ./hint { Hint }
 import ./pots { PotCard }
 import ./stove { Stove }
 import ./tray { Tray }
 
 pub view Mat() {
   <section class="mat" aria-label="Your mat">
-    <div>
+    <Hint/>
+    <div class="hearth">
       <Stove/>
       <div class="pots">
         for index, pot in hosting.tea_set.pots key index { <PotCard index={index} pot={pot}/> }

@@ -1,4 +1,4 @@
-.tray { --glass-height: 5.8rem; position: relative; display: grid; grid-template-columns: repeat(4, minmax(0, 1fr)); padding-inline: 1rem }
+.tray { --glass-height: 5.8rem; grid-area: tray; position: relative; display: grid; grid-template-columns: repeat(4, minmax(0, 1fr)); padding-inline: 1rem }
 
 .tray::before {
   content: "";
