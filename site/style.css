@@ -25,6 +25,11 @@ html, main { color: var(--ink); background: var(--indigo) }
 
 .game { display: flex; flex-direction: column; min-height: 100dvh; user-select: none }
 
+/* Toasts go in the sky, and never take a click that was meant for the courtyard. */
+.toasts { --toasts-inset: 3.4rem 0.6rem auto auto; pointer-events: none }
+.toast { pointer-events: none }
+.toast button { pointer-events: auto }
+
 @keyframes appear { from { opacity: 0; scale: 0.85 } }
 @keyframes nod { from { rotate: -2.5deg } to { rotate: 2.5deg } }
 @keyframes sip { 40%, 60% { transform: translate(-8px, -11px) } }

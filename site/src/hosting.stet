@@ -1,9 +1,11 @@
 // The afternoon that's being hosted, the clock that drives it, and what's in the host's hand.
 import widgets/toasts
+import ./announcing { announce }
 import ./rules/afternoon { Move }
 import ./rules/days { Day }
 import ./rules/guest { Guest, Seat }
 import ./rules/neighbors { Neighbor }
+import ./rules/news { news_between }
 import ./rules/refusal { Refusal }
 import ./rules/tea_set { GlassIndex }
 
@@ -26,7 +28,9 @@ task run_clock {
 
   loop {
     await sleep(2s)
+    before = @afternoon
     @afternoon.pass_minute()
+    for news in news_between(before, @afternoon) { announce(news) }
   }
 }
 

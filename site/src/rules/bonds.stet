@@ -15,6 +15,8 @@ pub fn Pair.new(a: Neighbor, b: Neighbor, topic: Topic) -> Pair {
   if Int(a) < Int(b) { Pair { one: a, other: b, topic } } else { Pair { one: b, other: a, topic } }
 }
 
+pub fn Pair.names(self) -> Text { "{@one.label} and {@other.label}" }
+
 pub fn Pair.partner_of(self, who: Neighbor) -> Neighbor? {
   if who == @one { return @other }
   if who == @other { return @one }

@@ -8,6 +8,7 @@ import ../rules/bonds { Pair, minutes_to_friendship }
 import ../rules/gathering { seats_per_bench }
 import ../rules/guest { Guest, Seat, all_seats }
 import ../rules/neighbors { Neighbor, common_topic }
+import ./chatter { Chatter }
 import ./visitor { Figure, NameTag, Rounds }
 
 // The light starts to change this many minutes before sunset.
@@ -45,7 +46,10 @@ view Bench(label: Str, seats: [Seat]) {
         if hosting.gathering.guest_in(seat) is some(guest) {
           <Sitter key={guest.who} guest={guest}/>
         }
-        if hosting.gathering.talk_after(seat) is some(pair) { <Conversation pair={pair}/> }
+        if hosting.gathering.talk_after(seat) is some(pair) {
+          <Conversation pair={pair}/>
+          <Chatter seat={seat} topic={pair.topic}/>
+        }
         if hosting.hand is :guest(who) { <SeatChoice who={who} seat={seat}/> }
       </div>
     }
@@ -83,11 +87,7 @@ view Conversation(pair: Pair) {
     </svg>
     <TopicBadge topic={pair.topic}/>
     if hosting.gathering.bonds.are_friends(pair) {
-      <span
-        class="heart"
-        role="img"
-        aria-label="{pair.one.label} and {pair.other.label} are friends"
-      >
+      <span class="heart" role="img" aria-label="{pair.names()} are friends">
         <Icon name={icons.heart}/>
       </span>
     }

@@ -57,3 +57,11 @@ test "the ring closes over half an hour of talk, and the friendship is counted" 
   expect tab.name_of(css(".heart")) == "Awa and Ousmane are friends"
   expect tab.is_visible("1 friendship")
 }
+
+test "what's overheard comes from a pair who are talking, and is about their topic" {
+  tab = host("A quiet Tuesday")
+  seat(tab, "Ousmane", 6)
+  expect tab.count(css(".remark")) == 0
+  seat(tab, "Awa", 7)
+  expect tab.texts(css("[data-seat='6'] .remark")) == ["The wind will turn by Thursday."]
+}
