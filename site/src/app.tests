@@ -1,8 +1,53 @@
-import test_tabs { css, open_tab }
+import test_tabs { BrowserTab, css, in_row, open_tab, wait }
+import ./art/kitchen { enamel_of }
+import ./rules/advice { advise }
+import ./rules/afternoon { Move, clock_time }
+import ./rules/days { Day }
+import ./steps { host, pour_from, step, wait_until }
 
 with test_tabs
 
 test "the page opens on the courtyard" {
   tab = open_tab("/")
   expect tab.texts(css("h1")) == ["Three Glasses Each"] and tab.count(css(".sun")) == 1
+}
+
+fn act_out(tab: BrowserTab, move: Move) {
+  match move {
+    :seat(who, seat) => {
+      tab.click(css("#tag-{who.name}"))
+      tab.click("Seat {seat + 1}")
+    }
+    :serve(_, who) => tab.click("Serve {who.label}")
+    :chore(:brew(pot) | :sweeten(pot)) => tab.click(step(enamel_of(pot).name))
+    :chore(:pour(pot, _)) => pour_from(tab, enamel_of(pot).name)
+    :chore(:tip_out(pot)) => tab.click(in_row(enamel_of(pot).label, "Tip out"))
+    :chore(:change_leaves(pot)) => tab.click(in_row(enamel_of(pot).label, "New leaves"))
+    :chore(:rinse(glass)) => tab.click("Glass {glass + 1}")
+  }
+}
+
+// Makes one advised move a minute on the page, keeping a copy of the afternoon to get advice from.
+fn play_along(tab: BrowserTab, day: Day, minutes: Int) {
+  var afternoon = day.begin()
+  for _ in 0..minutes {
+    if advise(afternoon) is some(move) {
+      act_out(tab, move)
+      afternoon.make(move)
+    }
+
+    afternoon.pass_minute()
+    if afternoon.is_over() or not afternoon.needs_more_tea() { return }
+    wait_until(tab, clock_time(afternoon.now))
+  }
+}
+
+test "a whole Friday can be won with the page's controls, and the last talk is hurried along" {
+  set_time_limit(3m)
+  tab = host("Friday after prayers")
+  tab.set_frame_rate(20)
+  play_along(tab, :friday, 180)
+  wait(15s)
+  expect tab.texts(css("h1")) == ["Three glasses each. That's teranga."]
+  expect tab.count(css(".stayed")) == 10 and tab.texts(css("#others p")) == ["Nobody."]
 }

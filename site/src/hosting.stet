@@ -27,7 +27,8 @@ task run_clock {
   run while @is_ticking
 
   loop {
-    await sleep(2s)
+    // Once the last glass is served, the talk that remains is hurried along.
+    await sleep(if @afternoon.needs_more_tea() { 2s } else { 250ms })
     before = @afternoon
     @afternoon.pass_minute()
     for news in news_between(before, @afternoon) { announce(news) }
@@ -39,6 +40,8 @@ pub fn begin(chosen: Day) {
   @afternoon = chosen.begin(seed: Random.below(1_000_000))
   @hand = :empty
 }
+
+pub fn leave() { @day = none }
 
 // Makes a move and empties the hand, or else says why it can't be made.
 pub fn attempt(move: Move) {

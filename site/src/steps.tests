@@ -13,9 +13,9 @@ pub fn host(day: Str) -> BrowserTab {
 pub fn time(tab: BrowserTab) -> Text { tab.texts(role(:timer)).join("") }
 
 pub fn wait_until(tab: BrowserTab, wanted: Str) {
-  for _ in 0..500 {
+  for _ in 0..1000 {
     if time(tab) == wanted { return }
-    wait(1s)
+    wait(500ms)
   }
 
   panic("the clock never showed {wanted}")

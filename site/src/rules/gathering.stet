@@ -32,6 +32,10 @@ pub fn Gathering.guest_in(self, seat: Seat) -> Guest? {
 
 pub fn Gathering.at_gate(self) -> List<Guest> { @guests.filter(guest => guest.place is :gate) }
 
+pub fn Gathering.finished(self) -> List<Guest> {
+  @guests.filter(guest => guest.has_had_all_three())
+}
+
 // The conversation between this seat and the next one to its right, if there is one.
 pub fn Gathering.talk_after(self, seat: Int) -> Pair? {
   (left, right) = (try Seat.of(seat), try Seat.of(seat + 1))

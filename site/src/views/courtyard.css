@@ -37,7 +37,7 @@
   background: linear-gradient(90deg, #0000 3%, #4f2f1f 0 5.5%, #0000 0 48.75%, #4f2f1f 0 51.25%, #0000 0 94.5%, #4f2f1f 0 97%, #0000 0);
 }
 
-.seat { position: relative; display: grid; align-items: end; height: calc(var(--figure-width) * 1.7 + 6.6rem) }
+.seat { position: relative; display: grid; align-items: end; height: calc(var(--figure-width) * 1.7 + 6.9rem) }
 
 .conversation {
   position: absolute;

@@ -5,7 +5,7 @@ import ../rules/afternoon { clock_time, sunset }
 import ../rules/days { Day }
 
 pub view TopBar(day: Day) {
-  live finished = hosting.gathering.guests.count(guest => guest.has_had_all_three())
+  live finished = hosting.gathering.finished().size
   live friendships = hosting.gathering.bonds.friendships().size
 
   <header>
