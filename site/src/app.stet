@@ -2,14 +2,16 @@
 import widgets/toasts
 import widgets/tooltips
 import ./hosting
+import ./keys
 import ./views/courtyard { Courtyard }
 import ./views/ending { Ending }
 import ./views/mat { Mat }
+import ./views/pause { PauseDialog }
 import ./views/top_bar { TopBar }
 import ./views/welcome { Welcome }
 
 view Page() {
-  <main class="light" on.keydown.escape={hosting.put_down()}>
+  <main class="light" on.keydown={keys.key_down(event)} on.keyup={keys.key_up(event)}>
     if hosting.day is some(day) and hosting.afternoon.is_over() {
       <Ending day={day}/>
     } else if hosting.day is some(day) {
@@ -18,6 +20,7 @@ view Page() {
         <Courtyard/>
         <Mat/>
       </div>
+      if hosting.is_paused { <PauseDialog/> }
     } else {
       <Welcome/>
     }

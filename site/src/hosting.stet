@@ -8,6 +8,7 @@ import ./rules/neighbors { Neighbor }
 import ./rules/news { news_between }
 import ./rules/refusal { Refusal }
 import ./rules/tea_set { GlassIndex }
+import ./saved
 
 pub type Hand = empty | guest(Neighbor) | glass(GlassIndex)
 
@@ -15,23 +16,33 @@ pub type Hand = empty | guest(Neighbor) | glass(GlassIndex)
 pub var day: Day? = none
 pub var afternoon = Day.tuesday.begin()
 pub var hand = Hand.empty
+pub var is_paused = false
 
 pub live gathering = @afternoon.gathering
 pub live tea_set = @afternoon.tea_set
 pub live is_under_way = @day is not none and not @afternoon.is_over()
 
 // Time stands still while something is picked up, so it can't leave or go cold in the host's hand.
-pub live is_ticking = @is_under_way and @hand is :empty
+pub live is_ticking = @is_under_way and not @is_paused and @hand is :empty
 
 task run_clock {
   run while @is_ticking
 
   loop {
     // Once the last glass is served, the talk that remains is hurried along.
-    await sleep(if @afternoon.needs_more_tea() { 2s } else { 250ms })
+    await sleep(if @afternoon.needs_more_tea() { saved.pace.minute } else { 250ms })
     before = @afternoon
     @afternoon.pass_minute()
     for news in news_between(before, @afternoon) { announce(news) }
+  }
+}
+
+task pause_when_hidden {
+  run while @is_under_way
+
+  loop {
+    await Window.wait_for(["visibilitychange"])
+    if not Window.is_visible() { pause() }
   }
 }
 
@@ -41,7 +52,14 @@ pub fn begin(chosen: Day) {
   @hand = :empty
 }
 
-pub fn leave() { @day = none }
+pub fn leave() {
+  @day = none
+  @is_paused = false
+}
+
+pub fn pause() { @is_paused = true }
+
+pub fn resume() { @is_paused = false }
 
 // Makes a move and empties the hand, or else says why it can't be made.
 pub fn attempt(move: Move) {

@@ -5,8 +5,7 @@ import ./hosting
 import ./rules/pouring { foam_from, full_reach, splash_from }
 import ./rules/refusal { Refusal }
 import ./rules/tea_set { PotIndex }
-
-const milliseconds_to_full_reach = 1500.0
+import ./saved
 
 // Letting go below this height counts as a tap. The hand then rises until a second tap, so that
 // nobody has to hold a button down.
@@ -43,6 +42,7 @@ fn start_pour(index: PotIndex) {
 
 fn finish_pour() {
   finished = @pour.take() else return
+  if not hosting.is_ticking { return }
   if finished.height >= splash_from { toasts.show("Too high! It splashed, and the foam was lost.") }
   hosting.attempt(:chore(:pour(finished.pot, foam_from(finished.height))))
 }
@@ -54,7 +54,7 @@ action raise_hand() {
   while @pour is not none {
     elapsed = await Window.next_frame() - started
     if not hosting.is_ticking { return cancel_pour() }
-    height = (F64(full_reach) * elapsed / milliseconds_to_full_reach).to_int_clamped(0, full_reach)
+    height = (F64(full_reach) * elapsed / F64(saved.pace.pour.ms())).to_int_clamped(0, full_reach)
     if edit @pour is some(pour) { pour.height = height }
     if height == full_reach { finish_pour() }
   }

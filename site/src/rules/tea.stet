@@ -1,7 +1,7 @@
 // The three rounds of attaya, and what makes a glass of it good.
 
 pub const hot_minutes = 25
-const stewing_penalty = 4
+pub const stewing_penalty = 4
 
 pub table Round | number: Int | wolof: Str | taste: Str           | brew_minutes: Int {
   first         | 1           | "Lëwël"    | "strong and bitter"  | 10

@@ -1,5 +1,6 @@
 // The host's mat, in the foreground, where the tea is made.
 import ../hosting
+import ../saved
 import ./hint { Hint }
 import ./pots { PotCard }
 import ./stove { Stove }
@@ -7,7 +8,7 @@ import ./tray { Tray }
 
 pub view Mat() {
   <section class="mat" aria-label="Your mat">
-    <Hint/>
+    if saved.shows_hints { <Hint/> }
     <div class="hearth">
       <Stove/>
       <div class="pots">

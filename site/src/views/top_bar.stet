@@ -20,5 +20,8 @@ pub view TopBar(day: Day) {
       <li><Icon name={icons.glass_water}/>"{@finished} of {day.guest_count} had all three"</li>
       <li><Icon name={icons.heart}/>{@friendships.with_noun("friendship", "friendships")}</li>
     </ul>
+    <button class="small" aria-label="Pause and help" on.click={hosting.pause()}>
+      <Icon name={icons.pause}/><span class="wide-only">"Pause and help"</span>
+    </button>
   </header>
 }

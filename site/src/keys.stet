@@ -1,0 +1,39 @@
+// The keyboard's shortcuts. A pot's key is held and let go, just as its button is.
+import widgets/shortcuts { Command }
+import ./hosting
+import ./rules/tea_set { PotIndex }
+import ./tending
+
+pub type Shortcut = tend(PotIndex) | rinse | pause | put_down
+
+pub live commands: List<Command<Shortcut>> = [
+  Command { id: Shortcut.tend(0), label: "Blue pot's next step", keys: "1" },
+  Command { id: Shortcut.tend(1), label: "Red pot's next step", keys: "2" },
+  Command { id: Shortcut.tend(2), label: "Green pot's next step", keys: "3" },
+  Command { id: Shortcut.rinse, label: "Rinse a used glass", keys: "r" },
+  Command { id: Shortcut.pause, label: "Pause", keys: "p" },
+  Command { id: Shortcut.put_down, label: "Cancel a choice", keys: "escape" },
+]
+
+var listener = shortcuts.Listener()
+
+// The pot that each physical key is holding.
+var held = Map<Text, PotIndex>()
+
+pub fn key_down(event: KeyEvent) {
+  if event.repeat or not hosting.is_under_way or hosting.is_paused { return }
+  shortcut = @listener.press(event, @commands) else return
+  match shortcut {
+    :tend(pot) => {
+      @held[event.code] = pot
+      tending.press(pot)
+    }
+    :rinse => if hosting.tea_set.used_glass() is some(glass) { hosting.choose_glass(glass) }
+    :pause => hosting.pause()
+    :put_down => hosting.put_down()
+  }
+}
+
+pub fn key_up(event: KeyEvent) {
+  if @held.swap_remove(event.code) is some(pot) { tending.release(pot) }
+}

@@ -1,0 +1,57 @@
+import test_tabs { css, role, wait }
+import ../steps { condition_of, host, host_until_tea_is_ready, step, time }
+
+with test_tabs
+
+test "nothing happens while it's paused, by the button, the key or a hidden tab" {
+  tab = host("A quiet Tuesday")
+  match each(0..3) {
+    0 => tab.click("Pause and help")
+    1 => tab.press("p")
+    else => {
+      tab.hide()
+      wait(1m)
+      tab.show()
+    }
+  }
+
+  tab.press("1")
+  wait(1m)
+  tab.click("Carry on")
+  expect time(tab) == "16:30" and tab.texts(step("blue")) == ["Brew first round"]
+  wait(3s)
+  expect time(tab) == "16:31"
+}
+
+test "pausing in the middle of a pour calls the pour off" {
+  tab = host_until_tea_is_ready()
+  tab.key_down("1")
+  wait(500ms)
+  tab.press("p")
+  tab.key_up("1")
+  wait(3s)
+  tab.press("escape")
+  wait(3s)
+  expect condition_of(tab, "blue").starts_with("3 glasses") and tab.count(role(:dialog)) == 0
+}
+
+test "the pace and the advice are as they were left, even after a reload" {
+  tab = host("A quiet Tuesday")
+  expect tab.count(css(".hint")) == 1
+  for label in ["Pause and help", "Slow", "Your aunt's advice"] { tab.click(label) }
+  tab.reload()
+  tab.click("A quiet Tuesday")
+  wait(36s)
+  expect time(tab) == "16:40" and tab.count(css(".hint")) == 0
+}
+
+test "an abandoned afternoon leaves nothing behind in the next" {
+  tab = host_until_tea_is_ready()
+  for label in ["Seat Fatou", "Pause and help", "Abandon this afternoon", "Wrestling Sunday"] {
+    tab.click(label)
+  }
+
+  wait(3s)
+  expect time(tab) == "15:31" and tab.texts(css(".name")) == ["Lamine", "Ndèye"]
+  expect tab.texts(step("blue")) == ["Brew first round"]
+}
