@@ -7,6 +7,7 @@ import ./rules/guest { Guest, Seat }
 import ./rules/neighbors { Neighbor }
 import ./rules/news { news_between }
 import ./rules/refusal { Refusal }
+import ./rules/score { score_of }
 import ./rules/tea_set { GlassIndex }
 import ./saved
 
@@ -20,6 +21,7 @@ pub var is_paused = false
 
 pub live gathering = @afternoon.gathering
 pub live tea_set = @afternoon.tea_set
+pub live score = score_of(@gathering)
 pub live is_under_way = @day is not none and not @afternoon.is_over()
 
 // Time stands still while something is picked up, so it can't leave or go cold in the host's hand.
@@ -31,9 +33,17 @@ task run_clock {
   loop {
     // Once the last glass is served, the talk that remains is hurried along.
     await sleep(if @afternoon.needs_more_tea() { saved.pace.minute } else { 250ms })
-    before = @afternoon
-    @afternoon.pass_minute()
+    pass_minute()
+  }
+}
+
+fn pass_minute() {
+  before = @afternoon
+  @afternoon.pass_minute()
+  if not @afternoon.is_over() {
     for news in news_between(before, @afternoon) { announce(news) }
+  } else if @day is some(day) {
+    saved.record(day, @score)
   }
 }
 

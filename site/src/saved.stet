@@ -1,6 +1,8 @@
 // What the browser remembers between visits.
 import json { Json }
 import storage
+import ./rules/days { Day }
+import ./rules/score { Score }
 
 // How long a minute of the afternoon takes, and how long the hand takes to rise in a pour.
 pub table Pace | label: Str | minute: Duration | pour: Duration {
@@ -22,3 +24,12 @@ pub live shows_hints = @settings.value.shows_hints
 pub fn set_pace(chosen: Pace) { @settings.change(it => it.pace = chosen) }
 
 pub fn set_shows_hints(is_on: Bool) { @settings.change(it => it.shows_hints = is_on) }
+
+// These are kept under each day's name.
+live best_scores = storage.slot("best", Map<Text, Score>())
+
+pub fn best_score(day: Day) -> Score? { @best_scores.value.get(day.name) }
+
+pub fn record(day: Day, score: Score) {
+  @best_scores.change(it => if score >= (it.get(day.name) else score) { it[day.name] = score })
+}

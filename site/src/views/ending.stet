@@ -14,13 +14,11 @@ table verdict(percent_served: Int) -> Str {
 }
 
 pub view Ending(day: Day) {
-  live finished = hosting.gathering.finished().size
-  live friendships =
-    hosting.gathering.bonds.friendships().size.with_noun("friendship", "friendships")
+  live score = hosting.score
 
   <div class="ending">
     <header>
-      <h1 tabindex="-1" autofocus>{verdict(100 * @finished / day.guest_count)}</h1>
+      <h1 tabindex="-1" autofocus>{verdict(100 * @score.finished / day.guest_count)}</h1>
       <div class="row">
         <button on.click={save_picture()}><Icon name={icons.download}/>"Save the picture"</button>
         <button on.click={hosting.begin(day)}>"Host it again"</button>
@@ -30,7 +28,7 @@ pub view Ending(day: Day) {
     <div class="frame">
       <Portrait
         gathering={hosting.gathering}
-        title="{day.title}: {@finished} of {day.guest_count} stayed for all three, and {@friendships} began."
+        title="{day.title}: {@score.finished} of {day.guest_count} stayed for all three, and {@score.friendships_in_words()} began."
       />
     </div>
     <Story/>

@@ -5,8 +5,7 @@ import ../rules/afternoon { clock_time, sunset }
 import ../rules/days { Day }
 
 pub view TopBar(day: Day) {
-  live finished = hosting.gathering.finished().size
-  live friendships = hosting.gathering.bonds.friendships().size
+  live score = hosting.score
 
   <header>
     <h1>{day.title}</h1>
@@ -17,8 +16,10 @@ pub view TopBar(day: Day) {
     </p>
     <ul class="tally">
       <li><Icon name={icons.footprints}/>"{hosting.afternoon.expected.size} to come"</li>
-      <li><Icon name={icons.glass_water}/>"{@finished} of {day.guest_count} had all three"</li>
-      <li><Icon name={icons.heart}/>{@friendships.with_noun("friendship", "friendships")}</li>
+      <li>
+        <Icon name={icons.glass_water}/>"{@score.finished} of {day.guest_count} had all three"
+      </li>
+      <li><Icon name={icons.heart}/>{@score.friendships_in_words()}</li>
     </ul>
     <button class="small" aria-label="Pause and help" on.click={hosting.pause()}>
       <Icon name={icons.pause}/><span class="wide-only">"Pause and help"</span>

@@ -18,7 +18,7 @@ hgroup p { margin: 0; color: inherit; font-size: 1.1rem }
 
 .day {
   display: grid;
-  align-content: start;
+  grid-template-rows: auto 1fr auto;
   gap: 0.3rem;
   padding: 1rem 1.1rem;
   border-radius: 0.9rem;
@@ -30,3 +30,4 @@ hgroup p { margin: 0; color: inherit; font-size: 1.1rem }
 .day b { display: flex; justify-content: space-between; align-items: center; font: bold 1.35rem var(--font-heading) }
 .day.suggested { background: var(--gold) }
 .day:hover, .day:focus-visible { outline: 0.2rem solid var(--gold); outline-offset: 0.2rem }
+.best { color: inherit; font-size: 0.9rem; font-weight: bold; opacity: 0.8 }

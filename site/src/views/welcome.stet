@@ -6,6 +6,7 @@ import ../hosting
 import ../rules/days { Day }
 import ../rules/neighbors { Neighbor }
 import ../rules/tea { Round }
+import ../saved
 
 pub view Welcome() {
   <div class="welcome">
@@ -36,6 +37,15 @@ view DayCard(day: Day) {
   >
     <b>{day.title} <Icon name={icons.arrow_right}/></b>
     <span id="about-{day.name}">"{day.guest_count} guests. {day.blurb}"</span>
+    <small class="best">
+      if saved.best_score(day) is some(best) {
+        "Best: {best.finished} of {day.guest_count}, and {best.friendships_in_words()}"
+      } else if day == :tuesday {
+        "Start here"
+      } else {
+        "Not hosted yet"
+      }
+    </small>
   </button>
 }
 
