@@ -1,6 +1,6 @@
 // The afternoon that's being hosted, the clock that drives it, and what's in the host's hand.
 import widgets/toasts
-import ./announcing { announce }
+import ./announcing { acknowledge, announce }
 import ./rules/afternoon { Move }
 import ./rules/days { Day }
 import ./rules/guest { Guest, Seat }
@@ -78,6 +78,7 @@ pub fn attempt(move: Move) {
     return
   }
 
+  acknowledge(move)
   @hand = :empty
 }
 

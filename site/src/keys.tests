@@ -19,7 +19,7 @@ test "one key pours while another starts a brew, and R rinses" {
   ]
 
   tab.press("r")
-  expect tray(tab)[0] == "first round"
+  expect tray(tab)[0] == "First round"
   tab.click("Serve Awa")
   wait(10s)
   tab.press("r")

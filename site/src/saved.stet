@@ -13,17 +13,20 @@ pub table Pace | label: Str | minute: Duration | pour: Duration {
 
 pub Pace is Json
 
-data Settings { pace: Pace = :steady, shows_hints: Bool = true }
+data Settings { pace: Pace = :steady, shows_hints: Bool = true, has_sound: Bool = true }
 Settings is Json
 
 live settings = storage.slot("settings", Settings {})
 
 pub live pace = @settings.value.pace
 pub live shows_hints = @settings.value.shows_hints
+pub live has_sound = @settings.value.has_sound
 
 pub fn set_pace(chosen: Pace) { @settings.change(it => it.pace = chosen) }
 
 pub fn set_shows_hints(is_on: Bool) { @settings.change(it => it.shows_hints = is_on) }
+
+pub fn set_has_sound(is_on: Bool) { @settings.change(it => it.has_sound = is_on) }
 
 // These are kept under each day's name.
 live best_scores = storage.slot("best", Map<Text, Score>())

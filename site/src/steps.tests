@@ -5,6 +5,9 @@ pub fn host(day: Str) -> BrowserTab {
   tab = open_tab("/")
   tab.click(day)
 
+  // Sound needs Chromium, where a test is much slower.
+  tab.click("Turn the sound off")
+
   // From here on, every wait ends safely between two ticks of the clock.
   wait(300ms)
   tab

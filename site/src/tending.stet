@@ -6,10 +6,13 @@ import ./rules/pouring { foam_from, full_reach, splash_from }
 import ./rules/refusal { Refusal }
 import ./rules/tea_set { PotIndex }
 import ./saved
+import ./sound
 
 // Letting go below this height counts as a tap. The hand then rises until a second tap, so that
 // nobody has to hold a button down.
 const tap_height = 16
+
+const height_between_drips = 5
 
 pub data Pour { pot: PotIndex, height: Int = 0 }
 
@@ -55,7 +58,13 @@ action raise_hand() {
     elapsed = await Window.next_frame() - started
     if not hosting.is_ticking { return cancel_pour() }
     height = (F64(full_reach) * elapsed / F64(saved.pace.pour.ms())).to_int_clamped(0, full_reach)
-    if edit @pour is some(pour) { pour.height = height }
-    if height == full_reach { finish_pour() }
+    raise_to(height)
   }
+}
+
+fn raise_to(height: Int) {
+  earlier = @pour else return
+  if height / height_between_drips > earlier.height / height_between_drips { sound.trickle(height) }
+  @pour = Pour { ..earlier, height }
+  if height == full_reach { finish_pour() }
 }

@@ -30,7 +30,7 @@ test "holding on too long splashes, and pours just one glass" {
   tab = host_until_tea_is_ready()
   pour_from(tab, "blue", held: 4s)
   expect last_toast(tab).starts_with("Too high!") and tab.has_text(css(".tray small"), "no foam")
-  expect tray(tab) == ["first round", "Clean", "Clean", "Clean"]
+  expect tray(tab) == ["First round", "Clean", "Clean", "Clean"]
 }
 
 test "two taps pour as well as a hold does" {

@@ -3,10 +3,10 @@
 pub const hot_minutes = 25
 pub const stewing_penalty = 4
 
-pub table Round | number: Int | wolof: Str | taste: Str           | brew_minutes: Int {
-  first         | 1           | "Lëwël"    | "strong and bitter"  | 10
-  second        | 2           | "Ñaareel"  | "sweet, with mint"   | 8
-  third         | 3           | "Ñetteel"  | "light and sweetest" | 7
+pub table Round | number: Int | label: Str     | wolof: Str | taste: Str           | brew_minutes: Int {
+  first         | 1           | "First round"  | "Lëwël"    | "strong and bitter"  | 10
+  second        | 2           | "Second round" | "Ñaareel"  | "sweet, with mint"   | 8
+  third         | 3           | "Third round"  | "Ñetteel"  | "light and sweetest" | 7
 }
 
 // The round that comes once `count` of them are over.

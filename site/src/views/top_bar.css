@@ -5,3 +5,4 @@ p, li { display: flex; align-items: center; gap: 0.4em; margin: 0; white-space: 
 b { font-size: 1.2rem; font-variant-numeric: tabular-nums }
 .aside { opacity: 0.75; font-size: 0.9rem }
 .tally { display: flex; gap: 1.5em; margin: 0 0 0 auto; padding: 0 }
+.controls { display: flex; gap: 0.4rem }

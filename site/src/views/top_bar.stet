@@ -3,6 +3,7 @@ import icons { Icon }
 import ../hosting
 import ../rules/afternoon { clock_time, sunset }
 import ../rules/days { Day }
+import ../saved
 
 pub view TopBar(day: Day) {
   live score = hosting.score
@@ -21,8 +22,17 @@ pub view TopBar(day: Day) {
       </li>
       <li><Icon name={icons.heart}/>{@score.friendships_in_words()}</li>
     </ul>
-    <button class="small" aria-label="Pause and help" on.click={hosting.pause()}>
-      <Icon name={icons.pause}/><span class="wide-only">"Pause and help"</span>
-    </button>
+    <div class="controls">
+      <button
+        class="small"
+        aria-label={if saved.has_sound { "Turn the sound off" } else { "Turn the sound on" }}
+        on.click={saved.set_has_sound(not saved.has_sound)}
+      >
+        <Icon name={if saved.has_sound { icons.volume_2 } else { icons.volume_x }}/>
+      </button>
+      <button class="small" aria-label="Pause and help" on.click={hosting.pause()}>
+        <Icon name={icons.pause}/><span class="wide-only">"Pause and help"</span>
+      </button>
+    </div>
   </header>
 }

@@ -19,7 +19,6 @@ svg { width: auto; height: var(--glass-height); overflow: visible; transition: t
 .glass:not(.idle):hover svg { translate: 0 -0.2rem }
 .glass.picked svg { translate: 0 -0.6rem; filter: drop-shadow(0 0 0.4rem var(--gold)) }
 .caption { display: grid; align-content: start; justify-items: center; height: 3.2em; font-size: 0.9rem; line-height: 1.15; text-align: center }
-.caption b::first-letter { text-transform: uppercase }
 .caption small { max-width: 6em; color: inherit; opacity: 0.85 }
 .used b { padding: 0.45em 0.9em; border-radius: 0.6rem; color: var(--ink); background: var(--gold) }
 .pour-away { position: absolute; z-index: 1; bottom: -0.3rem; left: 50%; translate: -50%; white-space: nowrap }

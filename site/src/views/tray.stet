@@ -53,7 +53,7 @@ view Caption(glass: Glass) {
   match glass.state {
     :clean => <b>"Clean"</b>
     :full(tea) => {
-      <b>"{tea.round.name} round "</b>
+      <b>"{tea.round.label} "</b>
       <small>"{tea.foam.label}, hot {tea.hot_for} min"</small>
     }
     :with_guest(_) => <b>"With a guest"</b>

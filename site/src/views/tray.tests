@@ -11,7 +11,7 @@ test "a glass goes to a guest, comes back used, and is filled only after a rinse
   wait_until(tab, "16:44")
   expect tab.count(css(".rounds.ready")) == 2
   tab.click("Serve Awa")
-  expect tray(tab) == ["With a guest", "first round", "first round", "first round"]
+  expect tray(tab) == ["With a guest", "First round", "First round", "First round"]
   expect tab.name_of(css("#rounds-awa")) == "Has had 1 of 3"
     and tab.count(css(".rounds.ready")) == 1
 
@@ -26,7 +26,7 @@ test "a glass goes to a guest, comes back used, and is filled only after a rinse
   expect tray(tab)[0] == "Rinsing…"
   wait_until(tab, "16:53")
   pour_from(tab, "red")
-  expect tray(tab)[0] == "first round" and condition_of(tab, "red").starts_with("1 glass of")
+  expect tray(tab)[0] == "First round" and condition_of(tab, "red").starts_with("1 glass of")
 }
 
 test "a second round is refused by someone who hasn't had a first, and can be poured away" {
@@ -46,12 +46,12 @@ test "a second round is refused by someone who hasn't had a first, and can be po
   expect last_toast(tab).starts_with("That isn't their next round.")
   expect tab.name_of(css("#rounds-awa")) == "Has had 0 of 3"
   tab.click("Pour away")
-  expect tray(tab) == ["Rinsing…", "first round", "Clean", "Clean"]
+  expect tray(tab) == ["Rinsing…", "First round", "Clean", "Clean"]
 }
 
 test "a double click on a guest serves one glass" {
   tab = host_until_tea_is_ready()
   for _ in 0..2 { pour_from(tab, "blue") }
   tab.double_click("Serve Awa")
-  expect tray(tab) == ["With a guest", "first round", "Clean", "Clean"]
+  expect tray(tab) == ["With a guest", "First round", "Clean", "Clean"]
 }
