@@ -38,3 +38,10 @@ html, main { color: var(--ink); background: var(--indigo) }
   .head { transform-origin: 0 20px; animation: nod 2.2s ease-in-out infinite alternate }
   .raised-arm { animation: sip 3.4s ease-in-out infinite }
 }
+
+@media (orientation: portrait), (max-width: 780px) {
+  /* On a phone the benches are stacked, and the game is laid out on 30 by 68 rem. */
+  :root { font-size: clamp(10.5px, min(3.33vw, 1.47svh), 24px) }
+  .toasts { --toasts-inset: 0.2rem 0.3rem auto 0.3rem }
+  .toast ~ .toast { display: none }
+}

@@ -1,4 +1,4 @@
-import test_tabs { BrowserTab, css, in_row, open_tab, wait }
+import test_tabs { BrowserTab, css, in_row, open_blank_tab, open_tab, wait }
 import ./art/kitchen { enamel_of }
 import ./rules/advice { advise }
 import ./rules/afternoon { Move, clock_time }
@@ -50,4 +50,25 @@ test "a whole Friday can be won with the page's controls, and the last talk is h
   wait(15s)
   expect tab.texts(css("h1")) == ["Three glasses each. That's teranga."]
   expect tab.count(css(".stayed")) == 10 and tab.texts(css("#others p")) == ["Nobody."]
+}
+
+test "the whole game is in view on a laptop, a tablet and a phone" {
+  (width, height) = each((1280, 800), (1366, 650), (820, 1100), (390, 800))
+  tab = host("Friday after prayers")
+  tab.resize(width, height)
+  mat = tab.bounding_box(css(".mat"))
+  expect mat.y + mat.height <= F64(height) + 1.0
+  expect not tab.overflows_horizontally(css("html"))
+}
+
+test "a finger can seat a guest, and one tap on a pot takes just one step" {
+  tab = open_blank_tab()
+  tab.add_touch_screen()
+  tab.resize(390, 800)
+  tab.visit("/")
+  for target in ["A quiet Tuesday", "Seat Awa", "Seat 6", step("red")] { tab.tap(target) }
+  expect tab.is_visible("Move Awa") and tab.texts(step("red")) == ["Brewing…"]
+  wait(21s)
+  tab.tap(step("red"))
+  expect tab.texts(step("red")) == ["Hold to pour"]
 }

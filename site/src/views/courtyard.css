@@ -22,8 +22,10 @@
 .handle { cursor: pointer }
 
 /* A crowd at the gate stands further back, so that every tag can be read. */
-.gateway:has(.newcomer:nth-child(3)) .newcomer { zoom: 0.87 }
-.gateway:has(.newcomer:nth-child(4)) .newcomer { zoom: 0.66 }
+@media (orientation: landscape) and (min-width: 781px) {
+  .gateway:has(.newcomer:nth-child(3)) .newcomer { zoom: 0.87 }
+  .gateway:has(.newcomer:nth-child(4)) .newcomer { zoom: 0.66 }
+}
 
 .bench { position: relative; display: grid; grid-template-columns: repeat(4, minmax(0, 1fr)) }
 
@@ -76,3 +78,13 @@
 .forecast { display: grid; justify-items: center; min-width: 80%; margin-top: 0.2rem; padding: 0.2rem; border-radius: 0.6rem; background: var(--paper); font-size: 0.9rem; line-height: 1.25 }
 .sociable .forecast { background: var(--gold) }
 .topics { display: flex; gap: 0.15em; align-items: center; height: 1.5em }
+
+@media (orientation: portrait), (max-width: 780px) {
+  .courtyard { --figure-width: 4.1rem; grid-template: "gate" minmax(10.4rem, 1fr) "left" "right" / minmax(0, 34rem); padding-bottom: 0.4rem }
+  .backdrop { bottom: 24.6rem; width: 32rem }
+  .gateway { --figure-width: 3.3rem; margin-bottom: 0.2rem }
+  .newcomer { flex-direction: column-reverse; gap: 0.6rem }
+  .seat { height: calc(var(--figure-width) * 1.7 + 6.1rem) }
+  .conversation { font-size: 0.9rem }
+  .seat-choice { inset-block: 0.1rem -0.1rem }
+}

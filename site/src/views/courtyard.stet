@@ -30,7 +30,7 @@ view Gateway() {
     for guest in hosting.gathering.at_gate() key guest.who {
       <div class="newcomer" data-guest={guest.who.label}>
         // The tag's button does the same for someone on a keyboard.
-        <div class="handle" on.click={hosting.pick_up(:guest(guest.who))}>
+        <div class="handle" role="presentation" on.click={hosting.pick_up(:guest(guest.who))}>
           <Figure guest={guest}/>
         </div>
         <NameTag guest={guest}/>

@@ -17,7 +17,7 @@ pub view Hint() {
 fn words() -> Text {
   match hosting.hand {
     :guest(who) =>
-      "Choose a seat for {who.label}. The gold ones have someone to talk to. The clock will wait."
+      "Choose a seat for {who.label}. Gold means someone to talk to. The clock will wait."
     :glass(_) => "Hand that glass to a guest whose bubble is lit, or press it again to put it down."
     :empty if not hosting.afternoon.needs_more_tea() =>
       "That's all the tea. Let them finish talking."

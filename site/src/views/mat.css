@@ -14,3 +14,8 @@
 
 .hearth { grid-area: hearth }
 .pots { display: grid; grid-template-columns: repeat(3, minmax(0, 1fr)); gap: 0.6rem }
+
+@media (orientation: portrait), (max-width: 780px) {
+  .mat { grid-template: "hint" "tray" "hearth" / minmax(0, 34rem); gap: 0; padding: 0.4rem }
+  .pots { gap: 0.3rem }
+}

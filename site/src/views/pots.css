@@ -34,3 +34,11 @@ h2 { display: flex; grid-area: name; justify-content: space-between; align-items
 .step.waiting { color: var(--faint-ink); background: #efe2c8; cursor: default }
 .other-steps { display: grid; grid-area: others }
 .other-steps button { height: auto; min-height: 1.5rem; padding: 0 0.3rem; font-size: 0.8rem }
+
+@media (orientation: portrait), (max-width: 780px) {
+  .pot { grid-template: "name" "condition" 1fr "step" "others" / minmax(0, 1fr); padding: 0.7rem 0.4rem 0.1rem }
+  h2 { font-size: 1rem }
+  .condition { min-height: 3.45em; font-size: 0.85rem; line-height: 1.15 }
+  .other-steps { display: flex; justify-content: space-between }
+  .other-steps button { min-height: 2rem; padding: 0 0.1rem }
+}

@@ -6,3 +6,10 @@ b { font-size: 1.2rem; font-variant-numeric: tabular-nums }
 .aside { opacity: 0.75; font-size: 0.9rem }
 .tally { display: flex; gap: 1.5em; margin: 0 0 0 auto; padding: 0 }
 .controls { display: flex; gap: 0.4rem }
+
+@media (orientation: portrait), (max-width: 780px) {
+  header { flex-wrap: wrap; gap: 0 0.8rem; padding: 0.2rem 0.6rem }
+  h1 { margin-right: auto; font-size: 1.25rem }
+  .aside { display: none }
+  .tally { order: 1; justify-content: space-between; gap: 0; width: 100%; font-size: 0.9rem }
+}

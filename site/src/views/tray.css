@@ -21,5 +21,12 @@ svg { width: auto; height: var(--glass-height); overflow: visible; transition: t
 .caption { display: grid; align-content: start; justify-items: center; height: 3.2em; font-size: 0.9rem; line-height: 1.15; text-align: center }
 .caption small { max-width: 6em; color: inherit; opacity: 0.85 }
 .used b { padding: 0.45em 0.9em; border-radius: 0.6rem; color: var(--ink); background: var(--gold) }
-.pour-away { position: absolute; z-index: 1; bottom: -0.3rem; left: 50%; translate: -50%; white-space: nowrap }
-.picked small { visibility: hidden }
+
+/* This is clear of the glass, so that a double click can't land on it. */
+.pour-away { position: absolute; z-index: 1; bottom: calc(100% + 0.6rem); left: 50%; translate: -50%; white-space: nowrap }
+
+@media (orientation: portrait), (max-width: 780px) {
+  .tray { --glass-height: 3.1rem }
+  .caption { height: 2.2em }
+  .caption small { max-width: none; font-size: 0.68rem; white-space: nowrap }
+}

@@ -48,3 +48,7 @@
 }
 
 @keyframes beckon { to { translate: 0 -0.25em } }
+
+@media (orientation: portrait), (max-width: 780px) {
+  .rounds { font-size: 0.72rem }
+}

@@ -31,3 +31,11 @@ hgroup p { margin: 0; color: inherit; font-size: 1.1rem }
 .day.suggested { background: var(--gold) }
 .day:hover, .day:focus-visible { outline: 0.2rem solid var(--gold); outline-offset: 0.2rem }
 .best { color: inherit; font-size: 0.9rem; font-weight: bold; opacity: 0.8 }
+
+@media (orientation: portrait), (max-width: 780px) {
+  .cover { height: 18rem }
+  .invitation { padding: 1.5rem 1.2rem }
+  hgroup { grid-template-columns: 1fr }
+  h1 { font-size: 3.1rem }
+  .days { grid-template-columns: 1fr 1fr; gap: 0.7rem }
+}
