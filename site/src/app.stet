@@ -1,6 +1,7 @@
 // Three Glasses Each, a game about hosting an afternoon's attaya in a Dakar courtyard.
 import widgets/toasts
 import widgets/tooltips
+import ./dragging
 import ./hosting
 import ./keys
 import ./views/courtyard { Courtyard }
@@ -11,7 +12,12 @@ import ./views/top_bar { TopBar }
 import ./views/welcome { Welcome }
 
 view Page() {
-  <main class="light" on.keydown={keys.key_down(event)} on.keyup={keys.key_up(event)}>
+  <main
+    class="light"
+    on.dragend={dragging.end()}
+    on.keydown={keys.key_down(event)}
+    on.keyup={keys.key_up(event)}
+  >
     if hosting.day is some(day) and hosting.afternoon.is_over() {
       <Ending day={day}/>
     } else if hosting.day is some(day) {

@@ -2,6 +2,7 @@
 import icons { Icon }
 import ../art/scenery { Scenery }
 import ../art/topics { TopicBadge }
+import ../dragging
 import ../hosting
 import ../rules/afternoon { sunset }
 import ../rules/bonds { Pair, minutes_to_friendship }
@@ -28,7 +29,12 @@ pub view Courtyard() {
 view Gateway() {
   <div class="gateway" role="group" aria-label="At the gate">
     for guest in hosting.gathering.at_gate() key guest.who {
-      <div class="newcomer" data-guest={guest.who.label}>
+      <div
+        class="newcomer"
+        draggable="true"
+        on.dragstart={dragging.start(:guest(guest.who))}
+        data-guest={guest.who.label}
+      >
         // The tag's button does the same for someone on a keyboard.
         <div class="handle" role="presentation" on.click={hosting.pick_up(:guest(guest.who))}>
           <Figure guest={guest}/>
@@ -57,12 +63,19 @@ view Bench(label: Str, seats: [Seat]) {
 }
 
 view Sitter(guest: Guest) {
-  <div class="sitter" data-guest={guest.who.label}>
+  <div
+    class="sitter"
+    draggable="true"
+    on.dragstart={dragging.start(:guest(guest.who))}
+    data-guest={guest.who.label}
+  >
     <button
       class="plain serve"
       aria-label="Serve {guest.who.label}"
       aria-describedby="rounds-{guest.who.name}"
       on.click={hosting.serve(guest)}
+      on.dragover.prevent={}
+      on.drop={if hosting.hand is not :empty { hosting.serve(guest) }}
     >
       <Rounds guest={guest}/>
       <Figure guest={guest}/>
@@ -111,6 +124,8 @@ view SeatChoice(who: Neighbor, seat: Seat) {
       aria-label="Seat {seat + 1}"
       aria-describedby="forecast-{seat}"
       on.click={choose()}
+      on.dragover.prevent={}
+      on.drop={choose()}
     >
       <span class="forecast" id="forecast-{seat}">
         <span class="topics">

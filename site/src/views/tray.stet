@@ -1,5 +1,6 @@
 // The tray of four glasses. A full one can be picked up, and a used one rinsed.
 import ../art/tea_glass { Basin, Dregs, MissingGlass, TeaGlass }
+import ../dragging
 import ../hosting
 import ../rules/glass { Glass }
 import ../rules/tea_set { GlassIndex }
@@ -16,7 +17,11 @@ view TrayPlace(index: GlassIndex, glass: Glass) {
   live is_picked = hosting.hand == :glass(index)
   live is_idle = glass.state is not :used | :full(_)
 
-  <div class="place">
+  <div
+    class="place"
+    draggable={if glass.tea() is none { "false" } else { "true" }}
+    on.dragstart={dragging.start(:glass(index))}
+  >
     if @is_picked {
       <button class="small pour-away" on.click={hosting.attempt(:chore(:rinse(index)))}>
         "Pour away"

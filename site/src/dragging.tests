@@ -1,0 +1,35 @@
+import test_tabs { BrowserTab, css, wait }
+import ./steps { host, host_until_tea_is_ready, pour_from, time, tray }
+
+with test_tabs
+
+fn drag(tab: BrowserTab, from: Str, to: Str) {
+  tab.point_at(from, 40.0, 40.0)
+  tab.pointer_down()
+  tab.point_at(from, 60.0, 50.0)
+  wait(100ms)
+  for y in [100.0, 110.0, 120.0] { tab.point_at(to, 55.0, y) }
+  tab.pointer_up()
+}
+
+test "a guest can be dragged from the gate to a seat, and on to another" {
+  tab = host("A quiet Tuesday")
+  for seat in [6, 2] {
+    drag(tab, css("[data-guest=Awa]"), css("[data-seat='{seat}']"))
+    expect tab.texts(css("[data-seat='{seat}'] .name")) == ["Awa"]
+  }
+}
+
+test "a guest who's dropped nowhere is put down, and the clock goes on" {
+  tab = host("A quiet Tuesday")
+  drag(tab, css("[data-guest=Awa]"), css(".mat"))
+  wait(3s)
+  expect time(tab) == "16:31" and tab.is_visible("Seat Awa")
+}
+
+test "a glass can be dragged to a guest" {
+  tab = host_until_tea_is_ready()
+  for _ in 0..2 { pour_from(tab, "blue") }
+  drag(tab, "Glass 2", "Serve Awa")
+  expect tray(tab) == ["First round", "With a guest", "Clean", "Clean"]
+}
