@@ -3,7 +3,7 @@ import ./art/kitchen { enamel_of }
 import ./rules/advice { advise }
 import ./rules/afternoon { Move, clock_time }
 import ./rules/days { Day }
-import ./steps { host, pour_from, step, wait_until }
+import ./steps { host, host_until_tea_is_ready, pour_from, step, wait_until }
 
 with test_tabs
 
@@ -71,4 +71,9 @@ test "a finger can seat a guest, and one tap on a pot takes just one step" {
   wait(21s)
   tab.tap(step("red"))
   expect tab.texts(step("red")) == ["Hold to pour"]
+}
+
+test "pressing things at random never breaks the page" {
+  set_time_limit(3m)
+  host_until_tea_is_ready().run_random_steps(60)
 }

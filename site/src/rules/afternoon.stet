@@ -46,6 +46,7 @@ pub fn Afternoon.make(edit self, move: Move) {
   spec guests_before = old @gathering.guests
   claim if fails { identical(self, old self) }
   claim keeps_hygiene(old @tea_set, @tea_set)
+  claim move is :chore(_) or identical(@tea_set.pots, old @tea_set.pots)
   claim @gathering.guests.size == guests_before.size
 
   // A guest drinks only what was in the glass that they're handed, and that glass leaves the tray.

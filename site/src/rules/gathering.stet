@@ -44,7 +44,23 @@ pub fn Gathering.talk_after(self, seat: Int) -> Pair? {
   Pair(a.who, b.who, try common_topic(a.who, b.who))
 }
 
+// Whether someone who shares one of this guest's topics is in this seat, on the same bench.
+spec fn has_company_in(gathering: Gathering, guest: Guest, seat: Int) -> Bool {
+  guest.seat() is some(own) and (own <= 3) == (seat <= 3) and any other in gathering.guests {
+    other.seat() is some(theirs)
+      and theirs == seat
+      and common_topic(guest.who, other.who) is not none
+  }
+}
+
 pub fn Gathering.conversations(self, guest: Guest) -> Conversations {
+  claim if guest.seat() is none { result == 0 }
+  claim if @guests.has(guest) and guest.seat() is some(own) {
+    result
+      == (if has_company_in(self, guest, own - 1) { 1 } else { 0 })
+        + (if has_company_in(self, guest, own + 1) { 1 } else { 0 })
+  }
+
   seat = guest.seat() else return 0
   [seat - 1, seat].count(left => @talk_after(left) is not none)
 }

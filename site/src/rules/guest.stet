@@ -57,6 +57,14 @@ pub fn Guest.patience(self, conversations: Conversations) -> Int {
   @spare.ceil_div(cost_of_a_minute(conversations))
 }
 
+pub proof fn company_never_shortens_a_wait(
+  guest: Guest,
+  fewer: Conversations,
+  more: Conversations,
+) {
+  claim if guest.spare >= 0 and fewer <= more { guest.patience(fewer) <= guest.patience(more) }
+}
+
 pub fn Guest.go_to(edit self, place: Place) { @place = place }
 
 pub fn Guest.drink(edit self, tea: Tea) {

@@ -77,6 +77,20 @@ pub fn TeaSet.work(edit self, chore: Chore) {
     @pots[i].glasses_left() <= (old @pots[i]).glasses_left() or (old @pots[i]).has_boiled()
   }
 
+  // A pot goes on the coals only for a brew, so no round escapes that count.
+  claim every i in 0..pot_count {
+    @pots[i].burner() is none or (old @pots[i]).burner() is not none or chore == :brew(i)
+  }
+
+  // A glass gets tea only from a pot, which then has a glass less of that same round.
+  claim every i in 0..glass_count {
+    if (old @glasses[i]).tea() is none and @glasses[i].tea() is some(tea) {
+      chore is :pour(pot, _)
+        and tea.round.number == @pots[pot].rounds_brewed
+        and @pots[pot].glasses_left() == (old @pots)[pot].glasses_left() - 1
+    }
+  }
+
   match chore {
     :brew(pot) => {
       burner = @free_burner() else fail Refusal.burners_busy
@@ -98,7 +112,13 @@ pub fn TeaSet.hand_over(edit self, glass: GlassIndex) { @glasses[glass].hand_ove
 
 pub fn TeaSet.pass_minute(edit self) {
   claim keeps_hygiene(old self, self)
-  claim every i in 0..pot_count { @pots[i].rounds_brewed == old @pots[i].rounds_brewed }
+
+  // Time alone never renews a pot's leaves, refills it or puts it on the coals.
+  claim every i, pot in old @pots {
+    @pots[i].rounds_brewed == pot.rounds_brewed
+      and @pots[i].glasses_left() <= pot.glasses_left()
+      and @pots[i].burner() == pot.burner()
+  }
 
   for edit pot in @pots { pot.pass_minute() }
   for edit glass in @glasses { glass.pass_minute() }
