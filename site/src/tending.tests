@@ -1,6 +1,6 @@
 import test_tabs { css, wait }
 import ./steps {
-  condition_of, host_until_tea_is_ready, last_toast, patience, pour_from, step, tray,
+  condition_of, host_until_tea_is_ready, last_toast, patience, pour_from, step, tray, wait_until,
 }
 
 with test_tabs
@@ -78,4 +78,24 @@ test "a pour that's interrupted loses no tea" {
   wait(3s)
   expect condition_of(tab, "blue").starts_with("3 glasses") and tray(tab)[0] == "Clean"
   expect tab.count(css(".close-up")) == 0
+}
+
+test "the gold band covers the heights that give thick foam, which come later at the slow pace" {
+  tab = host_until_tea_is_ready()
+  for target in ["Pause and help", "Slow", "Carry on", step("blue")] { tab.click(target) }
+
+  // Heights of 62 and 90 are drawn at -66 - 1.7 * 62 and -66 - 1.7 * 90.
+  expect tab.attribute(css("[stroke='#f5ad00']"), "d") == "M-54 -171.4V-219.0"
+  wait(1150ms)
+  expect tab.texts(css(".close-up")) == ["thin foam"]
+  wait(500ms)
+  expect tab.texts(css(".close-up")) == ["thick foam"]
+}
+
+test "tea that goes cold in the middle of a pour doesn't reach the glass" {
+  tab = host_until_tea_is_ready()
+  wait_until(tab, "17:04")
+  wait(1s)
+  pour_from(tab, "blue")
+  expect tray(tab)[0] == "Clean" and tab.texts(step("blue")) == ["Brew second round"]
 }

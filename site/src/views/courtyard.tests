@@ -1,5 +1,5 @@
 import test_tabs { css, wait }
-import ../steps { host, patience, seat, time, wait_until }
+import ../steps { host, last_toast, patience, seat, time, wait_until }
 
 with test_tabs
 
@@ -11,6 +11,8 @@ test "each seat's forecast comes true, and a taken seat isn't offered to a newco
   expect tab.texts(css(".forecast b"))
     == ["24 min", "24 min", "48 min", "24 min", "24 min", "24 min", "24 min"]
   expect tab.name_of(css(".forecast .topic")) == "the sea"
+  tab.click("Serve Ousmane")
+  expect last_toast(tab).starts_with("That seat is taken.")
   tab.click("Seat 3")
   expect patience(tab, "Awa") == "48 min" and patience(tab, "Ousmane") == "68 min"
   expect tab.name_of(css("[data-seat='3'] .conversation .topic")) == "the sea"
@@ -64,4 +66,11 @@ test "what's overheard comes from a pair who are talking, and is about their top
   expect tab.count(css(".remark")) == 0
   seat(tab, "Awa", 7)
   expect tab.texts(css("[data-seat='6'] .remark")) == ["The wind will turn by Thursday."]
+}
+
+test "resting on a name tag says who the guest is" {
+  tab = host("A quiet Tuesday")
+  tab.hover("Seat Awa")
+  wait(1s)
+  expect tab.is_visible("Awa sells fish, and loves the sea and cooking.")
 }

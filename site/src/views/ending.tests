@@ -29,7 +29,8 @@ fn host_three_guests() -> BrowserTab {
 
   serve(tab, ["Ousmane", "Awa"])
   expect tab.is_visible("2 of 6 had all three")
-  wait(4m)
+  expect tab.count(css("#rounds-awa .had")) == 3 and tab.count(css("#rounds-fatou .had")) == 2
+  always(() => not tab.has_text(css("body"), "Awa couldn't wait"), () => wait(4m))
   tab
 }
 
@@ -45,6 +46,7 @@ fn places_of(tab: BrowserTab, names: [Str]) -> List<Text> {
 }
 
 test "the ending shows who stayed for all three and who became friends" {
+  set_time_limit(2m)
   tab = host_three_guests()
   expect tab.texts(css("h1")) == ["A good pot, and a few empty seats."]
   expect tab.name_of(css("#portrait"))

@@ -1,5 +1,5 @@
 import test_tabs { css, in_row, wait }
-import ../steps { condition_of, host, last_toast, step, wait_until }
+import ../steps { condition_of, host, host_until_tea_is_ready, last_toast, step, wait_until }
 
 with test_tabs
 
@@ -56,4 +56,13 @@ test "leaves can be changed early, but only once the pot is empty" {
   expect tab.texts(step("red")) == ["Brew second round"]
   tab.click(in_row("Red pot", "New leaves"))
   expect tab.texts(step("red")) == ["Brew first round"]
+}
+
+test "a pot's meter fills toward the boil, and empties as the tea cools" {
+  tab = host_until_tea_is_ready()
+  tab.click(step("green"))
+  wait_until(tab, "16:43")
+  for (color, width) in [("green", "width: 30%"), ("blue", "width: 88%")] {
+    expect (tab.attribute(css("#pot-{color} .meter"), "style") else "").contains(width)
+  }
 }

@@ -52,7 +52,11 @@ pub view PourCloseUp(round: Round, height: Int) {
 }
 
 view Band(from: Int, to: Int, color: Literal) {
-  <path d="M-54 {lip_y(from)}V{lip_y(to)}" stroke={color} stroke-width="12"/>
+  <path
+    d="M-54 {lip_y(from).to_fixed(1)}V{lip_y(to).to_fixed(1)}"
+    stroke={color}
+    stroke-width="12"
+  />
 }
 
 // A hand that tips a glass, whose lip is at the origin.

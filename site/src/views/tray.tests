@@ -42,6 +42,7 @@ test "a second round is refused by someone who hasn't had a first, and can be po
   // The glass in hand is the one that's offered, though there's now a right one on the tray.
   pour_from(tab, "red")
   tab.click("Glass 1")
+  expect tab.count(css(".rounds.ready")) == 0
   tab.click("Serve Awa")
   expect last_toast(tab).starts_with("That isn't their next round.")
   expect tab.name_of(css("#rounds-awa")) == "Has had 0 of 3"
