@@ -34,6 +34,8 @@ pub view Portrait(gathering: Gathering, title: Str) {
   <svg
     id="portrait"
     viewBox="-640 20 1280 550"
+    width="1280"
+    height="550"
     role="img"
     aria-label={title}
     font-family="Palatino, Georgia, serif"
