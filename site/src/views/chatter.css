@@ -16,7 +16,17 @@
 }
 
 .remark::before { content: none }
-.remark::after { content: ""; position: absolute; top: 100%; left: calc(50% - 0.35rem); width: 0.7rem; height: 1.1rem; background: inherit; clip-path: polygon(0 0, 100% 0, 50% 100%) }
+
+.remark::after {
+  content: "";
+  position: absolute;
+  top: 100%;
+  left: calc(50% - 0.35rem);
+  width: 0.7rem;
+  height: 1.1rem;
+  background: inherit;
+  clip-path: polygon(0 0, 100% 0, 50% 100%);
+}
 
 @media (orientation: portrait), (max-width: 780px) {
   .remark { display: none }

@@ -13,10 +13,32 @@
 }
 
 /* The scenery runs on past its viewBox, to fill a window of any shape. */
-.backdrop { position: absolute; bottom: 0; left: 50%; width: 80rem; max-width: none; overflow: visible; translate: -50% }
+.backdrop {
+  position: absolute;
+  bottom: 0;
+  left: 50%;
+  width: 80rem;
+  max-width: none;
+  overflow: visible;
+  translate: -50%;
+}
 
-.gateway { position: relative; display: flex; grid-area: gate; justify-content: center; margin-bottom: 1.4rem }
-.newcomer, .sitter { position: relative; display: flex; flex-direction: column; align-items: center; min-width: 0 }
+.gateway {
+  position: relative;
+  display: flex;
+  grid-area: gate;
+  justify-content: center;
+  margin-bottom: 1.4rem;
+}
+
+.newcomer, .sitter {
+  position: relative;
+  display: flex;
+  flex-direction: column;
+  align-items: center;
+  min-width: 0;
+}
+
 .newcomer { flex: 0 1 7.1rem }
 .serve { display: grid; justify-items: center; gap: 0; cursor: pointer }
 .handle { cursor: pointer }
@@ -39,7 +61,12 @@
   background: linear-gradient(90deg, #0000 3%, #4f2f1f 0 5.5%, #0000 0 48.75%, #4f2f1f 0 51.25%, #0000 0 94.5%, #4f2f1f 0 97%, #0000 0);
 }
 
-.seat { position: relative; display: grid; align-items: end; height: calc(var(--figure-width) * 1.7 + 6.9rem) }
+.seat {
+  position: relative;
+  display: grid;
+  align-items: end;
+  height: calc(var(--figure-width) * 1.7 + 6.9rem);
+}
 
 .conversation {
   position: absolute;
@@ -75,12 +102,29 @@
 
 .seat-choice:hover { background: #fff5 }
 .seat-choice.sociable { border: 0.2rem solid var(--gold) }
-.forecast { display: grid; justify-items: center; min-width: 80%; margin-top: 0.2rem; padding: 0.2rem; border-radius: 0.6rem; background: var(--paper); font-size: 0.9rem; line-height: 1.25 }
+
+.forecast {
+  display: grid;
+  justify-items: center;
+  min-width: 80%;
+  margin-top: 0.2rem;
+  padding: 0.2rem;
+  border-radius: 0.6rem;
+  background: var(--paper);
+  font-size: 0.9rem;
+  line-height: 1.25;
+}
+
 .sociable .forecast { background: var(--gold) }
 .topics { display: flex; gap: 0.15em; align-items: center; height: 1.5em }
 
 @media (orientation: portrait), (max-width: 780px) {
-  .courtyard { --figure-width: 4.1rem; grid-template: "gate" minmax(10.4rem, 1fr) "left" "right" / minmax(0, 34rem); padding-bottom: 0.4rem }
+  .courtyard {
+    --figure-width: 4.1rem;
+    grid-template: "gate" minmax(10.4rem, 1fr) "left" "right" / minmax(0, 34rem);
+    padding-bottom: 0.4rem;
+  }
+
   .backdrop { bottom: 24.6rem; width: 32rem }
   .gateway { --figure-width: 3.3rem; margin-bottom: 0.2rem }
   .newcomer { flex-direction: column-reverse; gap: 0.6rem }

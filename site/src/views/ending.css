@@ -8,9 +8,24 @@
   color: var(--paper);
 }
 
-header { display: flex; flex-wrap: wrap; justify-content: space-between; align-items: center; gap: 0.8rem }
+header {
+  display: flex;
+  flex-wrap: wrap;
+  justify-content: space-between;
+  align-items: center;
+  gap: 0.8rem;
+}
+
 h1 { margin: 0; color: var(--gold); font-size: 2.2rem; outline: none }
-.frame { border: 0.5rem solid var(--paper); border-bottom: 0; border-radius: 0.5rem; box-shadow: 0 0.5rem 2rem #0008; animation: appear 0.8s }
+
+.frame {
+  border: 0.5rem solid var(--paper);
+  border-bottom: 0;
+  border-radius: 0.5rem;
+  box-shadow: 0 0.5rem 2rem #0008;
+  animation: appear 0.8s;
+}
+
 .frame :global(#portrait) { display: block; width: 100%; height: auto }
 .story { display: flex; flex-wrap: wrap; gap: 1rem 2.5rem }
 section { flex: 1 1 13rem }

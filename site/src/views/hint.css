@@ -1,5 +1,20 @@
-.hint { grid-area: hint; margin-top: 0.5rem; align-self: start; padding: 0.6rem 0.9rem 0.7rem; border-radius: 0.8rem; color: var(--paper); background: #161b3d }
-h2 { margin: 0 0 0.15rem; color: var(--gold); font: italic 1rem var(--font-heading); letter-spacing: 0 }
+.hint {
+  grid-area: hint;
+  margin-top: 0.5rem;
+  align-self: start;
+  padding: 0.6rem 0.9rem 0.7rem;
+  border-radius: 0.8rem;
+  color: var(--paper);
+  background: #161b3d;
+}
+
+h2 {
+  margin: 0 0 0.15rem;
+  color: var(--gold);
+  font: italic 1rem var(--font-heading);
+  letter-spacing: 0;
+}
+
 p { min-height: 2.6em; margin: 0; font-size: 1.05rem; line-height: 1.3 }
 
 @media (orientation: portrait), (max-width: 780px) {

@@ -8,12 +8,38 @@
   background: var(--paper);
 }
 
-.meter { position: absolute; top: 0.2rem; height: 0.35rem; border-radius: 1rem; scale: 0.92 1; left: 4%; transform-origin: left; transition: width 0.6s }
-h2 { display: flex; grid-area: name; justify-content: space-between; align-items: center; margin: 0; font-size: 1.2rem; line-height: 1.1 }
+.meter {
+  position: absolute;
+  top: 0.2rem;
+  height: 0.35rem;
+  border-radius: 1rem;
+  scale: 0.92 1;
+  left: 4%;
+  transform-origin: left;
+  transition: width 0.6s;
+}
+
+h2 {
+  display: flex;
+  grid-area: name;
+  justify-content: space-between;
+  align-items: center;
+  margin: 0;
+  font-size: 1.2rem;
+  line-height: 1.1;
+}
+
 .leaves { display: flex; color: #1c5a35; font-size: 0.9em }
 .leaves :global(svg) { fill: #6cbb6a }
 .leaves :global(.spent) { fill: none; color: #c4b49c }
-.condition { grid-area: condition; min-height: 2.5em; margin: 0; font-size: 0.9rem; line-height: 1.25 }
+
+.condition {
+  grid-area: condition;
+  min-height: 2.5em;
+  margin: 0;
+  font-size: 0.9rem;
+  line-height: 1.25;
+}
 
 .step {
   grid-area: step;
@@ -36,7 +62,11 @@ h2 { display: flex; grid-area: name; justify-content: space-between; align-items
 .other-steps button { height: auto; min-height: 1.5rem; padding: 0 0.3rem; font-size: 0.8rem }
 
 @media (orientation: portrait), (max-width: 780px) {
-  .pot { grid-template: "name" "condition" 1fr "step" "others" / minmax(0, 1fr); padding: 0.7rem 0.4rem 0.1rem }
+  .pot {
+    grid-template: "name" "condition" 1fr "step" "others" / minmax(0, 1fr);
+    padding: 0.7rem 0.4rem 0.1rem;
+  }
+
   h2 { font-size: 1rem }
   .condition { min-height: 3.45em; font-size: 0.85rem; line-height: 1.15 }
   .other-steps { display: flex; justify-content: space-between }

@@ -8,5 +8,10 @@
   .stove :global(.glow) { animation: glow 0.7s ease-in-out infinite alternate }
 }
 
-@keyframes steam { from { opacity: 0; translate: 0 6px } 35% { opacity: 0.8 } to { opacity: 0; translate: 3px -12px } }
+@keyframes steam {
+  from { opacity: 0; translate: 0 6px }
+  35% { opacity: 0.8 }
+  to { opacity: 0; translate: 3px -12px }
+}
+
 @keyframes glow { to { opacity: 0.45 } }

@@ -1,4 +1,12 @@
-header { display: flex; align-items: center; gap: 0 2rem; min-height: 3rem; padding: 0 1rem; color: var(--paper) }
+header {
+  display: flex;
+  align-items: center;
+  gap: 0 2rem;
+  min-height: 3rem;
+  padding: 0 1rem;
+  color: var(--paper);
+}
+
 p :global(svg), li :global(svg) { color: var(--gold) }
 h1 { margin: 0; color: var(--gold); font-size: 1.4rem; letter-spacing: 0 }
 p, li { display: flex; align-items: center; gap: 0.4em; margin: 0; white-space: nowrap }

@@ -1,4 +1,11 @@
-.tray { --glass-height: 5.8rem; grid-area: tray; position: relative; display: grid; grid-template-columns: repeat(4, minmax(0, 1fr)); padding-inline: 1rem }
+.tray {
+  --glass-height: 5.8rem;
+  grid-area: tray;
+  position: relative;
+  display: grid;
+  grid-template-columns: repeat(4, minmax(0, 1fr));
+  padding-inline: 1rem;
+}
 
 .tray::before {
   content: "";
@@ -12,18 +19,44 @@
 }
 
 .place { position: relative }
-.glass { display: grid; justify-items: center; gap: calc(var(--glass-height) * 0.23); width: 100%; color: var(--paper); cursor: pointer }
+
+.glass {
+  display: grid;
+  justify-items: center;
+  gap: calc(var(--glass-height) * 0.23);
+  width: 100%;
+  color: var(--paper);
+  cursor: pointer;
+}
+
 .glass.idle { cursor: default }
 .glass.idle b { font-weight: normal; opacity: 0.8 }
 svg { width: auto; height: var(--glass-height); overflow: visible; transition: translate 0.15s }
 .glass:not(.idle):hover svg { translate: 0 -0.2rem }
 .glass.picked svg { translate: 0 -0.6rem; filter: drop-shadow(0 0 0.4rem var(--gold)) }
-.caption { display: grid; align-content: start; justify-items: center; height: 3.2em; font-size: 0.9rem; line-height: 1.15; text-align: center }
+
+.caption {
+  display: grid;
+  align-content: start;
+  justify-items: center;
+  height: 3.2em;
+  font-size: 0.9rem;
+  line-height: 1.15;
+  text-align: center;
+}
+
 .caption small { max-width: 6em; color: inherit; opacity: 0.85 }
 .used b { padding: 0.45em 0.9em; border-radius: 0.6rem; color: var(--ink); background: var(--gold) }
 
 /* This is clear of the glass, so that a double click can't land on it. */
-.pour-away { position: absolute; z-index: 1; bottom: calc(100% + 0.6rem); left: 50%; translate: -50%; white-space: nowrap }
+.pour-away {
+  position: absolute;
+  z-index: 1;
+  bottom: calc(100% + 0.6rem);
+  left: 50%;
+  translate: -50%;
+  white-space: nowrap;
+}
 
 @media (orientation: portrait), (max-width: 780px) {
   .tray { --glass-height: 3.1rem }

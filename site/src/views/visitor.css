@@ -1,4 +1,10 @@
-.figure { display: block; width: var(--figure-width); max-width: none; overflow: visible; animation: appear 0.4s }
+.figure {
+  display: block;
+  width: var(--figure-width);
+  max-width: none;
+  overflow: visible;
+  animation: appear 0.4s;
+}
 
 .tag {
   --gauge: var(--mint);
@@ -23,7 +29,14 @@
 .name :global(svg) { width: 0.9em; height: 0.9em; color: var(--faint-ink) }
 .topics { display: flex; gap: 0.1em }
 .patience { text-align: end; white-space: nowrap; font-variant-numeric: tabular-nums }
-.gauge { grid-column: 1 / -1; height: 0.28em; border-radius: 1em; background: var(--gauge); transition: width 0.6s }
+
+.gauge {
+  grid-column: 1 / -1;
+  height: 0.28em;
+  border-radius: 1em;
+  background: var(--gauge);
+  transition: width 0.6s;
+}
 
 .rounds {
   position: relative;
@@ -37,7 +50,17 @@
   font-size: 1rem;
 }
 
-.rounds::after { content: ""; position: absolute; top: 98%; left: 40%; width: 0.8em; height: 0.45em; background: inherit; clip-path: polygon(0 0, 100% 0, 50% 100%) }
+.rounds::after {
+  content: "";
+  position: absolute;
+  top: 98%;
+  left: 40%;
+  width: 0.8em;
+  height: 0.45em;
+  background: inherit;
+  clip-path: polygon(0 0, 100% 0, 50% 100%);
+}
+
 .rounds.ready { background: var(--gold); box-shadow: 0 0 0 0.15em white, 0 0 1em 0.3em #fff3b0 }
 .had { color: var(--mint); stroke-width: 3.5 }
 .wanted { width: 1.9em; height: 2.6em }

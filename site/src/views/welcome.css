@@ -27,7 +27,13 @@ hgroup p { margin: 0; color: inherit; font-size: 1.1rem }
   cursor: pointer;
 }
 
-.day b { display: flex; justify-content: space-between; align-items: center; font: bold 1.35rem var(--font-heading) }
+.day b {
+  display: flex;
+  justify-content: space-between;
+  align-items: center;
+  font: bold 1.35rem var(--font-heading);
+}
+
 .day.suggested { background: var(--gold) }
 .day:hover, .day:focus-visible { outline: 0.2rem solid var(--gold); outline-offset: 0.2rem }
 .best { color: inherit; font-size: 0.9rem; font-weight: bold; opacity: 0.8 }
