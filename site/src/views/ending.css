@@ -34,3 +34,8 @@ h2 { margin: 0 0 0.3rem; color: var(--gold); font: bold 1.25rem var(--font-headi
 p, ul { margin: 0; padding: 0 }
 ul { display: grid; grid-template-columns: repeat(auto-fill, minmax(12rem, 1fr)); gap: 0.2rem }
 li { display: flex; align-items: center; gap: 0.4em; margin: 0; font-size: 0.95rem }
+
+/* On a small picture, the zoom buttons would cover the last few names. */
+@media (orientation: portrait), (max-width: 780px) {
+  .frame :global(:has(> button)) { top: 0.3rem; bottom: auto }
+}

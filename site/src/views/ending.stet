@@ -1,6 +1,7 @@
 // The last screen: the picture, and the same story in words.
 import browser
 import icons { Icon }
+import extra/zoomable { Zoomable }
 import ../art/portrait { Portrait }
 import ../art/topics { TopicBadge }
 import ../hosting
@@ -25,12 +26,12 @@ pub view Ending(day: Day) {
         <button class="primary" on.click={hosting.leave()}>"Choose another day"</button>
       </div>
     </header>
-    <div class="frame">
+    <Zoomable class="frame" label="The afternoon's picture" most={4.0}>
       <Portrait
         gathering={hosting.gathering}
         title="{day.title}: {@score.finished} of {day.guest_count} stayed for all three, and {@score.friendships_in_words()} began."
       />
-    </div>
+    </Zoomable>
     <Story/>
   </div>
 }
