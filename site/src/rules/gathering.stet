@@ -109,7 +109,10 @@ pub fn Gathering.pass_minute(edit self) {
 
 pub spec fn has_waited_a_minute(gathering: Gathering, before: Guest, after: Guest) -> Bool {
   gives_up = not before.is_sipping() and gathering.patience(before) <= 1
-  after.who == before.who
+  is_waiting = before.is_here() and not before.is_sipping()
+  company = gathering.conversations(before)
+  (not is_waiting or after.patience(company) == before.patience(company) - 1)
+    and after.who == before.who
     and after.drunk == before.drunk
     and after.place == if gives_up { Place.gone } else { before.place }
 }

@@ -45,3 +45,14 @@ test "a round that goes cold or is tipped out still counts against the leaves" {
   if each(true, false) { pot.pass_minute() } else { pot.tip_out() }
   expect pot.glasses_left() == 0 and pot.next_round() == Round.second
 }
+
+test "each round boils sooner than the one before" {
+  var pot = Pot()
+  for minutes in [10, 8, 7] {
+    brew_for(edit pot, minutes - 1)
+    expect not pot.has_boiled()
+    pot.pass_minute()
+    pot.sweeten()
+    pot.tip_out()
+  }
+}
