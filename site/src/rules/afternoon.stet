@@ -1,6 +1,7 @@
 // A whole afternoon. It changes in just two ways: the host makes a move, or a minute passes.
 import ./gathering { Gathering, has_waited_a_minute }
 import ./guest { Seat }
+import ./laws/leaves { glasses_to_give, is_pot_a_minute_later, is_pot_after_move }
 import ./neighbors { Neighbor }
 import ./refusal { Refusal }
 import ./tea_set { Chore, GlassIndex, TeaSet, keeps_hygiene }
@@ -49,6 +50,21 @@ pub fn Afternoon.make(edit self, move: Move) {
   claim move is :chore(_) or identical(@tea_set.pots, old @tea_set.pots)
   claim @gathering.guests.size == guests_before.size
 
+  // A chore does its own job on its own pot, and nothing else touches a pot.
+  claim if succeeds {
+    every i, pot in old @tea_set.pots { is_pot_after_move(pot, i, move, @tea_set.pots[i]) }
+  }
+
+  // Short of changing the leaves, no move gets more tea out of them, and each pour uses up a glass.
+  claim every i, pot in old @tea_set.pots {
+    used_up = glasses_to_give(pot) - glasses_to_give(@tea_set.pots[i])
+    match move {
+      :chore(:change_leaves(changed)) if changed == i => true
+      :chore(:pour(poured, _)) if poured == i => fails or used_up == 1
+      else => used_up >= 0
+    }
+  }
+
   // A guest drinks only what was in the glass that they're handed, and that glass leaves the tray.
   claim every i, guest in guests_before {
     @gathering.guests[i].drunk == guest.drunk
@@ -86,6 +102,14 @@ pub fn Afternoon.pass_minute(edit self) {
   }
 
   claim if (old self).is_over() { identical(self, old self) }
+  claim if not (old self).is_over() {
+    every i, pot in old @tea_set.pots { is_pot_a_minute_later(pot, @tea_set.pots[i]) }
+  }
+
+  // Waiting never gets more tea out of a set of leaves.
+  claim every i, pot in old @tea_set.pots {
+    glasses_to_give(@tea_set.pots[i]) <= glasses_to_give(pot)
+  }
 
   if @is_over() { return }
   @now += 1

@@ -1,0 +1,63 @@
+// The rule of the leaves, as all that a move or a minute may do to one pot.
+import ../afternoon { Move }
+import ../pot { Pot, minutes_to_stew }
+import ../tea { Tea, hot_minutes }
+
+// How many more glasses these leaves could fill: those in the pot, and three for each round that
+// hasn't been brewed.
+pub spec fn glasses_to_give(pot: Pot) -> Int {
+  claim 0 <= result <= 9
+
+  in_the_pot = match pot.stage {
+    :idle => 0
+    :brewing(_, _, _) => 3
+    :sweetened(_, glasses) => glasses
+  }
+
+  in_the_pot + 3 * (3 - pot.rounds_brewed)
+}
+
+pub spec fn is_pot_after_move(before: Pot, index: Int, move: Move, after: Pot) -> Bool {
+  has_same_leaves = after.rounds_brewed == before.rounds_brewed
+  match move {
+    :chore(:brew(pot)) if pot == index =>
+      after.rounds_brewed == before.rounds_brewed + 1 and after.stage is :brewing(_, _, 0)
+    :chore(:sweeten(pot)) if pot == index => has_same_leaves and is_sweetened(before, after)
+    :chore(:pour(pot, _)) if pot == index => has_same_leaves and has_a_glass_less(before, after)
+    :chore(:tip_out(pot)) if pot == index => has_same_leaves and after.stage is :idle
+    :chore(:change_leaves(pot)) if pot == index => after.rounds_brewed == 0 and after.stage is :idle
+    else => after == before
+  }
+}
+
+spec fn is_sweetened(before: Pot, after: Pot) -> Bool {
+  before.stage is :brewing(round, _, minutes)
+    and after.stage is :sweetened(tea, 3)
+    and tea.round == round
+    and tea.hot_for == hot_minutes
+    and tea.is_stewed == (minutes >= round.brew_minutes + minutes_to_stew)
+}
+
+spec fn has_a_glass_less(before: Pot, after: Pot) -> Bool {
+  before.stage is :sweetened(tea, glasses) and match after.stage {
+    :sweetened(rest, fewer) => rest == tea and fewer == glasses - 1
+    :idle => glasses == 1
+    :brewing(_, _, _) => false
+  }
+}
+
+// Time alone never renews a pot's leaves, refills it or puts it on the coals.
+pub spec fn is_pot_a_minute_later(before: Pot, after: Pot) -> Bool {
+  after.rounds_brewed == before.rounds_brewed and match before.stage {
+    :brewing(round, burner, minutes) => after.stage is :brewing(same_round, same_burner, longer)
+      and (same_round, same_burner, longer) == (round, burner, minutes + 1)
+    :sweetened(tea, glasses) if tea.hot_for > 1 => after.stage is :sweetened(cooler, left)
+      and is_a_minute_cooler(tea, cooler)
+      and left == glasses
+    else => after.stage is :idle
+  }
+}
+
+pub spec fn is_a_minute_cooler(before: Tea, after: Tea) -> Bool {
+  after == Tea { ..before, hot_for: after.hot_for } and after.hot_for == before.hot_for - 1
+}
