@@ -1,6 +1,7 @@
 // A whole afternoon. It changes in just two ways: the host makes a move, or a minute passes.
 import ./gathering { Gathering, has_waited_a_minute }
 import ./guest { Seat }
+import ./laws/glasses { is_glass_a_minute_later, is_glass_after_move }
 import ./laws/leaves { glasses_to_give, is_pot_a_minute_later, is_pot_after_move }
 import ./neighbors { Neighbor }
 import ./refusal { Refusal }
@@ -21,6 +22,9 @@ pub type Afternoon {
 }
 
 pub fn Afternoon.new(start: Int, arrivals: [Arrival]) -> Afternoon {
+  claim every pot in result.tea_set.pots { pot.rounds_brewed == 0 and pot.stage is :idle }
+  claim every glass in result.tea_set.glasses { glass.state is :clean }
+
   expected = arrivals.sorted_by(arrival => arrival.at)
   var afternoon = Afternoon { now: start, expected, tea_set: TeaSet(), gathering: Gathering() }
   afternoon.open_gate()
@@ -45,8 +49,9 @@ pub fn Afternoon.needs_more_tea(self) -> Bool {
 
 pub fn Afternoon.make(edit self, move: Move) {
   spec guests_before = old @gathering.guests
+  spec chore_done = if move is :chore(chore) { some(chore) } else { none }
   claim if fails { identical(self, old self) }
-  claim keeps_hygiene(old @tea_set, @tea_set)
+  claim keeps_hygiene(old @tea_set, @tea_set, chore_done)
   claim move is :chore(_) or identical(@tea_set.pots, old @tea_set.pots)
   claim @gathering.guests.size == guests_before.size
 
@@ -63,6 +68,11 @@ pub fn Afternoon.make(edit self, move: Move) {
       :chore(:pour(poured, _)) if poured == i => fails or used_up == 1
       else => used_up >= 0
     }
+  }
+
+  // A pour fills just one glass, with the pot's own tea. Only a serve or a rinse moves a glass on.
+  claim if succeeds {
+    every i, glass in @tea_set.glasses { is_glass_after_move(old @tea_set, i, move, glass) }
   }
 
   // A guest drinks only what was in the glass that they're handed, and that glass leaves the tray.
@@ -94,7 +104,7 @@ pub fn Afternoon.make(edit self, move: Move) {
 
 pub fn Afternoon.pass_minute(edit self) {
   claim if not (old self).is_over() {
-    keeps_hygiene(old @tea_set, @tea_set)
+    keeps_hygiene(old @tea_set, @tea_set, none)
       and @gathering.guests.size >= old @gathering.guests.size
       and every i, guest in old @gathering.guests {
         has_waited_a_minute(old @gathering, guest, @gathering.guests[i])
@@ -104,6 +114,10 @@ pub fn Afternoon.pass_minute(edit self) {
   claim if (old self).is_over() { identical(self, old self) }
   claim if not (old self).is_over() {
     every i, pot in old @tea_set.pots { is_pot_a_minute_later(pot, @tea_set.pots[i]) }
+  }
+
+  claim if not (old self).is_over() {
+    every i, glass in old @tea_set.glasses { is_glass_a_minute_later(glass, @tea_set.glasses[i]) }
   }
 
   // Waiting never gets more tea out of a set of leaves.

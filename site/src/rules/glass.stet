@@ -16,13 +16,16 @@ pub fn Glass.tea(self) -> Tea? {
 }
 
 // The rule of the glasses, as what one step may do to one of them. Only a clean glass gets new tea,
-// and a glass only gets clean by coming out of the basin.
-pub spec fn is_hygienic_step(before: Glass, after: Glass) -> Bool {
+// a glass only gets clean by staying in the basin until its rinse is over, and only the host puts
+// it there.
+pub spec fn is_hygienic_step(before: Glass, after: Glass, host_rinses_it: Bool) -> Bool {
   match after.state {
     :full(tea) => before.state is :clean
       or (before.state is :full(earlier) and (tea == earlier or earlier.cooled() == tea))
-    :clean => before.state is :clean | :rinsing(_)
-    else => true
+    :clean => before.state is :clean or (before.state is :rinsing(minutes) and minutes <= 1)
+    :rinsing(_) => before.state is :rinsing(_) or host_rinses_it
+    :with_guest(_) => before.state is :full(_) | :with_guest(_)
+    :used => before.state is :full(_) | :with_guest(_) | :used
   }
 }
 
@@ -46,7 +49,7 @@ pub fn Glass.rinse(edit self) {
 }
 
 pub fn Glass.pass_minute(edit self) {
-  claim is_hygienic_step(old self, self)
+  claim is_hygienic_step(old self, self, host_rinses_it: false)
 
   @state = match @state {
     :clean | :used => return

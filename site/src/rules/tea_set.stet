@@ -53,13 +53,16 @@ pub fn TeaSet.glass_of(self, round: Round) -> GlassIndex? {
   found
 }
 
-pub spec fn keeps_hygiene(before: TeaSet, after: TeaSet) -> Bool {
-  every i in 0..glass_count { is_hygienic_step(before.glasses[i], after.glasses[i]) }
+// `chore` is what the host did in between, if anything.
+pub spec fn keeps_hygiene(before: TeaSet, after: TeaSet, chore: Chore?) -> Bool {
+  every i in 0..glass_count {
+    is_hygienic_step(before.glasses[i], after.glasses[i], host_rinses_it: chore == Chore.rinse(i))
+  }
 }
 
 pub fn TeaSet.work(edit self, chore: Chore) {
   claim if fails { identical(self, old self) }
-  claim keeps_hygiene(old self, self)
+  claim keeps_hygiene(old self, self, chore)
 
   // Every brew is counted against the leaves, and only fresh leaves start the count again.
   claim if succeeds {
@@ -111,7 +114,7 @@ pub fn TeaSet.work(edit self, chore: Chore) {
 pub fn TeaSet.hand_over(edit self, glass: GlassIndex) { @glasses[glass].hand_over() }
 
 pub fn TeaSet.pass_minute(edit self) {
-  claim keeps_hygiene(old self, self)
+  claim keeps_hygiene(old self, self, none)
 
   // Time alone never renews a pot's leaves, refills it or puts it on the coals.
   claim every i, pot in old @pots {
