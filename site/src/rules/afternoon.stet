@@ -2,6 +2,7 @@
 import ./gathering { Gathering, has_waited_a_minute }
 import ./guest { Seat }
 import ./laws/glasses { is_glass_a_minute_later, is_glass_after_move }
+import ./laws/guests { is_guest_a_minute_later, is_guest_after_move }
 import ./laws/leaves { glasses_to_give, is_pot_a_minute_later, is_pot_after_move }
 import ./neighbors { Neighbor }
 import ./refusal { Refusal }
@@ -75,6 +76,21 @@ pub fn Afternoon.make(edit self, move: Move) {
     every i, glass in @tea_set.glasses { is_glass_after_move(old @tea_set, i, move, glass) }
   }
 
+  // Only a glass changes a guest's spare time or sipping, and only a seating changes their place.
+  claim if succeeds {
+    every i, guest in guests_before {
+      is_guest_after_move(old self, guest, move, @gathering.guests[i])
+    }
+  }
+
+  // Nothing that the host does cuts a sip short, or sends someone home in the middle of one.
+  claim every i, guest in guests_before {
+    if guest.sipping_for > 0 and guest.place is :seated(_) {
+      @gathering.guests[i].sipping_for == guest.sipping_for
+        and @gathering.guests[i].place is :seated(_)
+    }
+  }
+
   // A guest drinks only what was in the glass that they're handed, and that glass leaves the tray.
   claim every i, guest in guests_before {
     @gathering.guests[i].drunk == guest.drunk
@@ -118,6 +134,12 @@ pub fn Afternoon.pass_minute(edit self) {
 
   claim if not (old self).is_over() {
     every i, glass in old @tea_set.glasses { is_glass_a_minute_later(glass, @tea_set.glasses[i]) }
+  }
+
+  claim if not (old self).is_over() {
+    every i, guest in old @gathering.guests {
+      is_guest_a_minute_later(old @gathering, guest, @gathering.guests[i])
+    }
   }
 
   // Waiting never gets more tea out of a set of leaves.

@@ -43,3 +43,11 @@ test "a glass that's refused stays on the tray, and one that's taken can't be se
   expect afternoon.make(:serve(0, :ibou)) fails Refusal.nothing_to_serve
   expect afternoon.gathering.guests.map(guest => guest.drunk.size) == [1, 0]
 }
+
+test "a neighbor who's listed twice comes once, and doesn't start again after leaving" {
+  again = each(900, 905, 915)
+  var afternoon =
+    Afternoon(900, [Arrival { who: :moussa, at: 900 }, Arrival { who: :moussa, at: again }])
+  afternoon.wait(15)
+  expect afternoon.gathering.guests.size == 1 and afternoon.is_over()
+}

@@ -8,6 +8,10 @@ import ./tea { Tea }
 pub const seats_per_bench = 4
 
 pub type Gathering { pub readonly guests: List<Guest> = [], pub readonly bonds: Bonds }
+  // Nobody comes twice, so nobody can start the rounds again as a new guest.
+  claim every a in 0..@guests.size {
+    every b in 0..@guests.size { a == b or @guests[a].who != @guests[b].who }
+  }
   // No two guests share a seat.
   claim every a in 0..@guests.size {
     every b in 0..@guests.size {
@@ -67,7 +71,10 @@ pub fn Gathering.conversations(self, guest: Guest) -> Conversations {
 
 pub fn Gathering.patience(self, guest: Guest) -> Int { guest.patience(@conversations(guest)) }
 
-pub fn Gathering.welcome(edit self, who: Neighbor) { @guests.push(Guest(who)) }
+// Someone who has already come today doesn't get a second visit.
+pub fn Gathering.welcome(edit self, who: Neighbor) {
+  if @guests.all(guest => guest.who != who) { @guests.push(Guest(who)) }
+}
 
 fn Gathering.index_of(self, who: Neighbor) -> Int {
   @guests.find_where(guest => guest.who == who and guest.is_here()) else fail Refusal.not_here

@@ -58,3 +58,13 @@ test "only a guest who has finished the third glass gives up their seat" {
   gathering.seat(:binta, 0)
   expect gathering.place_of(:awa) == Place.gone
 }
+
+test "a change of seat neither ends a sip nor gives back any spare time" {
+  var gathering = seated([(:awa, 0), (:moussa, 5)])
+  gathering.wait(3)
+  gathering.serve(:awa, Tea { round: :first })
+  (who, seat) = each((Neighbor.awa, 2), (Neighbor.moussa, 0))
+  gathering.seat(who, seat)
+  expect gathering.serve(:awa, Tea { round: :second }) fails Refusal.still_sipping
+  expect gathering.patience_of(:awa) == 24 - 3 + 4
+}

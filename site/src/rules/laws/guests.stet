@@ -1,0 +1,81 @@
+// The rules of the guests, as all that a move or a minute may do to one guest.
+import ../afternoon { Afternoon, Move }
+import ../gathering { Gathering }
+import ../glass { sipping_minutes }
+import ../guest { Guest, Place, Seat, sixths }
+import ../neighbors { Neighbor }
+import ../tea { Tea, stewing_penalty }
+
+pub spec fn is_guest_after_move(
+  afternoon: Afternoon,
+  before: Guest,
+  move: Move,
+  after: Guest,
+) -> Bool {
+  match move {
+    :serve(glass, who) if who == before.who =>
+      afternoon.tea_set.glasses[glass].state is :full(tea) and has_been_served(before, tea, after)
+    :seat(who, seat) if who == before.who =>
+      has_only_moved(before, after) and after.place == :seated(seat)
+    :seat(who, seat) if before.place == :seated(seat) =>
+      has_only_moved(before, after) and has_made_way_for(afternoon.gathering, who, after)
+    else => after == before
+  }
+}
+
+spec fn has_been_served(before: Guest, tea: Tea, after: Guest) -> Bool {
+  kept = if tea.round is :third { 0 } else { before.spare }
+  earned = tea.foam.minutes - (if tea.is_stewed { stewing_penalty } else { 0 })
+  after.who == before.who
+    and after.place == before.place
+    and after.drunk == before.drunk + [tea.round]
+    and after.sipping_for == sipping_minutes
+    and after.spare == kept + earned * sixths
+}
+
+spec fn has_only_moved(before: Guest, after: Guest) -> Bool {
+  after.who == before.who
+    and after.drunk == before.drunk
+    and after.sipping_for == before.sipping_for
+    and after.spare == before.spare
+}
+
+// A guest whose seat is taken gets the mover's seat, or goes home if the mover had none.
+spec fn has_made_way_for(gathering: Gathering, who: Neighbor, after: Guest) -> Bool {
+  any mover in gathering.guests {
+    mover.who == who and after.place == if mover.place is :gate { Place.gone } else { mover.place }
+  }
+}
+
+// A minute is taken from a guest's sip, or else from their spare time, of which company saves some.
+pub spec fn is_guest_a_minute_later(gathering: Gathering, before: Guest, after: Guest) -> Bool {
+  if before.place is :gone { return after == before }
+  is_sipping = before.sipping_for > 0
+  company = company_on(gathering, before, -1) + company_on(gathering, before, 1)
+  after.who == before.who
+    and after.drunk == before.drunk
+    and after.sipping_for == before.sipping_for - (if is_sipping { 1 } else { 0 })
+    and after.spare == before.spare - (if is_sipping { 0 } else { sixths / (1 + company) })
+    and after.place == if not is_sipping and after.spare <= 0 { Place.gone } else { before.place }
+}
+
+// `side` is -1 for the guest's left and 1 for their right.
+spec fn company_on(gathering: Gathering, guest: Guest, side: Int) -> Int {
+  has_company = any other in gathering.guests { talks_to(guest, side, other) }
+  if has_company { 1 } else { 0 }
+}
+
+spec fn talks_to(guest: Guest, side: Int, other: Guest) -> Bool {
+  guest.place is :seated(own)
+    and other.place is :seated(theirs)
+    and theirs == own + side
+    and (own <= 3) == (theirs <= 3)
+    and share_a_topic(guest.who, other.who)
+}
+
+spec fn share_a_topic(a: Neighbor, b: Neighbor) -> Bool {
+  a.topic == b.topic
+    or a.topic == b.other_topic
+    or a.other_topic == b.topic
+    or a.other_topic == b.other_topic
+}
