@@ -4,6 +4,7 @@ import ./guest { Seat }
 import ./laws/glasses { is_glass_a_minute_later, is_glass_after_move }
 import ./laws/guests { is_guest_a_minute_later, is_guest_after_move }
 import ./laws/leaves { glasses_to_give, is_pot_a_minute_later, is_pot_after_move }
+import ./laws/moves { is_allowed }
 import ./neighbors { Neighbor }
 import ./refusal { Refusal }
 import ./tea_set { Chore, GlassIndex, TeaSet, keeps_hygiene }
@@ -39,6 +40,9 @@ fn Afternoon.open_gate(edit self) {
 }
 
 pub fn Afternoon.is_over(self) -> Bool {
+  spec has_emptied = every guest in @gathering.guests { guest.place is :gone }
+  claim result == (@now >= sunset or (@expected.size == 0 and has_emptied))
+
   @now >= sunset or (@expected.is_empty() and not @gathering.guests.any(guest => guest.is_here()))
 }
 
@@ -51,6 +55,7 @@ pub fn Afternoon.needs_more_tea(self) -> Bool {
 pub fn Afternoon.make(edit self, move: Move) {
   spec guests_before = old @gathering.guests
   spec chore_done = if move is :chore(chore) { some(chore) } else { none }
+  claim succeeds == (not (old self).is_over() and is_allowed(old self, move))
   claim if fails { identical(self, old self) }
   claim keeps_hygiene(old @tea_set, @tea_set, chore_done)
   claim move is :chore(_) or identical(@tea_set.pots, old @tea_set.pots)

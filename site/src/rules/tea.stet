@@ -28,11 +28,14 @@ pub table Foam | label: Str   | minutes: Int {
   thick        | "thick foam" | 10
 }
 
+// How many more minutes some tea stays hot. Cold tea is lost, so no pot or glass ever holds any.
+pub type Heat = Int where 1 <= it <= hot_minutes
+
 pub data Tea {
   round: Round,
   is_stewed: Bool = false,
   foam: Foam = :flat,
-  hot_for: Int = hot_minutes,
+  hot_for: Heat = hot_minutes,
 }
 
 // How many more minutes a guest finds to spare after being handed this.

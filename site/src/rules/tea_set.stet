@@ -42,6 +42,13 @@ pub fn TeaSet.used_glass(self) -> GlassIndex? { @glasses.find_where(glass => gla
 
 // Of the glasses on the tray that hold this round, the one that will go cold first.
 pub fn TeaSet.glass_of(self, round: Round) -> GlassIndex? {
+  claim if result is some(i) { @glasses[i].state is :full(tea) and tea.round == round }
+  claim every glass in @glasses {
+    if glass.state is :full(other) and other.round == round {
+      result is some(i) and @glasses[i].state is :full(tea) and tea.hot_for <= other.hot_for
+    }
+  }
+
   var found: GlassIndex? = none, least_heat = Int.max_value()
   for index, glass in @glasses {
     if glass.tea() is some(tea) and tea.round == round and tea.hot_for < least_heat {
