@@ -2,7 +2,7 @@
 import ./gathering { Gathering, has_waited_a_minute }
 import ./guest { Seat }
 import ./laws/glasses { is_glass_a_minute_later, is_glass_after_move }
-import ./laws/guests { is_guest_a_minute_later, is_guest_after_move }
+import ./laws/guests { has_just_come, is_guest_a_minute_later, is_guest_after_move }
 import ./laws/leaves { glasses_to_give, is_pot_a_minute_later, is_pot_after_move }
 import ./laws/moves { is_allowed }
 import ./neighbors { Neighbor }
@@ -22,10 +22,27 @@ pub type Afternoon {
   pub readonly tea_set: TeaSet,
   pub readonly gathering: Gathering,
 }
+  claim every later in 0..@expected.size {
+    every earlier in 0..later { @expected[earlier].at <= @expected[later].at }
+  }
+  // Apart from a move, all that a method may do is pass a minute, even one that's added later.
+  claim every pub method except [make] {
+    identical(self, old self) or is_a_minute_later(old self, self)
+  }
+
+// Those who are due have come in, and the rest are still expected.
+spec fn has_let_in(afternoon: Afternoon, arrivals: [Arrival]) -> Bool {
+  every arrival in arrivals {
+    has_come = any guest in afternoon.gathering.guests { guest.who == arrival.who }
+    if arrival.at <= afternoon.now { has_come } else { afternoon.expected.has(arrival) }
+  }
+}
 
 pub fn Afternoon.new(start: Int, arrivals: [Arrival]) -> Afternoon {
   claim every pot in result.tea_set.pots { pot.rounds_brewed == 0 and pot.stage is :idle }
   claim every glass in result.tea_set.glasses { glass.state is :clean }
+  claim every guest in result.gathering.guests { has_just_come(guest) }
+  claim result.now == start and has_let_in(result, arrivals)
 
   expected = arrivals.sorted_by(arrival => arrival.at)
   var afternoon = Afternoon { now: start, expected, tea_set: TeaSet(), gathering: Gathering() }
@@ -56,6 +73,7 @@ pub fn Afternoon.make(edit self, move: Move) {
   spec guests_before = old @gathering.guests
   spec chore_done = if move is :chore(chore) { some(chore) } else { none }
   claim succeeds == (not (old self).is_over() and is_allowed(old self, move))
+  claim @now == old @now and @expected == old @expected and @is_over() == (old self).is_over()
   claim if fails { identical(self, old self) }
   claim keeps_hygiene(old @tea_set, @tea_set, chore_done)
   claim move is :chore(_) or identical(@tea_set.pots, old @tea_set.pots)
@@ -123,7 +141,20 @@ pub fn Afternoon.make(edit self, move: Move) {
   }
 }
 
+spec fn is_a_minute_later(before: Afternoon, after: Afternoon) -> Bool {
+  (set, guests) = (after.tea_set, after.gathering.guests)
+  after.now == before.now + 1
+    and every i, pot in before.tea_set.pots { is_pot_a_minute_later(pot, set.pots[i]) }
+    and every i, glass in before.tea_set.glasses { is_glass_a_minute_later(glass, set.glasses[i]) }
+    and guests.size >= before.gathering.guests.size
+    and every i, guest in before.gathering.guests {
+      is_guest_a_minute_later(before.gathering, guest, guests[i])
+    }
+}
+
 pub fn Afternoon.pass_minute(edit self) {
+  claim if (old self).is_over() { identical(self, old self) }
+  claim if not (old self).is_over() { is_a_minute_later(old self, self) }
   claim if not (old self).is_over() {
     keeps_hygiene(old @tea_set, @tea_set, none)
       and @gathering.guests.size >= old @gathering.guests.size
@@ -132,18 +163,10 @@ pub fn Afternoon.pass_minute(edit self) {
       }
   }
 
-  claim if (old self).is_over() { identical(self, old self) }
-  claim if not (old self).is_over() {
-    every i, pot in old @tea_set.pots { is_pot_a_minute_later(pot, @tea_set.pots[i]) }
-  }
-
-  claim if not (old self).is_over() {
-    every i, glass in old @tea_set.glasses { is_glass_a_minute_later(glass, @tea_set.glasses[i]) }
-  }
-
-  claim if not (old self).is_over() {
-    every i, guest in old @gathering.guests {
-      is_guest_a_minute_later(old @gathering, guest, @gathering.guests[i])
+  claim (old self).is_over() or has_let_in(self, old @expected)
+  claim every i in old @gathering.guests.size..@gathering.guests.size {
+    has_just_come(@gathering.guests[i]) and any arrival in old @expected {
+      arrival.who == @gathering.guests[i].who and arrival.at <= @now
     }
   }
 

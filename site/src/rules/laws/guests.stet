@@ -6,6 +6,13 @@ import ../guest { Guest, Place, Seat, sixths }
 import ../neighbors { Neighbor }
 import ../tea { Tea, stewing_penalty }
 
+pub spec fn has_just_come(guest: Guest) -> Bool {
+  guest.place is :gate
+    and guest.drunk.size == 0
+    and guest.sipping_for == 0
+    and guest.spare == guest.who.spare_minutes * sixths
+}
+
 pub spec fn is_guest_after_move(
   afternoon: Afternoon,
   before: Guest,
