@@ -1,6 +1,8 @@
 // A whole afternoon. It changes in just two ways: the host makes a move, or a minute passes.
+import ./bonds { Pair }
 import ./gathering { Gathering, has_waited_a_minute }
 import ./guest { Seat }
+import ./laws/friends { have_talked_a_minute }
 import ./laws/glasses { is_glass_a_minute_later, is_glass_after_move }
 import ./laws/guests { has_just_come, is_guest_a_minute_later, is_guest_after_move }
 import ./laws/leaves { glasses_to_give, is_pot_a_minute_later, is_pot_after_move }
@@ -42,6 +44,7 @@ pub fn Afternoon.new(start: Int, arrivals: [Arrival]) -> Afternoon {
   claim every pot in result.tea_set.pots { pot.rounds_brewed == 0 and pot.stage is :idle }
   claim every glass in result.tea_set.glasses { glass.state is :clean }
   claim every guest in result.gathering.guests { has_just_come(guest) }
+  claim every pair: Pair { result.gathering.bonds.minutes_talked(pair) == 0 }
   claim result.now == start and has_let_in(result, arrivals)
 
   expected = arrivals.sorted_by(arrival => arrival.at)
@@ -51,6 +54,8 @@ pub fn Afternoon.new(start: Int, arrivals: [Arrival]) -> Afternoon {
 }
 
 fn Afternoon.open_gate(edit self) {
+  claim identical(@gathering.bonds, old @gathering.bonds)
+
   while @expected.first() is some(arrival) and arrival.at <= @now {
     @gathering.welcome(@expected.remove(0).who)
   }
@@ -78,6 +83,7 @@ pub fn Afternoon.make(edit self, move: Move) {
   claim keeps_hygiene(old @tea_set, @tea_set, chore_done)
   claim move is :chore(_) or identical(@tea_set.pots, old @tea_set.pots)
   claim @gathering.guests.size == guests_before.size
+  claim identical(@gathering.bonds, old @gathering.bonds)
 
   // A chore does its own job on its own pot, and nothing else touches a pot.
   claim if succeeds {
@@ -146,6 +152,7 @@ spec fn is_a_minute_later(before: Afternoon, after: Afternoon) -> Bool {
   after.now == before.now + 1
     and every i, pot in before.tea_set.pots { is_pot_a_minute_later(pot, set.pots[i]) }
     and every i, glass in before.tea_set.glasses { is_glass_a_minute_later(glass, set.glasses[i]) }
+    and have_talked_a_minute(before.gathering, after.gathering)
     and guests.size >= before.gathering.guests.size
     and every i, guest in before.gathering.guests {
       is_guest_a_minute_later(before.gathering, guest, guests[i])

@@ -35,4 +35,14 @@ pub fn Bonds.are_friends(self, pair: Pair) -> Bool {
   @minutes_talked(pair) >= minutes_to_friendship
 }
 
-pub fn Bonds.friendships(self) -> List<Pair> { @minutes.keys().filter(pair => @are_friends(pair)) }
+pub fn Bonds.friendships(self) -> List<Pair> {
+  claim every pair: Pair {
+    result.has(pair) == (@minutes_talked(pair) >= minutes_to_friendship)
+  }
+
+  claim every later in 0..result.size {
+    every earlier in 0..later { result[earlier] != result[later] }
+  }
+
+  @minutes.keys().filter(pair => @are_friends(pair))
+}

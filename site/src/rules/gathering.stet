@@ -1,6 +1,7 @@
 // Everyone who has come through the gate, where they sit, and who they talk to.
 import ./bonds { Bonds, Pair }
 import ./guest { Conversations, Guest, Place, Seat, seat_count }
+import ./laws/friends { are_talking_at, have_talked_a_minute }
 import ./neighbors { Neighbor, common_topic }
 import ./refusal { Refusal }
 import ./tea { Tea }
@@ -42,6 +43,8 @@ pub fn Gathering.finished(self) -> List<Guest> {
 
 // The conversation between this seat and the next one to its right, if there is one.
 pub fn Gathering.talk_after(self, seat: Int) -> Pair? {
+  claim every pair: Pair { (result == pair) == are_talking_at(self, seat, pair) }
+
   (left, right) = (try Seat.of(seat), try Seat.of(seat + 1))
   if not are_side_by_side(left, right) { return none }
   (a, b) = (try @guest_in(left), try @guest_in(right))
@@ -101,6 +104,7 @@ pub fn Gathering.serve(edit self, who: Neighbor, tea: Tea) {
 
 pub fn Gathering.pass_minute(edit self) {
   claim @guests.size == old @guests.size
+  claim have_talked_a_minute(old self, self)
 
   // A guest leaves exactly when their spare time, stretched by the company beside them, runs out.
   claim every i, guest in old @guests { has_waited_a_minute(old self, guest, @guests[i]) }
@@ -108,6 +112,12 @@ pub fn Gathering.pass_minute(edit self) {
   // Everyone's company is read before anyone leaves, so the order of the list doesn't matter.
   later = @guests.map(guest => @a_minute_later(guest))
   for seat in 0..seat_count {
+    invariant every pair: Pair {
+      is_counted = any earlier in 0..seat { are_talking_at(old self, earlier, pair) }
+      @bonds.minutes_talked(pair)
+        == (old @bonds).minutes_talked(pair) + (if is_counted { 1 } else { 0 })
+    }
+
     if @talk_after(seat) is some(pair) { @bonds.talk_for_a_minute(pair) }
   }
 

@@ -8,6 +8,9 @@ pub Score is Ordered
 pub Score is Json
 
 pub fn score_of(gathering: Gathering) -> Score {
+  claim result.finished == gathering.guests.count(guest => guest.drunk.size == 3)
+  claim result.friendships == gathering.bonds.friendships().size
+
   Score { finished: gathering.finished().size, friendships: gathering.bonds.friendships().size }
 }
 

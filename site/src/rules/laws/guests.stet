@@ -72,7 +72,7 @@ spec fn company_on(gathering: Gathering, guest: Guest, side: Int) -> Int {
   if has_company { 1 } else { 0 }
 }
 
-spec fn talks_to(guest: Guest, side: Int, other: Guest) -> Bool {
+pub spec fn talks_to(guest: Guest, side: Int, other: Guest) -> Bool {
   guest.place is :seated(own)
     and other.place is :seated(theirs)
     and theirs == own + side
