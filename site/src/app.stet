@@ -4,12 +4,18 @@ import widgets/tooltips
 import ./dragging
 import ./hosting
 import ./keys
+import ./rules/afternoon { Afternoon }
 import ./views/courtyard { Courtyard }
 import ./views/ending { Ending }
 import ./views/mat { Mat }
 import ./views/pause { PauseDialog }
 import ./views/top_bar { TopBar }
 import ./views/welcome { Welcome }
+
+// An afternoon is begun, played and timed in one place each, whatever handler is added later.
+claim never uses Afternoon.new except [hosting.begin, hosting.placeholder]
+claim never uses Afternoon.make except [hosting.attempt]
+claim never uses Afternoon.pass_minute except [hosting.pass_minute]
 
 view Page() {
   <main

@@ -1,7 +1,7 @@
 // The afternoon that's being hosted, the clock that drives it, and what's in the host's hand.
 import widgets/toasts
 import ./announcing { acknowledge, announce }
-import ./rules/afternoon { Move }
+import ./rules/afternoon { Afternoon, Move }
 import ./rules/days { Day }
 import ./rules/guest { Guest, Seat }
 import ./rules/neighbors { Neighbor }
@@ -15,7 +15,7 @@ pub type Hand = empty | guest(Neighbor) | glass(GlassIndex)
 
 // This is none on the first screen.
 pub var day: Day? = none
-pub var afternoon = Day.tuesday.begin()
+pub var afternoon = placeholder()
 pub var hand = Hand.empty
 pub var is_paused = false
 
@@ -27,8 +27,13 @@ pub live is_under_way = @day is not none and not @afternoon.is_over()
 // Time stands still while something is picked up, so it can't leave or go cold in the host's hand.
 pub live is_ticking = @is_under_way and not @is_paused and @hand is :empty
 
+// This stands in until a day is chosen, and is never shown.
+fn placeholder() -> Afternoon { Day.tuesday.begin() }
+
 task run_clock {
   run while @is_ticking
+
+  claim never uses attempt  // The clock makes no move for the host.
 
   loop {
     // Once the last glass is served, the talk that remains is hurried along.
@@ -73,6 +78,9 @@ pub fn resume() { @is_paused = false }
 
 // Makes a move and empties the hand, or else says why it can't be made.
 pub fn attempt(move: Move) {
+  claim Afternoon.make.calls.size == 1
+  claim before Afternoon.make(_, made) { made == move }
+
   @afternoon.make(move) catch refusal {
     toasts.show(refusal.message)
     return

@@ -2,10 +2,9 @@
 import ./bonds { Pair }
 import ./gathering { Gathering, has_waited_a_minute }
 import ./guest { Seat }
-import ./laws/friends { have_talked_a_minute }
-import ./laws/glasses { is_glass_a_minute_later, is_glass_after_move }
-import ./laws/guests { has_just_come, is_guest_a_minute_later, is_guest_after_move }
-import ./laws/leaves { glasses_to_give, is_pot_a_minute_later, is_pot_after_move }
+import ./laws/changes { has_let_in, is_a_minute_later, is_after_move }
+import ./laws/guests { has_just_come }
+import ./laws/leaves { glasses_to_give }
 import ./laws/moves { is_allowed }
 import ./neighbors { Neighbor }
 import ./refusal { Refusal }
@@ -24,6 +23,7 @@ pub type Afternoon {
   pub readonly tea_set: TeaSet,
   pub readonly gathering: Gathering,
 }
+  // The next to come is first in the list.
   claim every later in 0..@expected.size {
     every earlier in 0..later { @expected[earlier].at <= @expected[later].at }
   }
@@ -31,14 +31,6 @@ pub type Afternoon {
   claim every pub method except [make] {
     identical(self, old self) or is_a_minute_later(old self, self)
   }
-
-// Those who are due have come in, and the rest are still expected.
-spec fn has_let_in(afternoon: Afternoon, arrivals: [Arrival]) -> Bool {
-  every arrival in arrivals {
-    has_come = any guest in afternoon.gathering.guests { guest.who == arrival.who }
-    if arrival.at <= afternoon.now { has_come } else { afternoon.expected.has(arrival) }
-  }
-}
 
 pub fn Afternoon.new(start: Int, arrivals: [Arrival]) -> Afternoon {
   claim every pot in result.tea_set.pots { pot.rounds_brewed == 0 and pot.stage is :idle }
@@ -78,17 +70,13 @@ pub fn Afternoon.make(edit self, move: Move) {
   spec guests_before = old @gathering.guests
   spec chore_done = if move is :chore(chore) { some(chore) } else { none }
   claim succeeds == (not (old self).is_over() and is_allowed(old self, move))
-  claim @now == old @now and @expected == old @expected and @is_over() == (old self).is_over()
-  claim if fails { identical(self, old self) }
+  claim if fails { identical(self, old self) } else { is_after_move(old self, move, self) }
   claim keeps_hygiene(old @tea_set, @tea_set, chore_done)
   claim move is :chore(_) or identical(@tea_set.pots, old @tea_set.pots)
   claim @gathering.guests.size == guests_before.size
-  claim identical(@gathering.bonds, old @gathering.bonds)
 
-  // A chore does its own job on its own pot, and nothing else touches a pot.
-  claim if succeeds {
-    every i, pot in old @tea_set.pots { is_pot_after_move(pot, i, move, @tea_set.pots[i]) }
-  }
+  // Only the clock ends an afternoon, which is when the page records its score.
+  claim @is_over() == (old self).is_over()
 
   // Short of changing the leaves, no move gets more tea out of them, and each pour uses up a glass.
   claim every i, pot in old @tea_set.pots {
@@ -97,18 +85,6 @@ pub fn Afternoon.make(edit self, move: Move) {
       :chore(:change_leaves(changed)) if changed == i => true
       :chore(:pour(poured, _)) if poured == i => fails or used_up == 1
       else => used_up >= 0
-    }
-  }
-
-  // A pour fills just one glass, with the pot's own tea. Only a serve or a rinse moves a glass on.
-  claim if succeeds {
-    every i, glass in @tea_set.glasses { is_glass_after_move(old @tea_set, i, move, glass) }
-  }
-
-  // Only a glass changes a guest's spare time or sipping, and only a seating changes their place.
-  claim if succeeds {
-    every i, guest in guests_before {
-      is_guest_after_move(old self, guest, move, @gathering.guests[i])
     }
   }
 
@@ -145,18 +121,6 @@ pub fn Afternoon.make(edit self, move: Move) {
       @tea_set.hand_over(glass)
     }
   }
-}
-
-spec fn is_a_minute_later(before: Afternoon, after: Afternoon) -> Bool {
-  (set, guests) = (after.tea_set, after.gathering.guests)
-  after.now == before.now + 1
-    and every i, pot in before.tea_set.pots { is_pot_a_minute_later(pot, set.pots[i]) }
-    and every i, glass in before.tea_set.glasses { is_glass_a_minute_later(glass, set.glasses[i]) }
-    and have_talked_a_minute(before.gathering, after.gathering)
-    and guests.size >= before.gathering.guests.size
-    and every i, guest in before.gathering.guests {
-      is_guest_a_minute_later(before.gathering, guest, guests[i])
-    }
 }
 
 pub fn Afternoon.pass_minute(edit self) {

@@ -5,6 +5,7 @@ import ../tea { Tea }
 import ../tea_set { GlassIndex, TeaSet }
 import ./leaves { is_a_minute_cooler }
 
+// A pour fills just one glass, with the pot's own tea. Only a serve or a rinse moves a glass on.
 pub spec fn is_glass_after_move(set: TeaSet, index: GlassIndex, move: Move, after: Glass) -> Bool {
   match move {
     :chore(:pour(pot, foam)) if is_first_clean_glass(set, index) =>

@@ -13,6 +13,7 @@ pub spec fn has_just_come(guest: Guest) -> Bool {
     and guest.spare == guest.who.spare_minutes * sixths
 }
 
+// Only a glass changes a guest's spare time or sipping, and only a seating changes their place.
 pub spec fn is_guest_after_move(
   afternoon: Afternoon,
   before: Guest,

@@ -17,6 +17,7 @@ pub spec fn glasses_to_give(pot: Pot) -> Int {
   in_the_pot + 3 * (3 - pot.rounds_brewed)
 }
 
+// A chore does its own job on its own pot, and nothing else touches a pot.
 pub spec fn is_pot_after_move(before: Pot, index: Int, move: Move, after: Pot) -> Bool {
   has_same_leaves = after.rounds_brewed == before.rounds_brewed
   match move {
