@@ -3,6 +3,7 @@ import ./art/kitchen { enamel_of }
 import ./rules/advice { advise }
 import ./rules/afternoon { Move, clock_time }
 import ./rules/days { Day }
+import ./screen { expect_screen }
 import ./steps { host, host_until_tea_is_ready, pour_from, step, wait_until }
 
 with test_tabs
@@ -27,7 +28,8 @@ fn act_out(tab: BrowserTab, move: Move) {
   }
 }
 
-// Makes one advised move a minute on the page, keeping a copy of the afternoon to get advice from.
+// Makes one advised move a minute on the page, keeping a copy of the afternoon to get advice from
+// and to compare the screen with.
 fn play_along(tab: BrowserTab, day: Day, minutes: Int) {
   var afternoon = day.begin()
   for _ in 0..minutes {
@@ -36,6 +38,7 @@ fn play_along(tab: BrowserTab, day: Day, minutes: Int) {
       afternoon.make(move)
     }
 
+    expect_screen(tab, afternoon)
     afternoon.pass_minute()
     if afternoon.is_over() or not afternoon.needs_more_tea() { return }
     wait_until(tab, clock_time(afternoon.now))

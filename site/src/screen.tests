@@ -1,0 +1,176 @@
+// Reads the whole screen back, and compares it with the afternoon that it should be showing.
+import test_tabs { BrowserTab, css }
+import ./art/head { Mood }
+import ./art/tea_glass { tea_color }
+import ./rules/afternoon { Afternoon }
+import ./rules/gathering { Gathering }
+import ./rules/glass { Glass }
+import ./rules/guest { Guest, all_seats }
+import ./rules/pot { Burner, Pot }
+import ./rules/tea { Round }
+import ./rules/tea_set { TeaSet }
+
+pub fn expect_screen(tab: BrowserTab, afternoon: Afternoon) {
+  expect_tally(tab, afternoon)
+  expect_places(tab, afternoon.gathering)
+  expect_patience(tab, afternoon.gathering)
+  expect_rounds(tab, afternoon)
+  expect_talk(tab, afternoon.gathering)
+  expect_pots(tab, afternoon.tea_set)
+  expect_stove(tab, afternoon.tea_set)
+  expect_tray(tab, afternoon.tea_set)
+}
+
+fn expect_tally(tab: BrowserTab, afternoon: Afternoon) {
+  (guests, to_come) = (afternoon.gathering.guests, afternoon.expected.size)
+  expect tab.texts(css(".tally li")) == [
+    "{to_come} to come",
+    "{guests.count(guest => guest.drunk.size == 3)} of {guests.size + to_come} had all three",
+    afternoon.gathering.bonds.friendships().size.with_noun("friendship", "friendships"),
+  ]
+}
+
+// The page has those at the gate first, and then the benches from left to right.
+fn in_view(gathering: Gathering) -> List<Guest> {
+  gathering.guests.filter(guest => guest.place is :gate)
+    + all_seats.filter_map(seat => gathering.guest_in(seat))
+}
+
+fn names(gathering: Gathering, is_meant: fn(Guest) -> Bool) -> List<Text> {
+  in_view(gathering).filter(is_meant).map(guest => "{guest.who.label}")
+}
+
+fn drawn_with(tab: BrowserTab, part: Str) -> List<Text> {
+  tab.texts(css("[data-guest]:has({part}) .name"))
+}
+
+fn expect_places(tab: BrowserTab, gathering: Gathering) {
+  expect tab.texts(css(".gateway .name")) == names(gathering, guest => guest.place is :gate)
+  taken = all_seats.filter(seat => gathering.guest_in(seat) is not none)
+  places = [".gateway .name"] + taken.map(seat => "[data-seat='{seat + 1}'] .name")
+  expect tab.texts(css(places.join(", "))) == names(gathering, _ => true)
+}
+
+fn is_about_to_give_up(gathering: Gathering, guest: Guest) -> Bool {
+  guest.drunk.size < 3 and guest.sipping_for == 0 and gathering.patience(guest) <= 8
+}
+
+fn expect_patience(tab: BrowserTab, gathering: Gathering) {
+  // Someone whose third glass earned nothing still stays for the minute after their sip.
+  expect tab.texts(css(".patience"))
+    == in_view(gathering).map(guest => "{max(gathering.patience(guest), 1)} min")
+
+  restless = names(gathering, guest => is_about_to_give_up(gathering, guest))
+  expect tab.texts(css(".restless .name")) == restless
+  expect drawn_with(tab, "[d='{Mood.restless.mouth}']") == restless
+}
+
+fn expect_rounds(tab: BrowserTab, afternoon: Afternoon) {
+  gathering = afternoon.gathering
+  for round in Round.all {
+    (mark, tea) = (".rounds > :nth-child({round.number})", ".tea[fill='{tea_color(round)}']")
+    expect drawn_with(tab, "{mark}.had")
+      == names(gathering, guest => guest.drunk.size >= round.number)
+    expect drawn_with(tab, "{mark}.wanted {tea}")
+      == names(gathering, guest => is_waiting_for(guest, round))
+    expect drawn_with(tab, ".raised-arm {tea}")
+      == names(gathering, guest => guest.sipping_for > 0 and guest.drunk.size == round.number)
+  }
+
+  expect drawn_with(tab, ".ready") == names(gathering, guest => would_take_a_glass(afternoon, guest))
+}
+
+fn is_waiting_for(guest: Guest, round: Round) -> Bool {
+  guest.place is :seated(_) and guest.sipping_for == 0 and guest.drunk.size == round.number - 1
+}
+
+fn would_take_a_glass(afternoon: Afternoon, guest: Guest) -> Bool {
+  for glass in 0..4 {
+    var tried = copy afternoon
+    tried.make(:serve(glass, guest.who)) catch _ { continue }
+    return true
+  }
+
+  false
+}
+
+fn expect_talk(tab: BrowserTab, gathering: Gathering) {
+  talks = all_seats.filter_map(seat => (seat, try gathering.talk_after(seat)))
+  expect tab.count(css(".conversation")) == talks.size
+  expect tab.count(css(".remark")) == min(talks.size, 1)
+  for (seat, pair) in talks {
+    minutes = gathering.bonds.minutes_talked(pair)
+    talk = "[data-seat='{seat + 1}'] .conversation:has([aria-label='{pair.topic.label}'])"
+    expect tab.attribute(css("{talk} .progress"), "stroke-dasharray") == "{min(minutes, 30)} 30"
+    expect tab.is_visible(css("{talk} .heart")) == (minutes >= 30)
+  }
+}
+
+const colors: List<Text> = ["blue", "red", "green"]
+
+fn step_of(pot: Pot) -> Text {
+  match pot.stage {
+    :idle if pot.rounds_brewed == 3 => "Change the leaves"
+    :idle => "Brew {Round.all[pot.rounds_brewed].name} round"
+    :brewing(round, _, minutes) if minutes >= round.brew_minutes => "Sweeten"
+    :brewing(_, _, _) => "Brewing…"
+    :sweetened(_, _) => "Hold to pour"
+  }
+}
+
+fn other_steps_of(pot: Pot) -> List<Text> {
+  match pot.stage {
+    :sweetened(_, _) => ["Tip out"]
+    :idle if pot.rounds_brewed > 0 => ["New leaves"]
+    else => []
+  }
+}
+
+fn expect_pots(tab: BrowserTab, set: TeaSet) {
+  steps = set.pots.map(step_of)
+  expect tab.texts(css(".step")) == steps
+  expect tab.texts(css(".step.urgent")) == steps.filter(step => step == "Sweeten")
+  expect tab.texts(css(".step.waiting")) == steps.filter(step => step == "Brewing…")
+  for i, pot in set.pots {
+    card = "#pot-{colors[i]}"
+    expect tab.count(css("{card} .spent")) == pot.rounds_brewed
+    expect tab.texts(css("{card} .other-steps > :not([disabled])")) == other_steps_of(pot)
+    if pot.stage is :sweetened(tea, glasses) {
+      words = tab.texts(css("{card} .condition"))[0]
+      expect words.starts_with("{glasses} glass") and words.contains("stewed") == tea.is_stewed
+      expect words.ends_with("{tea.round.name} round, hot for {tea.hot_for} min.")
+    }
+  }
+}
+
+fn expect_stove(tab: BrowserTab, set: TeaSet) {
+  for (burner, x) in [(Burner.left, 260), (Burner.right, 520)] {
+    expect tab.is_visible(css(".stove > [transform='translate({x} 136)'] .glow"))
+      == set.pots.any(pot => pot.burner() == burner)
+  }
+
+  for i, pot in set.pots {
+    expect tab.is_visible(css(".teapot-{colors[i]} .rattling")) == pot.has_boiled()
+  }
+}
+
+// A glass's caption, and a part that only its own picture has.
+fn look_of(glass: Glass) -> (Text, Text) {
+  match glass.state {
+    :clean => ("Clean", ".idle svg > :nth-child(2):last-child")
+    :full(tea) => (
+      "{tea.round.label} {tea.foam.label}, hot {tea.hot_for} min",
+      ":not(.idle) .tea[fill='{tea_color(tea.round)}']",
+    )
+    :with_guest(_) => ("With a guest", ".idle [stroke-dasharray]")
+    :used => ("Rinse", ".used [fill='#6b3a1a']")
+    :rinsing(_) => ("Rinsing…", ".idle [fill='#9fe0f5']")
+  }
+}
+
+fn expect_tray(tab: BrowserTab, set: TeaSet) {
+  expect tab.texts(css(".tray .caption")) == set.glasses.map(glass => look_of(glass).0)
+  for i, glass in set.glasses {
+    expect tab.is_visible(css("[aria-label='Glass {i + 1}']{look_of(glass).1}"))
+  }
+}
