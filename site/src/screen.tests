@@ -2,13 +2,15 @@
 import test_tabs { BrowserTab, css }
 import ./art/head { Mood }
 import ./art/tea_glass { tea_color }
-import ./rules/afternoon { Afternoon }
+import ./rules/afternoon { Afternoon, Move }
+import ./rules/days { Day }
 import ./rules/gathering { Gathering }
 import ./rules/glass { Glass }
 import ./rules/guest { Guest, all_seats }
+import ./rules/neighbors { Neighbor }
 import ./rules/pot { Burner, Pot }
 import ./rules/tea { Round }
-import ./rules/tea_set { TeaSet }
+import ./rules/tea_set { GlassIndex, TeaSet }
 
 pub fn expect_screen(tab: BrowserTab, afternoon: Afternoon) {
   expect_tally(tab, afternoon)
@@ -84,14 +86,14 @@ fn is_waiting_for(guest: Guest, round: Round) -> Bool {
   guest.place is :seated(_) and guest.sipping_for == 0 and guest.drunk.size == round.number - 1
 }
 
-fn would_take_a_glass(afternoon: Afternoon, guest: Guest) -> Bool {
-  for glass in 0..4 {
-    var tried = copy afternoon
-    tried.make(:serve(glass, guest.who)) catch _ { continue }
-    return true
-  }
+fn after_move(afternoon: Afternoon, move: Move) -> Afternoon? {
+  var tried = afternoon
+  tried.make(move) catch _ { return none }
+  tried
+}
 
-  false
+fn would_take_a_glass(afternoon: Afternoon, guest: Guest) -> Bool {
+  [0, 1, 2, 3].any(glass => after_move(afternoon, :serve(glass, guest.who)) is not none)
 }
 
 fn expect_talk(tab: BrowserTab, gathering: Gathering) {
@@ -173,4 +175,65 @@ fn expect_tray(tab: BrowserTab, set: TeaSet) {
   for i, glass in set.glasses {
     expect tab.is_visible(css("[aria-label='Glass {i + 1}']{look_of(glass).1}"))
   }
+}
+
+// With a guest in hand, each seat that they may take says what would come of it.
+pub fn expect_forecasts(tab: BrowserTab, afternoon: Afternoon, who: Neighbor) {
+  expect tab.texts(css(".picked .name")) == [who.label]
+  for seat in all_seats {
+    choice = "[data-seat='{seat + 1}'] .seat-choice"
+    seated = after_move(afternoon, :seat(who, seat))?.gathering else {
+      expect not tab.is_visible(css(choice))
+      continue
+    }
+
+    guest = seated.guest_in(seat) else panic("they've just sat down there")
+    expect tab.texts(css("{choice} b")) == ["{max(seated.patience(guest), 1)} min"]
+    expect tab.count(css("{choice} .topic")) == seated.conversations(guest)
+    expect tab.is_visible(css("{choice}.sociable")) == (seated.conversations(guest) > 0)
+  }
+}
+
+// With a glass in hand, a bubble is lit only if its guest would take that one.
+pub fn expect_glass_in_hand(tab: BrowserTab, afternoon: Afternoon, glass: GlassIndex) {
+  expect tab.name_of(css(".picked")) == "Glass {glass + 1}"
+  expect drawn_with(tab, ".ready") == names(
+    afternoon.gathering,
+    guest => after_move(afternoon, :serve(glass, guest.who)) is not none,
+  )
+}
+
+pub fn expect_ending(tab: BrowserTab, day: Day, gathering: Gathering) {
+  (guests, friends) = (gathering.guests, gathering.bonds.friendships())
+  stayed = guests.filter(guest => guest.drunk.size == 3).map(guest => "{guest.who.label}")
+  others = guests
+    .filter(guest => guest.drunk.size < 3)
+    .map(guest => "{guest.who.label} ({guest.drunk.size})")
+  expect tab.texts(css("#stayed p")) == ["{stayed.join(", ")}."]
+  expect tab.texts(css("#others p")) == ["{others.join(", ")}."]
+  expect tab.texts(css("#friends li, #friends p"))
+    == friends.map(pair => "{pair.one.label} and {pair.other.label}")
+  expect tab.texts(css("#portrait > text")) == [
+    "{day.title}: {stayed.size} of {guests.size} stayed for all three, and {friends.size} friendships began.",
+  ]
+
+  for guest in guests {
+    sitter = "[data-guest='{guest.who.label}']"
+    expect tab.texts(css("{sitter} > text")) == [guest.who.label]
+    expect tab.is_visible(css("{sitter} .stayed")) == (guest.drunk.size == 3)
+    expect tab.count(css("{sitter} > [opacity='1'] > .tea")) == guest.drunk.size
+  }
+
+  expect tab.count(css(".garland")) == friends.size
+  for i, pair in friends {
+    expect tab.name_of(css("#friends li:nth-child({i + 1}) .topic")) == pair.topic.label
+    (from, to) = (x_in_picture(tab, pair.one), x_in_picture(tab, pair.other))
+    expect tab.is_visible(css("[data-topic={pair.topic.name}] .cord[d^='M{from} '][d*=' {to} ']"))
+  }
+}
+
+fn x_in_picture(tab: BrowserTab, who: Neighbor) -> Text {
+  place = tab.attribute(css("[data-guest='{who.label}']"), "transform")
+    else panic("each guest is put in place by a transform")
+  place.replace("translate(", "").cut(' ').0
 }
