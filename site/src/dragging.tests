@@ -33,3 +33,18 @@ test "a glass can be dragged to a guest" {
   drag(tab, "Glass 2", "Serve Awa")
   expect tray(tab) == ["First round", "With a guest", "Clean", "Clean"]
 }
+
+test "a guest who's already in hand can be dragged" {
+  tab = host("A quiet Tuesday")
+  tab.click("Seat Awa")
+  drag(tab, css("[data-guest=Awa]"), css("[data-seat='6']"))
+  expect tab.texts(css("[data-seat='6'] .name")) == ["Awa"]
+}
+
+test "a file that's dropped on a guest doesn't serve them" {
+  tab = host_until_tea_is_ready()
+  pour_from(tab, "blue")
+  tab.add_file("mint.txt", "text/plain", "mint")
+  tab.drop_files("Serve Awa", ["mint.txt"])
+  expect tray(tab)[0] == "First round"
+}

@@ -1,5 +1,5 @@
 import test_tabs { css, wait }
-import ./steps { host_until_tea_is_ready, tray }
+import ./steps { host, host_until_tea_is_ready, pour_from, time, tray }
 
 with test_tabs
 
@@ -24,4 +24,23 @@ test "one key pours while another starts a brew, and R rinses" {
   wait(10s)
   tab.press("r")
   expect tray(tab)[0] == "Rinsing…"
+}
+
+test "R finds the used glass wherever it is, and leaves the full ones alone" {
+  tab = host_until_tea_is_ready()
+  for _ in 0..3 { pour_from(tab, "blue") }
+  for target in ["Glass 2", "Serve Awa"] { tab.click(target) }
+  wait(10s)
+  for _ in 0..2 { tab.press("r") }
+  expect tray(tab) == ["First round", "Rinsing…", "First round", "Clean"]
+}
+
+test "the keys do nothing once the afternoon is over" {
+  tab = host("A quiet Tuesday")
+  wait(4m)
+  for key in ["1", "p"] { tab.press(key) }
+  expect tab.count(css(".toast")) == 0
+  tab.click("Host it again")
+  wait(3s)
+  expect time(tab) == "16:31"
 }

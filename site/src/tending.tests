@@ -1,4 +1,4 @@
-import test_tabs { css, wait }
+import test_tabs { BrowserTab, css, in_row, wait }
 import ./steps {
   condition_of, host_until_tea_is_ready, last_toast, patience, pour_from, step, tray, wait_until,
 }
@@ -98,4 +98,48 @@ test "tea that goes cold in the middle of a pour doesn't reach the glass" {
   wait(1s)
   pour_from(tab, "blue")
   expect tray(tab)[0] == "Clean" and tab.texts(step("blue")) == ["Brew second round"]
+}
+
+// How far down the scale the arrow is. Its path is "M-46 {y}l…".
+fn arrow_y(tab: BrowserTab) -> F64? {
+  path = try tab.attribute(css(".close-up [d^='M-46 ']"), "d")
+  (try path.strip_prefix("M-46 ")).cut('l').0.to_float()
+}
+
+test "the arrow is in the gold exactly when letting go gives thick foam" {
+  (held, caption, foam) = each(
+    (880ms, "thin foam", "thin foam"),
+    (1000ms, "thick foam", "thick foam"),
+    (1320ms, "thick foam", "thick foam"),
+    (1420ms, "too high!", "no foam"),
+  )
+  tab = host_until_tea_is_ready()
+  tab.click(step("blue"))
+  wait(held)
+
+  // The gold runs from -219 down to -171.4.
+  expect tab.is_visible(css(".close-up rect[y='-219'][height^='47.']"))
+  y = arrow_y(tab) else panic("the scale has an arrow")
+  is_thick = foam == "thick foam"
+  expect (-219.0 < y <= -171.4) == is_thick and tab.is_visible(css(".perfect")) == is_thick
+  expect tab.texts(css(".close-up")) == [caption]
+  tab.click("Stop in the gold")
+  expect tab.texts(css(".tray small")) == ["{foam}, hot 25 min"]
+  expect last_toast(tab).starts_with("Too high!") == (caption == "too high!")
+}
+
+test "the close-up shows the round that's being poured" {
+  tab = host_until_tea_is_ready()
+  tab.click(in_row("Red pot", "Tip out"))
+  tab.click(step("red"))
+  wait_until(tab, "16:48")
+  for _ in 0..2 { tab.click(step("red")) }
+  expect tab.attribute(css("#pot-red .close-up .tea"), "fill") == "#b4561a"
+}
+
+test "starting a pour puts down whatever was in hand" {
+  tab = host_until_tea_is_ready()
+  tab.click("Seat Fatou")
+  pour_from(tab, "blue")
+  expect tray(tab)[0] == "First round" and tab.count(css(".seat-choice")) == 0
 }

@@ -66,3 +66,25 @@ test "a pot's meter fills toward the boil, and empties as the tea cools" {
     expect (tab.attribute(css("#pot-{color} .meter"), "style") else "").contains(width)
   }
 }
+
+test "a later round's card and meter go by its own time to boil, and the meter stops at full" {
+  tab = host_until_tea_is_ready()
+  tab.click(in_row("Red pot", "Tip out"))
+  tab.click(step("red"))
+  for (at, progress, percent) in [
+    ("16:46", "boils in 2 min", 75),
+    ("16:48", "has boiled, and stews in 8 min", 100),
+    ("16:50", "has boiled, and stews in 6 min", 100),
+  ] {
+    wait_until(tab, at)
+    expect condition_of(tab, "red") == "The second round {progress}."
+    expect (tab.attribute(css("#pot-red .meter"), "style") else "").contains("width: {percent}%")
+  }
+}
+
+test "a right click takes no step, and a screen reader's click takes one" {
+  tab = host("A quiet Tuesday")
+  tab.right_click(step("blue"))
+  tab.fire_event(step("red"), "click", detail: "0")
+  expect tab.texts(css(".step")) == ["Brew first round", "Brewing…", "Brew first round"]
+}
