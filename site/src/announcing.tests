@@ -1,5 +1,5 @@
 import test_tabs { css }
-import ./steps { host_until_tea_is_ready, wait_until }
+import ./steps { host_until_tea_is_ready, last_toast, pour_from, seat, wait_until }
 
 with test_tabs
 
@@ -13,4 +13,15 @@ test "a guest leaving, a friendship and cold tea are each announced once, as the
   expect tab.texts(css(".toast")) == ["Awa and Ousmane have made friends over the sea. ×"]
   wait_until(tab, "17:05")
   expect tab.texts(css(".toast")) == ["Some tea has gone cold. ×"]
+}
+
+test "a guest who leaves halfway is said to have missed their next round" {
+  tab = host_until_tea_is_ready()
+  seat(tab, "Fatou", 8)
+  pour_from(tab, "blue")
+  tab.click("Serve Fatou")
+
+  // She came at 16:36 with 22 minutes to spare, sipped for 5, and earned 10.
+  wait_until(tab, "17:13")
+  expect last_toast(tab) == "Fatou couldn't wait for a second round, and has left."
 }

@@ -226,9 +226,12 @@ pub fn expect_ending(tab: BrowserTab, day: Day, gathering: Gathering) {
 
   expect tab.count(css(".garland")) == friends.size
   for i, pair in friends {
-    expect tab.name_of(css("#friends li:nth-child({i + 1}) .topic")) == pair.topic.label
+    badge = "#friends li:nth-child({i + 1}) .topic"
+    expect tab.name_of(css(badge)) == pair.topic.label
+    icon = tab.attribute(css("{badge} path:first-of-type"), "d") else panic("an icon has a path")
     (from, to) = (x_in_picture(tab, pair.one), x_in_picture(tab, pair.other))
-    expect tab.is_visible(css("[data-topic={pair.topic.name}] .cord[d^='M{from} '][d*=' {to} ']"))
+    garland = "[data-topic={pair.topic.name}]:has([d='{icon}'])"
+    expect tab.is_visible(css("{garland} .cord[d^='M{from} '][d*=' {to} ']"))
   }
 }
 

@@ -74,3 +74,54 @@ test "resting on a name tag says who the guest is" {
   wait(1s)
   expect tab.is_visible("Awa sells fish, and loves the sea and cooking.")
 }
+
+test "a name tag has the guest's two topics, and a gauge that's full at fifty minutes" {
+  tab = host("A quiet Tuesday")
+  seat(tab, "Ousmane", 1)
+  seat(tab, "Awa", 2)
+  for (name, topics, percent) in [
+    ("Awa", ["the sea", "cooking"], 96),
+    ("Ousmane", ["politics", "the sea"], 100),
+  ] {
+    tag = "[data-guest={name}] .tag"
+    for i, topic in topics {
+      expect tab.name_of(css("{tag} .topic:nth-child({i + 1})")) == topic
+    }
+
+    expect (tab.attribute(css("{tag} .gauge"), "style") else "").contains("width: {percent}%")
+  }
+}
+
+test "a newcomer can be picked up by their figure, and stands until they're seated" {
+  tab = host("A quiet Tuesday")
+  standing = css("[data-guest]:has([transform='translate(0 -22)']) .name")
+  expect tab.texts(standing) == ["Ousmane", "Awa"]
+  tab.click(css("[data-guest=Awa] .handle"))
+  tab.click("Seat 3")
+  expect tab.texts(standing) == ["Ousmane"]
+}
+
+test "two conversations take turns to be overheard" {
+  tab = host("Wrestling Sunday")
+  seat(tab, "Lamine", 1)
+  seat(tab, "Ndèye", 2)
+  wait_until(tab, "15:45")
+  seat(tab, "Coumba", 5)
+  seat(tab, "Modou", 6)
+  overheard = css(".seat:has(.remark) .name")
+  expect tab.texts(overheard) == ["Lamine"]
+  wait_until(tab, "15:48")
+  expect tab.texts(overheard) == ["Coumba"]
+}
+
+test "the sun sinks toward 19:00, and the clock has a pause sign while it's stopped" {
+  tab = host("Wrestling Sunday")
+  expect tab.is_visible("sunset at 19:00")
+  expect tab.attribute(css(".sun"), "transform") == "translate(150 84)"
+  wait_until(tab, "16:05")
+  expect (tab.attribute(css(".sun"), "transform") else "").starts_with("translate(160")
+  pause_sign = tab.attribute(css("[aria-label='Pause and help'] path"), "d")
+  expect tab.attribute(css("header p path"), "d") != pause_sign
+  tab.click("Seat Pape")
+  expect tab.attribute(css("header p path"), "d") == pause_sign
+}

@@ -1,5 +1,7 @@
 import test_tabs { BrowserTab, css, in_row, wait }
-import ../steps { host, host_until_tea_is_ready, pour_from, seat, step, time, tray, wait_until }
+import ../steps {
+  host, host_until_tea_is_ready, last_toast, pour_from, seat, step, time, tray, wait_until,
+}
 
 with test_tabs
 
@@ -30,6 +32,10 @@ fn host_three_guests() -> BrowserTab {
   serve(tab, ["Ousmane", "Awa"])
   expect tab.is_visible("2 of 6 had all three")
   expect tab.count(css("#rounds-awa .had")) == 3 and tab.count(css("#rounds-fatou .had")) == 2
+  tab.click("Serve Awa")
+  expect last_toast(tab) == "They've had their three glasses."
+  tab.click("Serve Fatou")
+  expect last_toast(tab) == "Fatou is due a third round, and there's none on the tray."
   always(() => not tab.has_text(css("body"), "Awa couldn't wait"), () => wait(4m))
   tab
 }
@@ -76,4 +82,20 @@ test "a host who does nothing still gets a picture, and can save it" {
   expect saved.contains(`xmlns="http://www.w3.org/2000/svg"`) and saved.contains("0 of 6 stayed")
   tab.click("Choose another day")
   expect tab.is_visible("Three Glasses Each")
+}
+
+test "hosting it again begins the same day" {
+  tab = host("Friday after prayers")
+  wait(5m)
+  tab.click("Host it again")
+  expect tab.texts(css("h1")) == ["Friday after prayers"] and time(tab) == "16:00"
+}
+
+test verdict {
+  29  => "Ndank ndank. Attaya takes practice."
+  30  => "A good pot, and a few empty seats."
+  69  => "A good pot, and a few empty seats."
+  70  => "They'll be back tomorrow."
+  99  => "They'll be back tomorrow."
+  100 => "Three glasses each. That's teranga."
 }

@@ -22,3 +22,24 @@ test "doing what the aunt says leads to a first glass" {
   pour_from(tab, "green")
   expect hint(tab).starts_with("Fatou's glass is ready.")
 }
+
+test "the aunt names the pot that she means" {
+  (pot, name) = each((0, "blue pot"), (1, "red pot"), (2, "green pot"))
+  for chore in [
+    Chore.brew(pot),
+    :sweeten(pot),
+    :pour(pot, :thick),
+    :tip_out(pot),
+    :change_leaves(pot),
+  ] {
+    expect words_for_chore(chore).contains(name)
+  }
+}
+
+test "the aunt goes on advising after the last guest has come" {
+  tab = host("A quiet Tuesday")
+  wait_until(tab, "17:23")
+  expect tab.is_visible("0 to come") and hint(tab).starts_with("Binta is at the gate.")
+  tab.click("Seat Lamine")
+  expect hint(tab).starts_with("Choose a seat for Lamine.")
+}

@@ -55,3 +55,38 @@ test "an abandoned afternoon leaves nothing behind in the next" {
   expect time(tab) == "15:31" and tab.texts(css(".name")) == ["Lamine", "Ndèye"]
   expect tab.texts(step("blue")) == ["Brew first round"]
 }
+
+test "the pace that's shown as chosen is the one that the clock keeps" {
+  (pace, after_a_while) = each(("Slow", "16:36"), ("Steady", "16:40"), ("Brisk", "16:46"))
+  tab = host("A quiet Tuesday")
+  for label in ["Pause and help", pace] { tab.click(label) }
+  expect tab.texts(css("[aria-pressed=true]")) == [pace]
+  tab.click("Carry on")
+  wait(21500ms)
+  expect time(tab) == after_a_while
+}
+
+test "the advice can be turned back on" {
+  tab = host("A quiet Tuesday")
+  tab.click("Pause and help")
+  for is_on in [false, true] {
+    tab.click("Your aunt's advice")
+    expect tab.is_checked("Your aunt's advice") == is_on
+  }
+
+  tab.click("Carry on")
+  expect tab.count(css(".hint")) == 1
+}
+
+test "the instructions give the game's own numbers" {
+  tab = host("A quiet Tuesday")
+  tab.click("Pause and help")
+  for words in [
+    "Left 8 minutes longer, it stews.",
+    "stays hot for 25 minutes",
+    "30 minutes of talk",
+    "4 more minutes to spare, or 7 with thin foam and 10 with thick. Stewed tea gives 4 fewer.",
+  ] {
+    expect tab.has_text(css(".help"), words)
+  }
+}

@@ -1,4 +1,4 @@
-import test_tabs { css, open_blank_tab, wait }
+import test_tabs { css, open_blank_tab, open_tab, wait }
 import ../steps { host, seat }
 
 with test_tabs
@@ -23,4 +23,32 @@ test "storage that's damaged or full doesn't stop the game" {
   tab.click("A quiet Tuesday")
   wait(3m)
   expect tab.is_visible("Host it again")
+}
+
+test "a better afternoon replaces the best score" {
+  tab = host("A quiet Tuesday")
+  wait(3m)
+  tab.click("Host it again")
+  seat(tab, "Ousmane", 1)
+  seat(tab, "Awa", 2)
+  wait(3m)
+  tab.click("Choose another day")
+  expect tab.texts(css(".best"))[0] == "Best: 0 of 6, and 1 friendship"
+}
+
+test "each day's card says how many guests it brings" {
+  abouts = open_tab("/").texts(css("[id^=about-]"))
+  expect abouts.map(about => "{about.cut('.').0}")
+    == ["6 guests", "10 guests", "15 guests", "12 guests"]
+}
+
+test "any other day doesn't always begin with the same guest" {
+  tab = host("Any other day")
+  var first_guests = Set<Text>()
+  for _ in 0..5 {
+    first_guests.add(tab.texts(css(".name"))[0])
+    for label in ["Pause and help", "Abandon this afternoon", "Any other day"] { tab.click(label) }
+  }
+
+  expect first_guests.size > 1
 }
