@@ -57,6 +57,11 @@ fn is_about_to_give_up(gathering: Gathering, guest: Guest) -> Bool {
   guest.drunk.size < 3 and guest.sipping_for == 0 and gathering.patience(guest) <= 8
 }
 
+fn is_content(gathering: Gathering, guest: Guest) -> Bool {
+  is_occupied = guest.sipping_for > 0 or gathering.conversations(guest) > 0
+  is_occupied and not is_about_to_give_up(gathering, guest)
+}
+
 fn expect_patience(tab: BrowserTab, gathering: Gathering) {
   // Someone whose third glass earned nothing still stays for the minute after their sip.
   expect tab.texts(css(".patience"))
@@ -65,6 +70,8 @@ fn expect_patience(tab: BrowserTab, gathering: Gathering) {
   restless = names(gathering, guest => is_about_to_give_up(gathering, guest))
   expect tab.texts(css(".restless .name")) == restless
   expect drawn_with(tab, "[d='{Mood.restless.mouth}']") == restless
+  expect drawn_with(tab, "[d='{Mood.happy.mouth}']")
+    == names(gathering, guest => is_content(gathering, guest))
 }
 
 fn expect_rounds(tab: BrowserTab, afternoon: Afternoon) {
@@ -73,13 +80,16 @@ fn expect_rounds(tab: BrowserTab, afternoon: Afternoon) {
     (mark, tea) = (".rounds > :nth-child({round.number})", ".tea[fill='{tea_color(round)}']")
     expect drawn_with(tab, "{mark}.had")
       == names(gathering, guest => guest.drunk.size >= round.number)
+    expect drawn_with(tab, "[aria-label='Has had {round.number} of 3']")
+      == names(gathering, guest => guest.drunk.size == round.number)
     expect drawn_with(tab, "{mark}.wanted {tea}")
       == names(gathering, guest => is_waiting_for(guest, round))
     expect drawn_with(tab, ".raised-arm {tea}")
       == names(gathering, guest => guest.sipping_for > 0 and guest.drunk.size == round.number)
   }
 
-  expect drawn_with(tab, ".ready") == names(gathering, guest => would_take_a_glass(afternoon, guest))
+  expect drawn_with(tab, ".ready")
+    == names(gathering, guest => would_take_a_glass(afternoon, guest))
 }
 
 fn is_waiting_for(guest: Guest, round: Round) -> Bool {
@@ -103,7 +113,9 @@ fn expect_talk(tab: BrowserTab, gathering: Gathering) {
   for (seat, pair) in talks {
     minutes = gathering.bonds.minutes_talked(pair)
     talk = "[data-seat='{seat + 1}'] .conversation:has([aria-label='{pair.topic.label}'])"
-    expect tab.attribute(css("{talk} .progress"), "stroke-dasharray") == "{min(minutes, 30)} 30"
+    ring = css("{talk} .progress")
+    expect tab.attribute(ring, "pathLength") == "30"
+    expect tab.attribute(ring, "stroke-dasharray") == "{min(minutes, 30)} 30"
     expect tab.is_visible(css("{talk} .heart")) == (minutes >= 30)
   }
 }
@@ -153,6 +165,8 @@ fn expect_stove(tab: BrowserTab, set: TeaSet) {
 
   for i, pot in set.pots {
     expect tab.is_visible(css(".teapot-{colors[i]} .rattling")) == pot.has_boiled()
+    expect tab.is_visible(css(".teapot-{colors[i]} .steam"))
+      == (pot.has_boiled() or pot.stage is :sweetened(_, _))
   }
 }
 
@@ -172,6 +186,11 @@ fn look_of(glass: Glass) -> (Text, Text) {
 
 fn expect_tray(tab: BrowserTab, set: TeaSet) {
   expect tab.texts(css(".tray .caption")) == set.glasses.map(glass => look_of(glass).0)
+
+  // Only a full glass can be dragged, and each has its round's number on it.
+  numbers = set.glasses.filter_map(glass => "{(try glass.tea()).round.number}")
+  expect tab.texts(css(".tray [draggable=true] text")) == numbers
+  expect tab.count(css(".tray [draggable=true]")) == numbers.size
   for i, glass in set.glasses {
     expect tab.is_visible(css("[aria-label='Glass {i + 1}']{look_of(glass).1}"))
   }
@@ -191,6 +210,9 @@ pub fn expect_forecasts(tab: BrowserTab, afternoon: Afternoon, who: Neighbor) {
     expect tab.texts(css("{choice} b")) == ["{max(seated.patience(guest), 1)} min"]
     expect tab.count(css("{choice} .topic")) == seated.conversations(guest)
     expect tab.is_visible(css("{choice}.sociable")) == (seated.conversations(guest) > 0)
+    for pair in [seat - 1, seat].filter_map(left => seated.talk_after(left)) {
+      expect tab.is_visible(css("{choice} [aria-label='{pair.topic.label}']"))
+    }
   }
 }
 
@@ -221,7 +243,10 @@ pub fn expect_ending(tab: BrowserTab, day: Day, gathering: Gathering) {
     sitter = "[data-guest='{guest.who.label}']"
     expect tab.texts(css("{sitter} > text")) == [guest.who.label]
     expect tab.is_visible(css("{sitter} .stayed")) == (guest.drunk.size == 3)
-    expect tab.count(css("{sitter} > [opacity='1'] > .tea")) == guest.drunk.size
+    for round in Round.all {
+      expect tab.is_visible(css("{sitter} > [opacity='1'] > .tea[fill='{tea_color(round)}']"))
+        == (guest.drunk.size >= round.number)
+    }
   }
 
   expect tab.count(css(".garland")) == friends.size

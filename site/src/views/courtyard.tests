@@ -1,5 +1,7 @@
 import test_tabs { css, wait }
-import ../steps { host, last_toast, patience, seat, time, wait_until }
+import ../steps {
+  host, host_until_tea_is_ready, last_toast, patience, pour_from, seat, time, wait_until,
+}
 
 with test_tabs
 
@@ -124,4 +126,24 @@ test "the sun sinks toward 19:00, and the clock has a pause sign while it's stop
   expect tab.attribute(css("header p path"), "d") != pause_sign
   tab.click("Seat Pape")
   expect tab.attribute(css("header p path"), "d") == pause_sign
+}
+
+test "a guest who's short of time isn't restless while they sip" {
+  tab = host_until_tea_is_ready()
+  wait_until(tab, "16:56")
+  seat(tab, "Fatou", 8)
+  pour_from(tab, "blue", held: 350ms)
+  tab.click("Serve Fatou")
+  expect patience(tab, "Fatou") == "6 min" and tab.count(css(".restless")) == 0
+  wait_until(tab, "17:01")
+  expect tab.texts(css(".restless .name")) == ["Fatou"]
+}
+
+test "two guests who are talking turn to each other" {
+  tab = host("A quiet Tuesday")
+  seat(tab, "Ousmane", 1)
+  seat(tab, "Awa", 2)
+  for (name, turn) in [("Ousmane", 3), ("Awa", -3)] {
+    expect tab.is_visible(css("[data-guest={name}] .head [transform='translate({turn} 0)']"))
+  }
 }

@@ -99,3 +99,11 @@ test verdict {
   99  => "They'll be back tomorrow."
   100 => "Three glasses each. That's teranga."
 }
+
+test "friendships without tea don't improve the verdict" {
+  tab = host_until_tea_is_ready()
+  seat(tab, "Fatou", 3)
+  wait(3m)
+  expect tab.count(css("#friends li")) == 2
+  expect tab.texts(css("h1")) == ["Ndank ndank. Attaya takes practice."]
+}

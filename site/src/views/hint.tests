@@ -15,6 +15,7 @@ test "doing what the aunt says leads to a first glass" {
   tab.click(step("green"))
   expect hint(tab).starts_with("Ndank ndank.")
   wait_until(tab, "16:40")
+  expect hint(tab).starts_with("Put Fatou beside Awa, since they both love cooking.")
   seat(tab, "Fatou", 7)
   expect hint(tab).starts_with("The green pot has boiled.")
   tab.click("Sweeten")

@@ -42,6 +42,7 @@ test "after three rounds a pot offers only a change of leaves" {
   }
 
   expect tab.count(css(".spent")) == 3
+  expect condition_of(tab, "red") == "These leaves have given all three rounds."
   tab.click("Change the leaves")
   expect tab.texts(step("red")) == ["Brew first round"]
 }

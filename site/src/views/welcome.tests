@@ -52,3 +52,9 @@ test "any other day doesn't always begin with the same guest" {
 
   expect first_guests.size > 1
 }
+
+test "an abandoned afternoon gets no score" {
+  tab = host("A quiet Tuesday")
+  for label in ["Pause and help", "Abandon this afternoon"] { tab.click(label) }
+  expect tab.texts(css(".best"))[0] == "Start here"
+}
