@@ -5,6 +5,7 @@ import ./dragging
 import ./hosting
 import ./keys
 import ./rules/afternoon { Afternoon }
+import ./sound
 import ./views/courtyard { Courtyard }
 import ./views/ending { Ending }
 import ./views/mat { Mat }
@@ -16,6 +17,9 @@ import ./views/welcome { Welcome }
 claim never uses Afternoon.new except [hosting.begin, hosting.placeholder]
 claim never uses Afternoon.make except [hosting.attempt]
 claim never uses Afternoon.pass_minute except [hosting.pass_minute]
+
+// Every note goes through the switch for the sound.
+claim never uses sound.play except [sound.ring]
 
 view Page() {
   <main

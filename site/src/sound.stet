@@ -25,7 +25,12 @@ pub fn trickle(height: Int) {
 }
 
 fn ring(frequency: F64, loudness: F64 = 0.1, seconds: F64 = 1.0, delay: F64 = 0.0) {
-  if not saved.has_sound { return }
+  claim if not old saved.has_sound { play never called }
+
+  if saved.has_sound { play(frequency, loudness, seconds, delay) }
+}
+
+fn play(frequency: F64, loudness: F64, seconds: F64, delay: F64) {
   if @audio is none and window.supports("AudioContext") { @audio = AudioContext() }
   context = @audio else return
   start = context.current_time + delay

@@ -104,6 +104,6 @@ test "friendships without tea don't improve the verdict" {
   tab = host_until_tea_is_ready()
   seat(tab, "Fatou", 3)
   wait(3m)
-  expect tab.count(css("#friends li")) == 2
+  expect tab.texts(css("#friends li, #friends p")) == ["Awa and Ousmane", "Awa and Fatou"]
   expect tab.texts(css("h1")) == ["Ndank ndank. Attaya takes practice."]
 }
