@@ -35,7 +35,7 @@ pub type Afternoon {
 pub fn Afternoon.new(start: Int, arrivals: [Arrival]) -> Afternoon {
   claim every pot in result.tea_set.pots { pot.rounds_brewed == 0 and pot.stage is :idle }
   claim every glass in result.tea_set.glasses { glass.state is :clean }
-  claim every guest in result.gathering.guests { has_just_come(guest) }
+  claim every guest in result.gathering.guests { has_just_come(guest, arrivals, start) }
   claim every pair: Pair { result.gathering.bonds.minutes_talked(pair) == 0 }
   claim result.now == start and has_let_in(result, arrivals)
 
@@ -136,9 +136,7 @@ pub fn Afternoon.pass_minute(edit self) {
 
   claim (old self).is_over() or has_let_in(self, old @expected)
   claim every i in old @gathering.guests.size..@gathering.guests.size {
-    has_just_come(@gathering.guests[i]) and any arrival in old @expected {
-      arrival.who == @gathering.guests[i].who and arrival.at <= @now
-    }
+    has_just_come(@gathering.guests[i], old @expected, @now)
   }
 
   // Waiting never gets more tea out of a set of leaves.

@@ -1,5 +1,5 @@
 // All that a move or a minute does to an afternoon. This folder states the rules for the claims,
-// and never runs. It reads fields, and not the game's helpers, so that one slip can't change both.
+// and never runs. It shares no logic with the game, so that one slip can't change both.
 import ../afternoon { Afternoon, Arrival, Move }
 import ./friends { have_talked_a_minute }
 import ./glasses { is_glass_a_minute_later, is_glass_after_move }
@@ -31,9 +31,10 @@ pub spec fn is_a_minute_later(before: Afternoon, after: Afternoon) -> Bool {
     }
 }
 
-// Those who are due have come in, and the rest are still expected.
+// Those who are due have come in, and just the rest are still expected.
 pub spec fn has_let_in(afternoon: Afternoon, arrivals: [Arrival]) -> Bool {
-  every arrival in arrivals {
+  expects_no_others = every arrival in afternoon.expected { arrivals.has(arrival) }
+  expects_no_others and every arrival in arrivals {
     has_come = any guest in afternoon.gathering.guests { guest.who == arrival.who }
     if arrival.at <= afternoon.now { has_come } else { afternoon.expected.has(arrival) }
   }

@@ -1,13 +1,15 @@
 // The rules of the guests, as all that a move or a minute may do to one guest.
-import ../afternoon { Afternoon, Move }
+import ../afternoon { Afternoon, Arrival, Move }
 import ../gathering { Gathering }
 import ../glass { sipping_minutes }
 import ../guest { Guest, Place, Seat, sixths }
 import ../neighbors { Neighbor }
 import ../tea { Tea, stewing_penalty }
 
-pub spec fn has_just_come(guest: Guest) -> Bool {
-  guest.place is :gate
+pub spec fn has_just_come(guest: Guest, arrivals: [Arrival], now: Int) -> Bool {
+  is_due = any arrival in arrivals { arrival.who == guest.who and arrival.at <= now }
+  is_due
+    and guest.place is :gate
     and guest.drunk.size == 0
     and guest.sipping_for == 0
     and guest.spare == guest.who.spare_minutes * sixths
