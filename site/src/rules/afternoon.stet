@@ -46,6 +46,7 @@ pub fn Afternoon.new(start: Int, arrivals: [Arrival]) -> Afternoon {
 }
 
 fn Afternoon.open_gate(edit self) {
+  claim has_let_in(self, old @expected)
   claim identical(@gathering.bonds, old @gathering.bonds)
 
   while @expected.first() is some(arrival) and arrival.at <= @now {
