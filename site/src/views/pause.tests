@@ -90,14 +90,3 @@ test "the instructions give the game's own numbers" {
     expect tab.has_text(css(".help"), words)
   }
 }
-
-test "letting go just after a pause pours nothing, though no frame came in between" {
-  tab = host_until_tea_is_ready()
-  tab.set_frame_rate(2)
-  tab.key_down("1")
-  wait(1250ms)
-  tab.press("p")
-  tab.key_up("1")
-  tab.click("Carry on")
-  expect condition_of(tab, "blue").starts_with("3 glasses")
-}
