@@ -1,4 +1,4 @@
-import test_tabs { wait }
+import test_tabs { BrowserTab, css, wait }
 import ./steps { host, time }
 
 with test_tabs
@@ -12,4 +12,53 @@ test "picking a guest up every second and a half doesn't hold the afternoon back
   }
 
   expect time(tab) == "16:37"
+}
+
+type Stop = put_back | seat | pause | hide
+type Tenths = Int where 0 <= it <= 45
+
+// The clock runs for a while, and is then stopped for a while.
+data Spell { running: Tenths, stop: Stop, stopped: Tenths }
+
+fn stop_the_clock(tab: BrowserTab, stop: Stop, length: Duration) {
+  match stop {
+    :put_back | :seat => tab.click(css("#tag-ousmane"))
+    :pause => tab.press("p")
+    :hide => tab.hide()
+  }
+
+  wait(length)
+  match stop {
+    :put_back => tab.press("escape")
+    :seat => tab.click("Seat 1")
+    :pause => tab.click("Carry on")
+    :hide => {
+      tab.show()
+      tab.click("Carry on")
+    }
+  }
+}
+
+test "the clock shows all the time that it has run, however that's broken up" (spells: [Spell; 5]) {
+  tab = host("A quiet Tuesday")
+
+  // With the 300 ms that `host` waits, this keeps every spell from ending right on a tick.
+  wait(50ms)
+  var time_run = 350ms
+  for spell in spells {
+    wait(spell.running * 100ms)
+    time_run += spell.running * 100ms
+    stop_the_clock(tab, spell.stop, spell.stopped * 100ms)
+    expect time(tab) == "16:{30 + time_run / 2s}"
+  }
+}
+
+test "a new afternoon begins with a whole minute" {
+  tab = host("A quiet Tuesday")
+  wait(1500ms)
+  for label in ["Pause and help", "Abandon this afternoon", "A quiet Tuesday"] { tab.click(label) }
+  wait(1900ms)
+  expect time(tab) == "16:30"
+  wait(200ms)
+  expect time(tab) == "16:31"
 }
