@@ -19,6 +19,9 @@ pub var afternoon = placeholder()
 pub var hand = Hand.empty
 pub var is_paused = false
 
+// How much of the current minute had gone by when the clock last stopped.
+var part_minute = 0s
+
 pub live gathering = @afternoon.gathering
 pub live tea_set = @afternoon.tea_set
 pub live score = score_of(@gathering)
@@ -36,10 +39,18 @@ task run_clock {
   claim never uses attempt  // The clock makes no move for the host.
 
   loop {
-    // Once the last glass is served, the talk that remains is hurried along.
-    await sleep(if @afternoon.needs_more_tea() { saved.pace.minute } else { 250ms })
+    await wait_out_the_minute()
+    @part_minute = 0s
     pass_minute()
   }
+}
+
+fn wait_out_the_minute() {
+  // Once the last glass is served, the talk that remains is hurried along.
+  length = if @afternoon.needs_more_tea() { saved.pace.minute } else { 250ms }
+  started = Clock.monotonic()
+  _stopwatch = on_exit(() => @part_minute += Clock.monotonic() - started)
+  await sleep(max(length - @part_minute, 0s))
 }
 
 fn pass_minute() {
@@ -65,6 +76,7 @@ pub fn begin(chosen: Day) {
   @day = chosen
   @afternoon = chosen.begin(seed: Random.below(1_000_000))
   @hand = :empty
+  @part_minute = 0s
 }
 
 pub fn leave() {

@@ -1,3 +1,4 @@
+import random
 import test_tabs { BrowserTab, css, wait }
 import ./steps { host, time }
 
@@ -15,10 +16,6 @@ test "picking a guest up every second and a half doesn't hold the afternoon back
 }
 
 type Stop = put_back | seat | pause | hide
-type Tenths = Int where 0 <= it <= 45
-
-// The clock runs for a while, and is then stopped for a while.
-data Spell { running: Tenths, stop: Stop, stopped: Tenths }
 
 fn stop_the_clock(tab: BrowserTab, stop: Stop, length: Duration) {
   match stop {
@@ -39,16 +36,18 @@ fn stop_the_clock(tab: BrowserTab, stop: Stop, length: Duration) {
   }
 }
 
-test "the clock shows all the time that it has run, however that's broken up" (spells: [Spell; 5]) {
+test "the clock shows all the time that it has run, however that's broken up" {
+  var rng = random.new(each(0..3))
   tab = host("A quiet Tuesday")
 
   // With the 300 ms that `host` waits, this keeps every spell from ending right on a tick.
   wait(50ms)
   var time_run = 350ms
-  for spell in spells {
-    wait(spell.running * 100ms)
-    time_run += spell.running * 100ms
-    stop_the_clock(tab, spell.stop, spell.stopped * 100ms)
+  for _ in 0..14 {
+    spell = rng.below(46) * 100ms
+    wait(spell)
+    time_run += spell
+    stop_the_clock(tab, Stop.all[rng.below(Stop.all.size)], rng.below(46) * 100ms)
     expect time(tab) == "16:{30 + time_run / 2s}"
   }
 }
