@@ -1,5 +1,5 @@
 import test_tabs { BrowserTab, css, wait }
-import ./steps { host, host_until_tea_is_ready, pour_from, time, tray }
+import ./steps { host, host_until_tea_is_ready, pour_from, time, tray, wait_until }
 
 with test_tabs
 
@@ -47,4 +47,16 @@ test "a file that's dropped on a guest doesn't serve them" {
   tab.add_file("mint.txt", "text/plain", "mint")
   tab.drop_files("Serve Awa", ["mint.txt"])
   expect tray(tab)[0] == "First round"
+}
+
+// A drag picks its thing up a frame after it begins, and a minute can end in between. No time
+// passes in a test's frame, so this sends the drag's event just after the tick.
+test "tea that goes cold just as it's dragged isn't picked up, and the clock goes on" {
+  tab = host_until_tea_is_ready()
+  pour_from(tab, "blue")
+  wait_until(tab, "17:05")
+  expect tray(tab)[0] == "Rinse"
+  tab.fire_event(css(".place:first-child"), "dragstart")
+  wait(2s)
+  expect time(tab) == "17:06" and tab.count(css(".picked")) == 0
 }
