@@ -13,11 +13,23 @@ import ./saved
 
 pub type Hand = empty | guest(Neighbor) | glass(GlassIndex)
 
+// A guest is there until they go home, and a glass for as long as it has tea in it.
+fn Hand.is_in(self, hosted: Afternoon) -> Bool {
+  match self {
+    :empty => true
+    :guest(who) => hosted.gathering.guests.any(guest => guest.who == who and guest.is_here())
+    :glass(index) => hosted.tea_set.glasses[index].tea() is not none
+  }
+}
+
 // This is none on the first screen.
 pub var day: Day? = none
 pub var afternoon = placeholder()
 pub var hand = Hand.empty
 pub var is_paused = false
+
+// The clock waits for whatever is in hand, so that has to be something that's still there.
+tested claim @hand.is_in(@afternoon)
 
 // How much of the current minute had gone by when the clock last stopped.
 var part_minute = 0s
@@ -104,6 +116,8 @@ pub fn attempt(move: Move) {
 
 // Picking up what's already in hand puts it down.
 pub fn pick_up(thing: Hand) {
+  claim @hand == old @hand or @hand.is_in(@afternoon)
+
   @hand = if @hand == thing { :empty } else { thing }
 }
 
