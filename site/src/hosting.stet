@@ -118,6 +118,8 @@ pub fn attempt(move: Move) {
 pub fn pick_up(thing: Hand) {
   claim @hand == old @hand or @hand.is_in(@afternoon)
 
+  // A drag gets here a frame after it begins, and a minute may have ended in between.
+  if not thing.is_in(@afternoon) { return }
   @hand = if @hand == thing { :empty } else { thing }
 }
 
