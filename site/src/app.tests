@@ -55,6 +55,19 @@ test "a whole Friday can be won with the page's controls, and the last talk is h
   expect tab.count(css(".stayed")) == 10 and tab.texts(css("#others p")) == ["Nobody."]
 }
 
+test "when every seat is taken, the aunt says how to go on without choosing one" {
+  set_time_limit(3m)
+  tab = host("Wrestling Sunday")
+  tab.set_frame_rate(20)
+  play_along(tab, :sunday, 56)
+  tab.click("Seat Yacine")
+  expect tab.count(css(".seat-choice")) == 0
+  expect tab.texts(css(".hint p"))
+    == ["Every seat is taken until someone has had all three. Press Yacine again to carry on."]
+  tab.click("Seat Yacine")
+  wait_until(tab, "16:27")
+}
+
 test "the whole game is in view on a laptop, a tablet and a phone" {
   (width, height) = each((1280, 800), (1366, 650), (820, 1100), (390, 800))
   tab = host("Friday after prayers")
