@@ -1,9 +1,9 @@
 import test_tabs { BrowserTab, css, in_row, open_blank_tab, open_tab, wait }
 import ./art/kitchen { enamel_of }
 import ./rules/advice { advise }
-import ./rules/afternoon { Move, clock_time }
+import ./rules/afternoon { Afternoon, Move, clock_time }
 import ./rules/days { Day }
-import ./screen { expect_screen }
+import ./screen { expect_forecasts, expect_screen }
 import ./steps { host, host_until_tea_is_ready, pour_from, step, wait_until }
 
 with test_tabs
@@ -30,7 +30,7 @@ fn act_out(tab: BrowserTab, move: Move) {
 
 // Makes one advised move a minute on the page, keeping a copy of the afternoon to get advice from
 // and to compare the screen with.
-fn play_along(tab: BrowserTab, day: Day, minutes: Int) {
+fn play_along(tab: BrowserTab, day: Day, minutes: Int) -> Afternoon {
   var afternoon = day.begin()
   for _ in 0..minutes {
     if advise(afternoon) is some(move) {
@@ -40,16 +40,18 @@ fn play_along(tab: BrowserTab, day: Day, minutes: Int) {
 
     expect_screen(tab, afternoon)
     afternoon.pass_minute()
-    if afternoon.is_over() or not afternoon.needs_more_tea() { return }
+    if afternoon.is_over() or not afternoon.needs_more_tea() { break }
     wait_until(tab, clock_time(afternoon.now))
   }
+
+  afternoon
 }
 
 test "a whole Friday can be won with the page's controls, and the last talk is hurried along" {
   set_time_limit(3m)
   tab = host("Friday after prayers")
   tab.set_frame_rate(20)
-  play_along(tab, :friday, 180)
+  _ = play_along(tab, :friday, 180)
   wait(15s)
   expect tab.texts(css("h1")) == ["Three glasses each. That's teranga."]
   expect tab.count(css(".stayed")) == 10 and tab.texts(css("#others p")) == ["Nobody."]
@@ -59,8 +61,9 @@ test "when every seat is taken, the aunt says how to go on without choosing one"
   set_time_limit(3m)
   tab = host("Wrestling Sunday")
   tab.set_frame_rate(20)
-  play_along(tab, :sunday, 56)
+  afternoon = play_along(tab, :sunday, 56)
   tab.click("Seat Yacine")
+  expect_forecasts(tab, afternoon, :yacine)
   expect tab.count(css(".seat-choice")) == 0
   expect tab.texts(css(".hint p"))
     == ["Every seat is taken until someone has had all three. Press Yacine again to carry on."]

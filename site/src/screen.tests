@@ -196,9 +196,12 @@ fn expect_tray(tab: BrowserTab, set: TeaSet) {
   }
 }
 
-// With a guest in hand, each seat that they may take says what would come of it.
+// With a guest in hand, each seat that they may take says what would come of it. The aunt asks for
+// a seat only if there is one.
 pub fn expect_forecasts(tab: BrowserTab, afternoon: Afternoon, who: Neighbor) {
   expect tab.texts(css(".picked .name")) == [who.label]
+  has_a_choice = all_seats.any(seat => after_move(afternoon, :seat(who, seat)) is not none)
+  expect tab.has_text(css(".hint"), "Choose a seat for {who.label}") == has_a_choice
   for seat in all_seats {
     choice = "[data-seat='{seat + 1}'] .seat-choice"
     seated = after_move(afternoon, :seat(who, seat))?.gathering else {
