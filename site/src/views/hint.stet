@@ -3,7 +3,7 @@ import ../art/kitchen { enamel_of }
 import ../hosting
 import ../rules/advice { advise }
 import ../rules/afternoon { Move }
-import ../rules/guest { Seat }
+import ../rules/guest { Seat, all_seats }
 import ../rules/neighbors { Neighbor, common_topic }
 import ../rules/tea_set { Chore, PotIndex }
 
@@ -16,6 +16,8 @@ pub view Hint() {
 
 fn words() -> Text {
   match hosting.hand {
+    :guest(who) if all_seats.all(seat => hosting.gathering.if_seated(who, seat) is none) =>
+      "Every seat is taken until someone has had all three. Press {who.label} again to carry on."
     :guest(who) =>
       "Choose a seat for {who.label}. Gold means someone to talk to. The clock will wait."
     :glass(_) => "Hand that glass to a guest whose bubble is lit, or press it again to put it down."
