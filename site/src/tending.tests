@@ -143,3 +143,11 @@ test "starting a pour puts down whatever was in hand" {
   pour_from(tab, "blue")
   expect tray(tab)[0] == "First round" and tab.count(css(".seat-choice")) == 0
 }
+
+test "a pot that's tipped out in the middle of a pour doesn't go on to splash" {
+  tab = host_until_tea_is_ready()
+  tab.click(step("blue"))
+  tab.click(in_row("Blue pot", "Tip out"))
+  wait(2s)
+  expect tab.texts(css(".toast")) == ["That pot has no sweetened tea in it. ×"]
+}
