@@ -151,3 +151,37 @@ test "a pot that's tipped out in the middle of a pour doesn't go on to splash" {
   wait(2s)
   expect tab.texts(css(".toast")) == ["That pot has no sweetened tea in it. ×"]
 }
+
+type Mishap = nothing | tipped_out | gone_cold | guest_picked_up
+type Finish = in_the_gold | too_high | never_stopped
+
+test "a splash is reported exactly when a glass is filled from too high" {
+  (mishap, finish) = (each(Mishap.all), each(Finish.all))
+  tab = host_until_tea_is_ready()
+  if mishap is :gone_cold { wait(49s) }
+  tab.key_down("1")
+  wait(100ms)
+  if mishap is :tipped_out { tab.click(in_row("Blue pot", "Tip out")) }
+  if mishap is :guest_picked_up { tab.click("Move Awa") }
+  wait(match finish {
+    :in_the_gold => 1050ms
+    :too_high => 1320ms
+    :never_stopped => 2s
+  })
+
+  tab.key_up("1")
+
+  is_poured = mishap is :nothing
+  expect tray(tab)[0] == if is_poured { "First round" } else { "Clean" }
+  expect tab.has_text(css("body"), "splashed") == (is_poured and finish is not :in_the_gold)
+}
+
+test "the tap that was meant to stop a pour doesn't start a brew, though the tea has gone cold" {
+  tab = host_until_tea_is_ready()
+  wait(49s)
+  tab.press("1")
+  wait(1150ms)
+  expect condition_of(tab, "blue").starts_with("Empty.")
+  tab.press("1")
+  expect tab.texts(step("blue")) == ["Brew second round"]
+}
