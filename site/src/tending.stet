@@ -46,7 +46,14 @@ fn start_pour(index: PotIndex) {
 fn finish_pour() {
   finished = @pour.take() else return
   if not hosting.is_ticking { return }
-  if finished.height >= splash_from { toasts.show("Too high! It splashed, and the foam was lost.") }
+
+  // A pour runs on if its tea goes cold or is tipped out, so that the tap that's meant to stop it
+  // can't start a brew. It's then refused.
+  has_tea = hosting.tea_set.pots[finished.pot].glasses_left() > 0
+  if has_tea and finished.height >= splash_from {
+    toasts.show("Too high! It splashed, and the foam was lost.")
+  }
+
   hosting.attempt(:chore(:pour(finished.pot, foam_from(finished.height))))
 }
 
