@@ -33,7 +33,10 @@ pub spec fn is_a_minute_later(before: Afternoon, after: Afternoon) -> Bool {
 
 // Those who are due have come in, and just the rest are still expected.
 pub spec fn has_let_in(afternoon: Afternoon, arrivals: [Arrival]) -> Bool {
-  expects_no_others = every arrival in afternoon.expected { arrivals.has(arrival) }
+  expects_no_others = every arrival in afternoon.expected {
+    arrivals.has(arrival) and arrival.at > afternoon.now
+  }
+
   expects_no_others and every arrival in arrivals {
     has_come = any guest in afternoon.gathering.guests { guest.who == arrival.who }
     if arrival.at <= afternoon.now { has_come } else { afternoon.expected.has(arrival) }
