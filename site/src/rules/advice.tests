@@ -1,3 +1,4 @@
+import random
 import ./days { Day }
 
 // Hosts a whole day by the advice. A refused move fails the test.
@@ -23,6 +24,37 @@ test "on each of the three set days, everyone can be given all three glasses" {
 
 test "the advice is never refused, whoever comes" (seed: Int) {
   expect follow_advice(:any_day, 1, seed: seed).guests.size == 12
+}
+
+// Any move at all, which may well be refused.
+fn whim(gathering: Gathering, edit rng: random.Rng) -> Move {
+  who = gathering.guests[rng.below(gathering.guests.size)].who
+  (pot, glass) = (rng.below(3), rng.below(4))
+  moves: List<Move> = [
+    :seat(who, all_seats[rng.below(8)]),
+    :serve(glass, who),
+    :chore(:brew(pot)),
+    :chore(:sweeten(pot)),
+    :chore(:pour(pot, :flat)),
+    :chore(:tip_out(pot)),
+    :chore(:change_leaves(pot)),
+    :chore(:rinse(glass)),
+  ]
+  moves[rng.below(moves.size)]
+}
+
+test "the advice is never refused, whatever the host has done instead" (day: Day, seed: Int) {
+  var afternoon = day.begin(seed: seed), rng = random.new(seed)
+  while not afternoon.is_over() {
+    if advise(afternoon) is some(move) {
+      var obeyed = afternoon
+      expect obeyed.make(move) succeeds
+      if rng.below(4) > 0 { afternoon = obeyed }
+    }
+
+    afternoon.make(whim(afternoon.gathering, edit rng)) catch _ {}
+    afternoon.pass_minute()
+  }
 }
 
 test "there's no advice while the only thing to do is wait" {
