@@ -44,6 +44,8 @@ fn start_pour(index: PotIndex) {
 }
 
 fn finish_pour() {
+  claim if old hosting.is_paused { hosting.attempt never called }
+
   finished = @pour.take() else return
   if not hosting.is_ticking { return }
 
