@@ -66,6 +66,9 @@ fn wait_out_the_minute() {
 }
 
 fn pass_minute() {
+  claim if old @is_paused { identical(@afternoon, old @afternoon) }
+
+  if @is_paused { return }
   before = @afternoon
   @afternoon.pass_minute()
   if not @afternoon.is_over() {
@@ -100,11 +103,12 @@ pub fn pause() { @is_paused = true }
 
 pub fn resume() { @is_paused = false }
 
-// Makes a move and empties the hand, or else says why it can't be made.
+// Makes a move and empties the hand, or else says why it can't be made. A paused game takes none.
 pub fn attempt(move: Move) {
-  claim Afternoon.make.calls.size == 1
+  claim Afternoon.make.calls.size == if old @is_paused { 0 } else { 1 }
   claim before Afternoon.make(_, made) { made == move }
 
+  if @is_paused { return }
   @afternoon.make(move) catch refusal {
     toasts.show(refusal.message)
     return
