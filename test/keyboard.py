@@ -43,6 +43,13 @@ await until(() => document.querySelector("dialog") && !document.querySelector(".
 return [texts(".condition")[0].slice(0, 9), ...texts(".tray b")]
 """
 
+
+def brews(pot, **key):
+    """The case that this key brews just that pot, or none of them."""
+    steps = f"press({json.dumps(key)}); await frame(); return texts('.step')"
+    return f"{key}", steps, ["Brewing…" if i == pot else "Brew first round" for i in range(3)]
+
+
 # Each case is a title, what to do on a new Tuesday, and what that should return.
 CASES = [
     (
@@ -50,6 +57,8 @@ CASES = [
         LET_GO_AS_IT_PAUSES,
         ["3 glasses", "Clean", "Clean", "Clean", "Clean"],
     ),
+    brews(0, key="&", code="Digit1"),
+    brews(None, key="&", code="Digit7", shiftKey=True),
 ]
 
 
