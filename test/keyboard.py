@@ -43,6 +43,9 @@ await until(() => document.querySelector("dialog") && !document.querySelector(".
 return [texts(".condition")[0].slice(0, 9), ...texts(".tray b")]
 """
 
+# What the first three digit keys type, and whether that's with Shift: American, French and Czech.
+TOP_ROWS = [("123", False), ("!@#", True), ('&é"', False), ("123", True), ("+ěš", False)]
+
 
 def brews(pot, **key):
     """The case that this key brews just that pot, or none of them."""
@@ -57,9 +60,17 @@ CASES = [
         LET_GO_AS_IT_PAUSES,
         ["3 glasses", "Clean", "Clean", "Clean", "Clean"],
     ),
-    brews(0, key="&", code="Digit1"),
     brews(None, key="&", code="Digit7", shiftKey=True),
+    brews(None, key="é", code="Digit0"),
+    # These are the browser's own, and change tabs.
+    brews(None, key="&", code="Digit1", ctrlKey=True),
+    brews(None, key="&", code="Digit1", altKey=True),
+    brews(None, key="&", code="Digit1", metaKey=True),
 ]
+for pot in range(3):
+    CASES.append(brews(pot, key=f"{pot + 1}", code=f"Numpad{pot + 1}"))
+    for typed, has_shift in TOP_ROWS:
+        CASES.append(brews(pot, key=typed[pot], code=f"Digit{pot + 1}", shiftKey=has_shift))
 
 
 class QuietHandler(http.server.SimpleHTTPRequestHandler):
