@@ -20,9 +20,15 @@ var listener = shortcuts.Listener()
 // The pot that each physical key is holding.
 var held = Map<Text, PotIndex>()
 
+// A digit key of the top row counts as its digit, whatever it types on this keyboard.
+fn by_position(event: KeyEvent) -> KeyEvent {
+  digit = event.code.strip_prefix("Digit") else return event
+  KeyEvent { ..event, key: digit, shift: false }
+}
+
 pub fn key_down(event: KeyEvent) {
   if event.repeat or not hosting.is_under_way or hosting.is_paused { return }
-  shortcut = @listener.press(event, @commands) else return
+  shortcut = @listener.press(by_position(event), @commands) else return
   match shortcut {
     :tend(pot) => {
       @held[event.code] = pot
