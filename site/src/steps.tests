@@ -56,13 +56,16 @@ pub fn pour_from(tab: BrowserTab, color: Str, held: Duration = 1150ms) {
 pub fn tray(tab: BrowserTab) -> List<Text> { tab.texts(css(".tray b")) }
 
 // It's 16:40 on Tuesday, Ousmane and Awa are side by side, and the blue and red pots each have a
-// sweetened first round.
+// first round that was sweetened half a second ago.
 pub fn host_until_tea_is_ready() -> BrowserTab {
   tab = host("A quiet Tuesday")
   seat(tab, "Ousmane", 1)
   seat(tab, "Awa", 2)
   for color in ["blue", "red"] { tab.click(step(color)) }
-  wait_until(tab, "16:40")
+
+  // This ends 50 ms into 16:40, which leaves that minute time for a pour.
+  wait(19750ms)
   for color in ["blue", "red"] { tab.click(step(color)) }
+  wait(500ms)
   tab
 }
