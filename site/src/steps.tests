@@ -1,8 +1,8 @@
 // Steps and questions that the page tests share.
 import test_tabs { BrowserTab, css, open_tab, role, wait }
 
-pub fn host(day: Str) -> BrowserTab {
-  tab = open_tab("/")
+pub fn host(day: Str, browser: Str = "tab") -> BrowserTab {
+  tab = open_tab("/", browser: browser)
   tab.click(day)
 
   // Sound needs Chromium, where a test is much slower.
