@@ -2,7 +2,7 @@
 // cold tea, refusals and swaps, which a good host never sees. The page has to keep up with the
 // rules.
 import random
-import test_tabs { BrowserTab, becomes_true, css, in_row }
+import test_tabs { BrowserTab, becomes_true, css, in_row, wait }
 import ./art/kitchen { enamel_of }
 import ./rules/advice { advise }
 import ./rules/afternoon { Afternoon, Move, clock_time }
@@ -63,7 +63,10 @@ fn act_out(tab: BrowserTab, afternoon: Afternoon, move: Move) {
       expect_glass_in_hand(tab, afternoon, glass)
       tab.click("Serve {who.label}")
     }
-    :chore(:brew(pot) | :sweeten(pot)) => tab.press("{pot + 1}")
+    :chore(:brew(pot) | :sweeten(pot)) => {
+      tab.press("{pot + 1}")
+      wait(300ms)
+    }
     :chore(:pour(pot, foam)) => pour_from(tab, enamel_of(pot).name, held: hold_for(foam))
     :chore(:tip_out(pot)) => tab.click(in_row(enamel_of(pot).label, "Tip out"))
     :chore(:change_leaves(pot)) => tab.click(in_row(enamel_of(pot).label, "New leaves"))

@@ -103,14 +103,13 @@ fn hold(tab: BrowserTab, way: Way, length: Duration) {
   tab.key_up(key)
 }
 
-// All that shows half a second after a gap that follows this step, with or without a press in that
-// half second.
-fn screen_after(last: Step, pace: Str, gap: Duration, press: Way?) -> Text {
-  tab = host("A quiet Tuesday", browser: "{gap}, {press is none}")
+// All that shows 0.8 s after this step, if it's followed by a gap and then a long press.
+fn screen_after(last: Step, pace: Str, gap: Duration, way: Way) -> Text {
+  tab = host("A quiet Tuesday", browser: "{gap} {way.name}")
   for label in ["Pause and help", pace, "Carry on"] { tab.click(label) }
   take_step(tab, last)
   wait(gap)
-  if press is some(way) { hold(tab, way, 500ms) } else { wait(500ms) }
+  if gap < 800ms { hold(tab, way, 800ms - gap) }
   screen = tab.screen()
   tab.close()
   screen
@@ -119,15 +118,11 @@ fn screen_after(last: Step, pace: Str, gap: Duration, press: Way?) -> Text {
 test "after any step, at any pace, a press changes something exactly when 0.3 s have passed" {
   set_time_limit(2m)
   last = each(Step.all)
-  (way, pace) = each(
-    (Way.pointer, "Steady"),
-    (Way.digit, "Slow"),
-    (Way.enter, "Brisk"),
-    (Way.screen_reader, "Steady"),
-  )
-  for gap in [280ms, 300ms] {
-    is_unchanged = screen_after(last, pace, gap, way) == screen_after(last, pace, gap, none)
-    expect is_unchanged == (gap < 300ms)
+  pace = ["Steady", "Slow", "Brisk"][Int(last) % 3]
+  unpressed = screen_after(last, pace, 800ms, :pointer)
+  for way in Way.all {
+    expect screen_after(last, pace, 280ms, way) == unpressed
+    expect screen_after(last, pace, 300ms, way) != unpressed
   }
 }
 

@@ -103,19 +103,21 @@ pub fn pause() { @is_paused = true }
 
 pub fn resume() { @is_paused = false }
 
-// Makes a move and empties the hand, or else says why it can't be made. A paused game takes none.
-pub fn attempt(move: Move) {
+// Makes a move, empties the hand and returns true, or else says why it can't be made. A paused game
+// takes none.
+pub fn attempt(move: Move) -> ignorable Bool {
   claim Afternoon.make.calls.size == if old @is_paused { 0 } else { 1 }
   claim before Afternoon.make(_, made) { made == move }
 
-  if @is_paused { return }
+  if @is_paused { return false }
   @afternoon.make(move) catch refusal {
     toasts.show(refusal.message)
-    return
+    return false
   }
 
   acknowledge(move)
   @hand = :empty
+  true
 }
 
 // Picking up what's already in hand puts it down.

@@ -17,9 +17,6 @@ pub live commands: List<Command<Shortcut>> = [
 
 var listener = shortcuts.Listener()
 
-// The pot that each physical key is holding.
-var held = Map<Text, PotIndex>()
-
 // A digit key of the top row counts as its digit, whatever it types on this keyboard.
 fn by_position(event: KeyEvent) -> KeyEvent {
   digit = event.code.strip_prefix("Digit") else return event
@@ -30,16 +27,11 @@ pub fn key_down(event: KeyEvent) {
   if event.repeat or not hosting.is_under_way or hosting.is_paused { return }
   shortcut = @listener.press(by_position(event), @commands) else return
   match shortcut {
-    :tend(pot) => {
-      @held[event.code] = pot
-      tending.press(pot)
-    }
+    :tend(pot) => tending.press(pot, :key(event.code))
     :rinse => if hosting.tea_set.used_glass() is some(glass) { hosting.choose_glass(glass) }
     :pause => hosting.pause()
     :put_down => hosting.put_down()
   }
 }
 
-pub fn key_up(event: KeyEvent) {
-  if @held.swap_remove(event.code) is some(pot) { tending.release(pot) }
-}
+pub fn key_up(event: KeyEvent) { tending.release(:key(event.code)) }

@@ -45,6 +45,12 @@ pub fn condition_of(tab: BrowserTab, color: Str) -> Text {
   tab.texts(css("#pot-{color} .condition")).join("")
 }
 
+// Sweetens a pot, and waits until its button will take another press.
+pub fn sweeten(tab: BrowserTab, color: Str) {
+  tab.click(css("#pot-{color} .step", text: "Sweeten"))
+  wait(300ms)
+}
+
 // The usual hold is long enough for thick foam.
 pub fn pour_from(tab: BrowserTab, color: Str, held: Duration = 1150ms) {
   tab.hover(step(color))

@@ -4,7 +4,7 @@ import widgets/toasts
 import ./hosting
 import ./rules/pouring { foam_from, full_reach, splash_from }
 import ./rules/refusal { Refusal }
-import ./rules/tea_set { PotIndex }
+import ./rules/tea_set { PotIndex, pot_count }
 import ./saved
 import ./sound
 
@@ -14,33 +14,77 @@ const tap_height = 16
 
 const height_between_drips = 5
 
-pub data Pour { pot: PotIndex, height: Int = 0 }
+// A press that comes sooner than this after a pot's last step is a slip, such as the second half of
+// a double click, or a tap that was meant to stop a pour.
+const pause_between_steps = 300ms
+
+// What a press was made with.
+pub type Grip = pointer(id: Int) | key(code: Text)
+
+// A pour is held from the press that began it until that is let go. No other release can end it.
+pub data Pour { pot: PotIndex, held_by: Grip?, height: Int = 0 }
 
 pub var pour: Pour? = none
 
-pub fn press(index: PotIndex) {
-  if @pour?.pot == index { return finish_pour() }
+var last_steps = [MonotonicTime.distant_past(); pot_count]
+
+// A screen reader's click has no grip, since it's never let go.
+pub fn press(index: PotIndex, grip: Grip?) { press_at(Clock.monotonic(), index, grip) }
+
+fn press_at(now: MonotonicTime, index: PotIndex, grip: Grip?) {
+  // A hasty press changes nothing, says nothing, and doesn't lengthen the wait.
+  claim if now - old @last_steps[index] < 300ms {
+    identical(hosting.afternoon, old hosting.afternoon)
+      and hosting.hand == old hosting.hand
+      and @pour == old @pour
+      and @last_steps == old @last_steps
+      and take_step never called
+  }
+
+  if now - @last_steps[index] < pause_between_steps { return }
+  if take_step(index, grip) { @last_steps[index] = now }
+}
+
+// Returns false if it did nothing.
+fn take_step(index: PotIndex, grip: Grip?) -> Bool {
+  if @pour?.pot == index {
+    finish_pour()
+    return true
+  }
+
   pot = hosting.tea_set.pots[index]
   match pot.stage {
     :idle if pot.next_round() is none => hosting.attempt(:chore(:change_leaves(index)))
     :idle => hosting.attempt(:chore(:brew(index)))
     :brewing(_, _, _) => hosting.attempt(:chore(:sweeten(index)))
-    :sweetened(_, _) => start_pour(index)
+    :sweetened(_, _) => start_pour(index, grip)
   }
 }
 
-pub fn release(index: PotIndex) {
-  if @pour is some(pour) and pour.pot == index and pour.height > tap_height { finish_pour() }
+pub fn release(grip: Grip) {
+  held = @pour else return
+  if held.held_by != grip { return }
+  if held.height > tap_height { finish_pour() } else { @pour = Pour { ..held, held_by: none } }
 }
 
-pub fn cancel_pour() { @pour = none }
+// The browser has taken this pointer away, as it does for an incoming call.
+pub fn lose(grip: Grip) {
+  if @pour?.held_by == grip { cancel_pour() }
+}
 
-fn start_pour(index: PotIndex) {
-  if @pour is not none { return }
-  if hosting.tea_set.clean_glass() is none { return toasts.show(Refusal.no_clean_glass.message) }
+fn cancel_pour() { @pour = none }
+
+fn start_pour(index: PotIndex, grip: Grip?) -> Bool {
+  if @pour is not none { return false }
+  if hosting.tea_set.clean_glass() is none {
+    toasts.show(Refusal.no_clean_glass.message)
+    return false
+  }
+
   hosting.put_down()
-  @pour = Pour { pot: index }
+  @pour = Pour { pot: index, held_by: grip }
   raise_hand()
+  true
 }
 
 fn finish_pour() {
@@ -75,5 +119,8 @@ fn raise_to(height: Int) {
   earlier = @pour else return
   if height / height_between_drips > earlier.height / height_between_drips { sound.trickle(height) }
   @pour = Pour { ..earlier, height }
-  if height == full_reach { finish_pour() }
+  if height == full_reach {
+    @last_steps[earlier.pot] = Clock.monotonic()
+    finish_pour()
+  }
 }

@@ -1,6 +1,7 @@
 import test_tabs { BrowserTab, css, in_row, wait }
 import ./steps {
-  condition_of, host_until_tea_is_ready, last_toast, patience, pour_from, step, tray, wait_until,
+  condition_of, host_until_tea_is_ready, last_toast, patience, pour_from, step, sweeten, tray,
+  wait_until,
 }
 
 with test_tabs
@@ -133,7 +134,8 @@ test "the close-up shows the round that's being poured" {
   tab.click(in_row("Red pot", "Tip out"))
   tab.click(step("red"))
   wait_until(tab, "16:48")
-  for _ in 0..2 { tab.click(step("red")) }
+  sweeten(tab, "red")
+  tab.click(step("red"))
   expect tab.attribute(css("#pot-red .close-up .tea"), "fill") == "#b4561a"
 }
 

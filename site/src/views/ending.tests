@@ -1,6 +1,6 @@
 import test_tabs { BrowserTab, css, in_row, wait }
 import ../steps {
-  host, host_until_tea_is_ready, last_toast, pour_from, seat, step, time, tray, wait_until,
+  host, host_until_tea_is_ready, last_toast, pour_from, seat, step, sweeten, time, tray, wait_until,
 }
 
 with test_tabs
@@ -17,7 +17,7 @@ fn brew_next_round(tab: BrowserTab) {
   wait(12s)
   for number in 1..=4 { tab.click("Glass {number}") }
   wait(6s)
-  tab.click(step("blue"))
+  sweeten(tab, "blue")
 }
 
 // Ousmane and Awa get all three. Fatou gets two, and sits beside Awa. Nobody else is seated.

@@ -1,5 +1,5 @@
 import test_tabs { BrowserTab, css }
-import ../steps { host, pour_from, seat, step, wait_until }
+import ../steps { host, pour_from, seat, step, sweeten, wait_until }
 
 with test_tabs
 
@@ -18,7 +18,7 @@ test "doing what the aunt says leads to a first glass" {
   expect hint(tab).starts_with("Put Fatou beside Awa, since they both love cooking.")
   seat(tab, "Fatou", 7)
   expect hint(tab).starts_with("The green pot has boiled.")
-  tab.click("Sweeten")
+  sweeten(tab, "green")
   expect hint(tab).starts_with("Pour from the green pot.")
   pour_from(tab, "green")
   expect hint(tab).starts_with("Fatou's glass is ready.")

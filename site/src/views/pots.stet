@@ -59,14 +59,14 @@ view StepButton(index: PotIndex, pot: Pot) {
     class="step"
     class.urgent={pot.has_boiled()}
     class.waiting={pot.burner() is not none and not pot.has_boiled()}
-    on.pointerdown={if event.button == 0 { tending.press(index) }}
+    on.pointerdown={if event.button == 0 { tending.press(index, :pointer(event.id)) }}
     on.pointermove={}
-    on.pointerup={tending.release(index)}
-    on.pointercancel={tending.cancel_pour()}
+    on.pointerup={tending.release(:pointer(event.id))}
+    on.pointercancel={tending.lose(:pointer(event.id))}
     on.contextmenu.prevent={}
-    on.keydown={if take_over(event) and not event.repeat { tending.press(index) }}
-    on.keyup={if take_over(event) { tending.release(index) }}
-    on.click={if event.click_count == 0 { tending.press(index) }}
+    on.keydown={if take_over(event) and not event.repeat { tending.press(index, :key(event.code)) }}
+    on.keyup={if take_over(event) { tending.release(:key(event.code)) }}
+    on.click={if event.click_count == 0 { tending.press(index, none) }}
   >
     if tending.pour?.pot == index { "Stop in the gold" } else { "{step_label(pot)}" }
   </button>

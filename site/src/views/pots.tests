@@ -1,5 +1,7 @@
 import test_tabs { css, in_row, wait }
-import ../steps { condition_of, host, host_until_tea_is_ready, last_toast, step, wait_until }
+import ../steps {
+  condition_of, host, host_until_tea_is_ready, last_toast, step, sweeten, wait_until,
+}
 
 with test_tabs
 
@@ -37,7 +39,7 @@ test "after three rounds a pot offers only a change of leaves" {
     tab.click(step("red"))
     expect tab.name_of(css("#pot-red .leaves")) == "{left} left in these leaves"
     wait(20s)
-    tab.click("Sweeten")
+    sweeten(tab, "red")
     tab.click(in_row("Red pot", "Tip out"))
   }
 

@@ -1,6 +1,6 @@
 import test_tabs { css, in_row }
 import ../steps {
-  condition_of, host_until_tea_is_ready, last_toast, pour_from, step, tray, wait_until,
+  condition_of, host_until_tea_is_ready, last_toast, pour_from, step, sweeten, tray, wait_until,
 }
 
 with test_tabs
@@ -34,7 +34,7 @@ test "a second round is refused by someone who hasn't had a first, and can be po
   tab.click(in_row("Blue pot", "Tip out"))
   tab.click(step("blue"))
   wait_until(tab, "16:48")
-  tab.click("Sweeten")
+  sweeten(tab, "blue")
   pour_from(tab, "blue")
   tab.click("Serve Awa")
   expect last_toast(tab) == "Awa is due a first round, and there's none on the tray."
