@@ -1,6 +1,6 @@
 // A host who half listens to the advice, and otherwise presses anything. That reaches stewed and
 // cold tea, refusals and swaps, which a good host never sees. The page has to keep up with the
-// rules.
+// rules, even though it's reloaded now and then.
 import random
 import test_tabs { BrowserTab, becomes_true, css, in_row, wait }
 import ./art/kitchen { enamel_of }
@@ -103,6 +103,13 @@ fn spend_a_minute(tab: BrowserTab, edit afternoon: Afternoon, edit rng: random.R
   }
 }
 
+fn reload_and_carry_on(tab: BrowserTab, afternoon: Afternoon) {
+  tab.reload()
+  wait(3s)
+  expect time(tab) == clock_time(afternoon.now) and tab.count(css(".toast")) == 0
+  tab.click("Carry on")
+}
+
 test "the page follows a careless host from the first minute to the picture and the best score" {
   set_time_limit(5m)
   (day, seed) = each((Day.friday, 1), (Day.sunday, 2))
@@ -112,11 +119,14 @@ test "the page follows a careless host from the first minute to the picture and 
   while not afternoon.is_over() {
     expect becomes_true(3s, () => time(tab) == clock_time(afternoon.now))
     spend_a_minute(tab, edit afternoon, edit rng)
+    if afternoon.now % 11 == 0 { reload_and_carry_on(tab, afternoon) }
     expect_screen(tab, afternoon)
     afternoon.pass_minute()
   }
 
   expect becomes_true(3s, () => tab.is_visible("Host it again"))
+  expect_ending(tab, day, afternoon.gathering)
+  tab.reload()
   expect_ending(tab, day, afternoon.gathering)
 
   // With a mixed result, no figure can pass for another.

@@ -1,6 +1,7 @@
-import test_tabs { BrowserTab, css, role, wait }
+import test_tabs { BrowserTab, css, open_tab, role, wait }
 import ./steps {
-  condition_of, host, host_until_tea_is_ready, patience, pour_from, step, time, tray, wait_until,
+  condition_of, host, host_until_tea_is_ready, patience, pour_from, seat, step, time, tray,
+  wait_until,
 }
 
 with test_tabs
@@ -51,4 +52,91 @@ test "a finished afternoon comes back as its picture, until another day is chose
   tab.click("Choose another day")
   tab.reload()
   expect is_first_screen(tab)
+}
+
+test "the random day's guests come as they would have without a reload" {
+  set_time_limit(2m)
+  tab = host("Any other day")
+  wait_until(tab, "16:00")
+  tab.click("Pause and help")
+  reloaded = open_tab("/")
+  for each_tab in [tab, reloaded] { each_tab.click("Carry on") }
+
+  // The first tab is up to half a second further into each minute.
+  wait(1s)
+  for _ in 0..180 {
+    expect reloaded.texts(css("h1, [role=timer], .tag")) == tab.texts(css("h1, [role=timer], .tag"))
+    wait(2s)
+  }
+
+  expect tab.is_visible("Host it again") and reloaded.screen() == tab.screen()
+}
+
+test "a move is kept at once, and whatever was in hand is put down" {
+  tab = host("A quiet Tuesday")
+  seat(tab, "Ousmane", 3)
+  tab.click("Seat Awa")
+  tab.close()
+  wait(9m)
+  later = open_tab("/")
+  later.click("Carry on")
+  expect time(later) == "16:30" and later.texts(css("[data-seat='3'] .name")) == ["Ousmane"]
+  expect later.count(css(".picked")) == 0
+}
+
+test "an afternoon that's abandoned is forgotten, even if storage is full" {
+  tab = host("A quiet Tuesday")
+  tab.click("Pause and help")
+  tab.set_storage_full(each(false, true))
+  tab.click("Abandon this afternoon")
+  tab.reload()
+  expect is_first_screen(tab)
+}
+
+test "hosting it again replaces a picture that has come back, and isn't paused" {
+  tab = host("A quiet Tuesday")
+  wait(3m)
+  tab.reload()
+  tab.click("Host it again")
+  expect not is_paused(tab)
+  tab.reload()
+  expect is_paused(tab) and time(tab) == "16:30"
+}
+
+test "once storage is full, play goes on in silence, and a reload can't take any of it back" {
+  tab = host("A quiet Tuesday")
+  wait_until(tab, "16:33")
+  tab.set_storage_full(true)
+  seat(tab, "Awa", 1)
+  wait_until(tab, "16:36")
+  expect tab.count(css(".toast")) == 0 and tab.count(role(:alert)) == 0
+  tab.reload()
+  expect is_first_screen(tab)
+}
+
+test "the whole afternoon is kept again once there's room" {
+  tab = host("A quiet Tuesday")
+  tab.set_storage_full(true)
+  seat(tab, "Awa", 1)
+  tab.set_storage_full(false)
+  wait_until(tab, "16:31")
+  tab.reload()
+  expect time(tab) == "16:31" and tab.texts(css(".bench .name")) == ["Awa"]
+}
+
+test "two tabs each play their own afternoon, and a reload gives whichever changed last" {
+  (one, other) = (open_tab("/"), open_tab("/"))
+  for (tab, day) in [(one, "A quiet Tuesday"), (other, "Wrestling Sunday")] { tab.click(day) }
+  one.click("Turn the sound off")
+  wait(4500ms)
+  expect time(one) == "16:32" and time(other) == "15:32"
+
+  // Pausing, or opening the page, is no change.
+  (last, first, kept) = each((one, other, "16:32"), (other, one, "15:32"))
+  for tab in [first, last] { tab.click(step("red")) }
+  for tab in [last, first] { tab.click("Pause and help") }
+  for tab in [first, last] {
+    tab.reload()
+    expect time(tab) == kept and tab.texts(step("red")) == ["Brewing…"]
+  }
 }
