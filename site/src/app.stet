@@ -13,10 +13,11 @@ import ./views/pause { PauseDialog }
 import ./views/top_bar { TopBar }
 import ./views/welcome { Welcome }
 
-// An afternoon is begun, played and timed in one place each, whatever handler is added later.
-claim never uses Afternoon.new except [hosting.begin, hosting.placeholder]
-claim never uses Afternoon.make except [hosting.attempt]
-claim never uses Afternoon.pass_minute except [hosting.pass_minute]
+// An afternoon is begun, played and timed in one place each, whatever handler is added later. All
+// three are done again to bring it back after a reload.
+claim never uses Afternoon.new except [hosting.begin, hosting.placeholder, hosting.bring_back]
+claim never uses Afternoon.make except [hosting.attempt, hosting.bring_back]
+claim never uses Afternoon.pass_minute except [hosting.pass_minute, hosting.bring_back]
 
 // Every note goes through the switch for the sound.
 claim never uses sound.play except [sound.ring]

@@ -3,6 +3,7 @@ import widgets/toasts
 import ./announcing { acknowledge, announce }
 import ./rules/afternoon { Afternoon, Move }
 import ./rules/days { Day }
+import ./rules/diary { Hosted }
 import ./rules/guest { Guest, Seat }
 import ./rules/neighbors { Neighbor }
 import ./rules/news { news_between }
@@ -14,17 +15,17 @@ import ./saved
 pub type Hand = empty | guest(Neighbor) | glass(GlassIndex)
 
 // A guest is there until they go home, and a glass for as long as it has tea in it.
-fn Hand.is_in(self, hosted: Afternoon) -> Bool {
+fn Hand.is_in(self, now: Afternoon) -> Bool {
   match self {
     :empty => true
-    :guest(who) => hosted.gathering.guests.any(guest => guest.who == who and guest.is_here())
-    :glass(index) => hosted.tea_set.glasses[index].tea() is not none
+    :guest(who) => now.gathering.guests.any(guest => guest.who == who and guest.is_here())
+    :glass(index) => now.tea_set.glasses[index].tea() is not none
   }
 }
 
 // This is none on the first screen.
 pub var day: Day? = none
-pub var afternoon = placeholder()
+var hosted = placeholder()
 pub var hand = Hand.empty
 pub var is_paused = false
 
@@ -34,6 +35,7 @@ tested claim @hand.is_in(@afternoon)
 // How much of the current minute had gone by when the clock last stopped.
 var part_minute = 0s
 
+pub live afternoon = @hosted.afternoon
 pub live gathering = @afternoon.gathering
 pub live tea_set = @afternoon.tea_set
 pub live score = score_of(@gathering)
@@ -43,7 +45,14 @@ pub live is_under_way = @day is not none and not @afternoon.is_over()
 pub live is_ticking = @is_under_way and not @is_paused and @hand is :empty
 
 // This stands in until a day is chosen, and is never shown.
-fn placeholder() -> Afternoon { Day.tuesday.begin() }
+fn placeholder() -> Hosted { Hosted(:tuesday, 0) }
+
+// This runs once, before the page is first drawn.
+task bring_back {
+  @hosted = saved.diary()?.relive() else return
+  @day = @hosted.diary.day
+  @is_paused = @is_under_way
+}
 
 task run_clock {
   run while @is_ticking
@@ -66,11 +75,13 @@ fn wait_out_the_minute() {
 }
 
 fn pass_minute() {
-  claim if old @is_paused { identical(@afternoon, old @afternoon) }
+  claim if old @is_paused { identical(@hosted, old @hosted) }
+  claim if not old @is_paused { saved.keep_diary called }
 
   if @is_paused { return }
   before = @afternoon
-  @afternoon.pass_minute()
+  @hosted.pass_minute()
+  saved.keep_diary(@hosted.diary)
   if not @afternoon.is_over() {
     for news in news_between(before, @afternoon) { announce(news) }
   } else if @day is some(day) {
@@ -89,14 +100,16 @@ task pause_when_hidden {
 
 pub fn begin(chosen: Day) {
   @day = chosen
-  @afternoon = chosen.begin(seed: Random.below(1_000_000))
+  @hosted = Hosted(chosen, Random.below(1_000_000))
   @hand = :empty
   @part_minute = 0s
+  saved.keep_diary(@hosted.diary)
 }
 
 pub fn leave() {
   @day = none
   @is_paused = false
+  saved.forget_diary()
 }
 
 pub fn pause() { @is_paused = true }
@@ -108,13 +121,15 @@ pub fn resume() { @is_paused = false }
 pub fn attempt(move: Move) -> ignorable Bool {
   claim Afternoon.make.calls.size == if old @is_paused { 0 } else { 1 }
   claim before Afternoon.make(_, made) { made == move }
+  claim after Hosted.make returned _ { saved.keep_diary called }
 
   if @is_paused { return false }
-  @afternoon.make(move) catch refusal {
+  @hosted.make(move) catch refusal {
     toasts.show(refusal.message)
     return false
   }
 
+  saved.keep_diary(@hosted.diary)
   acknowledge(move)
   @hand = :empty
   true
@@ -122,10 +137,10 @@ pub fn attempt(move: Move) -> ignorable Bool {
 
 // Picking up what's already in hand puts it down.
 pub fn pick_up(thing: Hand) {
-  claim @hand == old @hand or @hand.is_in(@afternoon)
+  claim @hand == old @hand or @hand.is_in(@hosted.afternoon)
 
   // A drag gets here a frame after it begins, and a minute may have ended in between.
-  if not thing.is_in(@afternoon) { return }
+  if not thing.is_in(@hosted.afternoon) { return }
   @hand = if @hand == thing { :empty } else { thing }
 }
 

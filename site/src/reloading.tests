@@ -1,4 +1,4 @@
-import test_tabs { BrowserTab, css, open_tab, role, wait }
+import test_tabs { BrowserTab, css, open_blank_tab, open_tab, role, wait }
 import ./steps {
   condition_of, host, host_until_tea_is_ready, patience, pour_from, seat, step, time, tray,
   wait_until,
@@ -139,4 +139,45 @@ test "two tabs each play their own afternoon, and a reload gives whichever chang
     tab.reload()
     expect time(tab) == kept and tab.texts(step("red")) == ["Brewing…"]
   }
+}
+
+// A browser with settings and a best score from before afternoons were kept, and this afternoon.
+fn open_with(kept: Str) -> BrowserTab {
+  tab = open_blank_tab()
+  tab.store(:local, "settings", `{"pace":"slow","shows_hints":false,"has_sound":false}`)
+  tab.store(:local, "best", `{"friday":{"finished":7,"friendships":3}}`)
+  tab.store(:local, "afternoon", kept)
+  tab.visit("/")
+  tab
+}
+
+const seats_awa = `{"move":{"seat":["awa",2]}}`
+
+fn tuesday_of(entries: Str) -> Text { `{"day":"tuesday","seed":0,"entries":[` + entries + "]}" }
+
+test "what this version keeps still opens, and its seed still brings the same guest" {
+  tab = open_with(tuesday_of(`"minute",` + seats_awa))
+  expect time(tab) == "16:31" and tab.texts(css("[data-seat='3'] .name")) == ["Awa"]
+  tab.store(:local, "afternoon", `{"day":"any_day","seed":7,"entries":[]}`)
+  tab.reload()
+  expect tab.texts(css(".name")) == ["Aïda"]
+}
+
+test "what can't be read, or breaks the rules, gives the first screen and loses nothing else" {
+  tab = open_with(
+    each(
+      "[oops",
+      "",
+      "null",
+      "\{}",
+      tuesday_of(seats_awa).replace("tuesday", "monday"),
+      tuesday_of(seats_awa.replace("2", "8")),
+      tuesday_of(seats_awa.replace("awa", "yacine")),
+      tuesday_of(`{"move":{"serve":[0,"awa"]}}`),
+    )
+  )
+  expect is_first_screen(tab) and tab.texts(css(".best"))[1] == "Best: 7 of 10, and 3 friendships"
+  tab.click("A quiet Tuesday")
+  wait(7500ms)
+  expect time(tab) == "16:32" and tab.count(css(".hint")) == 0
 }

@@ -2,6 +2,7 @@
 import json { Json }
 import storage
 import ./rules/days { Day }
+import ./rules/diary { Diary }
 import ./rules/score { Score }
 
 // How long a minute of the afternoon takes, and how long the hand takes to rise in a pour.
@@ -36,3 +37,15 @@ pub fn best_score(day: Day) -> Score? { @best_scores.value.get(day.name) }
 pub fn record(day: Day, score: Score) {
   @best_scores.change(it => if score >= (it.get(day.name) else score) { it[day.name] = score })
 }
+
+// This isn't a slot, since each tab plays its own afternoon and mustn't follow another's.
+const diary_key = "afternoon"
+
+pub fn diary() -> Diary? { json.try_decode<Diary>(try Storage.get(:local, diary_key)) }
+
+// If this can't be stored, the last one goes too, or a reload would take back what has come since.
+pub fn keep_diary(latest: Diary) {
+  if not Storage.set(:local, diary_key, json.encode(latest)) { forget_diary() }
+}
+
+pub fn forget_diary() { _ = Storage.set(:local, diary_key, none) }

@@ -6,7 +6,7 @@ with test_tabs
 test "the sound stays off after a reload" {
   tab = host("A quiet Tuesday")
   tab.reload()
-  tab.click("A quiet Tuesday")
+  tab.click("Carry on")
   expect tab.is_visible("Turn the sound on")
 }
 

@@ -1,4 +1,5 @@
 // A whole afternoon. It changes in just two ways: the host makes a move, or a minute passes.
+import json { Json }
 import ./bonds { Pair }
 import ./gathering { Gathering, has_waited_a_minute }
 import ./guest { Seat }
@@ -16,6 +17,7 @@ pub const sunset = 19 * 60
 pub data Arrival { who: Neighbor, at: Int }
 
 pub type Move = chore(Chore) | seat(Neighbor, Seat) | serve(GlassIndex, Neighbor)
+pub Move is Json
 
 pub type Afternoon {
   pub readonly now: Int,

@@ -1,4 +1,5 @@
 // The afternoons that there are to host, and who comes to each.
+import json { Json }
 import random
 import ./afternoon { Afternoon, Arrival, sunset }
 import ./neighbors { Neighbor }
@@ -9,6 +10,8 @@ pub table Day | title: Str             | blurb: Str                       | gues
   sunday      | "Wrestling Sunday"     | "The whole street drops in."     | 15               | 210
   any_day     | "Any other day"        | "Different people every time."   | 12               | 200
 }
+
+pub Day is Json
 
 // Who comes, and how many minutes into the afternoon.
 type Visit = (Neighbor, Int)

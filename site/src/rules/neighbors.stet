@@ -1,4 +1,5 @@
 // The people who live around the courtyard.
+import json { Json }
 
 pub table Topic | label: Str {
   football      | "football"
@@ -28,6 +29,8 @@ pub table Neighbor | label: Str | trade: Str | topic: Topic | other_topic: Topic
   cheikh  | "Cheikh"  | "carries the post"         | :wrestling | :politics  | 16
   yacine  | "Yacine"  | "surfs at Ngor"            | :football  | :sea       | 18
 }
+
+pub Neighbor is Json
 
 pub fn Neighbor.loves(self, topic: Topic) -> Bool { topic == @topic or topic == @other_topic }
 

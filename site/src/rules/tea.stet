@@ -1,4 +1,5 @@
 // The three rounds of attaya, and what makes a glass of it good.
+import json { Json }
 
 pub const hot_minutes = 25
 pub const stewing_penalty = 4
@@ -27,6 +28,8 @@ pub table Foam | label: Str   | minutes: Int {
   thin         | "thin foam"  | 7
   thick        | "thick foam" | 10
 }
+
+pub Foam is Json
 
 // How many more minutes some tea stays hot. Cold tea is lost, so no pot or glass ever holds any.
 pub type Heat = Int where 1 <= it <= hot_minutes

@@ -1,4 +1,5 @@
 // All that the host has to work with: three pots, two burners and four glasses.
+import json { Json }
 import ./glass { Glass, is_hygienic_step }
 import ./pot { Burner, Pot }
 import ./refusal { Refusal }
@@ -17,6 +18,8 @@ pub type Chore =
   | tip_out(PotIndex)
   | change_leaves(PotIndex)
   | rinse(GlassIndex)
+
+pub Chore is Json
 
 pub type TeaSet { pub readonly pots: [Pot; pot_count], pub readonly glasses: [Glass; glass_count] }
   // No two pots share a burner, so at most two brew at once.

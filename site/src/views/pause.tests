@@ -40,7 +40,7 @@ test "the pace and the advice are as they were left, even after a reload" {
   expect tab.count(css(".hint")) == 1
   for label in ["Pause and help", "Slow", "Your aunt's advice"] { tab.click(label) }
   tab.reload()
-  tab.click("A quiet Tuesday")
+  tab.click("Carry on")
   wait(36s)
   expect time(tab) == "16:40" and tab.count(css(".hint")) == 0
 }

@@ -11,6 +11,7 @@ test "a day's card keeps its best score through a worse afternoon and a reload" 
   tab.click("Host it again")
   wait(3m)
   tab.reload()
+  tab.click("Choose another day")
   expect tab.texts(css(".best"))
     == ["Best: 0 of 6, and 1 friendship", "Not hosted yet", "Not hosted yet", "Not hosted yet"]
 }
