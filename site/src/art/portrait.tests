@@ -1,0 +1,21 @@
+import test_tabs { BrowserTab, css, wait }
+import ../steps { host }
+
+with test_tabs
+
+const pirogue = "path[fill='#d8432f'][d^='M-26']"
+
+fn expect_nobody_wears_the_pirogue(tab: BrowserTab) {
+  heads = tab.bounding_boxes(css("#portrait .head"))
+  if tab.is_visible(css(pirogue)) {
+    boat = tab.bounding_box(css(pirogue))
+    expect not heads.any(head => head.overlaps(boat))
+  }
+}
+
+test "the pirogue isn't on the head of Sunday's middle guest" {
+  tab = host("Wrestling Sunday")
+  expect tab.is_visible(css(pirogue))
+  wait(7m)
+  expect_nobody_wears_the_pirogue(tab)
+}
