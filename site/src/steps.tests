@@ -1,5 +1,9 @@
 // Steps and questions that the page tests share.
-import test_tabs { BrowserTab, css, open_tab, role, wait }
+import json
+import test_tabs { BrowserTab, css, open_blank_tab, open_tab, role, wait }
+import ./rules/advice { advise }
+import ./rules/days { Day }
+import ./rules/diary { Hosted }
 
 pub fn host(day: Str, browser: Str = "tab") -> BrowserTab {
   tab = open_tab("/", browser: browser)
@@ -73,5 +77,30 @@ pub fn host_until_tea_is_ready() -> BrowserTab {
   wait(19750ms)
   for color in ["blue", "red"] { tab.click(step(color)) }
   wait(500ms)
+  tab
+}
+
+// Hosts the first minutes of a day, with no page, by this many of the aunt's moves a minute.
+pub fn hosted_by_advice(day: Day, minutes: Int, moves_a_minute: Int) -> Hosted {
+  var hosted = Hosted(day, 0)
+  for _ in 0..minutes {
+    for _ in 0..moves_a_minute {
+      if advise(hosted.afternoon) is some(move) { hosted.make(move) }
+    }
+
+    hosted.pass_minute()
+  }
+
+  hosted
+}
+
+// Opens the page on this afternoon, as if it had been kept, with the sound off.
+pub fn open_on(hosted: Hosted, width: Int = 1280, height: Int = 800) -> BrowserTab {
+  tab = open_blank_tab()
+  tab.store(:local, "settings", `{"has_sound":false}`)
+  tab.store(:local, "afternoon", json.encode(hosted.diary))
+  tab.resize(width, height)
+  tab.visit("/")
+  if not hosted.afternoon.is_over() { tab.click("Carry on") }
   tab
 }

@@ -1,5 +1,6 @@
 import test_tabs { BrowserTab, css, wait }
-import ../steps { host }
+import ../rules/days { Day }
+import ../steps { host, hosted_by_advice, open_on }
 
 with test_tabs
 
@@ -18,4 +19,9 @@ test "the pirogue isn't on the head of Sunday's middle guest" {
   expect tab.is_visible(css(pirogue))
   wait(7m)
   expect_nobody_wears_the_pirogue(tab)
+}
+
+test "every day's picture keeps the pirogue clear of the guests, whether they sit or stand" {
+  (day, moves_a_minute) = (each(Day.all), each(0, 2))
+  expect_nobody_wears_the_pirogue(open_on(hosted_by_advice(day, day.minutes, moves_a_minute)))
 }
