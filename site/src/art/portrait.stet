@@ -41,7 +41,8 @@ pub view Portrait(gathering: Gathering, title: Str) {
     font-family="Palatino, Georgia, serif"
     text-anchor="middle"
   >
-    <Scenery dusk={1.0}/>
+    // The sea is level with the guests' heads, so a boat anywhere on it could pass for a hat.
+    <Scenery dusk={1.0} has_pirogue={false}/>
     for i, pair in @widest_first key i {
       <Garland
         pair={pair}

@@ -3,11 +3,12 @@
 import random
 
 // `dusk` runs from 0 in full daylight to 1 at sunset.
-pub view Scenery(dusk: F64) {
+pub view Scenery(dusk: F64, has_pirogue: Bool = true) {
   <Sky dusk={dusk}/>
   <Skyline/>
   <Wall/>
   <Gate/>
+  if has_pirogue { <Pirogue/> }
   <rect x="-2000" y="400" width="4000" height="900" fill="#ecca94"/>
   <rect x="-2000" y="400" width="4000" height={14.0 + 40.0 * dusk} fill="#7a3d2a" opacity="0.13"/>
   <MangoTree/>
@@ -100,8 +101,6 @@ view Gate() {
     stroke-width="2"
     stroke-linecap="round"
   />
-  <path d="M-26 302q28 9 58-2l-11 12h-37z" fill="#d8432f"/>
-  <path d="M-20 307q23 4 46-1" fill="none" stroke="#ffd23f" stroke-width="2"/>
   <rect x="-84" y="330" width="168" height="72" fill="#f6deb0"/>
   for side in [-1, 1] {
     <g transform="scale({side} 1)">
@@ -114,6 +113,11 @@ view Gate() {
       />
     </g>
   }
+}
+
+view Pirogue() {
+  <path d="M-26 302q28 9 58-2l-11 12h-37z" fill="#d8432f"/>
+  <path d="M-20 307q23 4 46-1" fill="none" stroke="#ffd23f" stroke-width="2"/>
 }
 
 view MangoTree() {
