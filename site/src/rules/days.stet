@@ -65,3 +65,11 @@ test "each day brings as many different guests as it says, with an hour left for
   expect not afternoon.gathering.at_gate().is_empty()
   expect afternoon.expected.all(arrival => arrival.at <= sunset - 60)
 }
+
+test "no more than four are ever at the gate, which is all that the page has room for" (seed: Int) {
+  var afternoon = each(Day.all).begin(seed: seed)
+  while not afternoon.is_over() {
+    expect afternoon.gathering.at_gate().size <= 4
+    afternoon.pass_minute()
+  }
+}
