@@ -28,6 +28,7 @@
   display: flex;
   grid-area: gate;
   justify-content: center;
+  align-items: end;
   margin-bottom: 1.4rem;
 }
 
@@ -43,10 +44,20 @@
 .serve { display: grid; justify-items: center; gap: 0; cursor: pointer }
 .handle { cursor: pointer }
 
-/* A crowd at the gate stands further back, so that every tag can be read. */
+/* There's room for two tags side by side, so in a crowd every other one goes above its guest. */
 @media (orientation: landscape) and (min-width: 781px) {
-  .gateway:has(.newcomer:nth-child(3)) .newcomer { zoom: 0.87 }
-  .gateway:has(.newcomer:nth-child(4)) .newcomer { zoom: 0.66 }
+  .gateway:has(.newcomer:nth-child(3)) .newcomer { flex-basis: 5.9rem }
+  .gateway:has(.newcomer:nth-child(4)) .newcomer { --figure-width: 5.8rem; flex-basis: 4rem }
+
+  .gateway:has(.newcomer:nth-child(3)) .newcomer:nth-child(even) {
+    flex-direction: column-reverse;
+    gap: 0.6rem;
+    margin-bottom: 3.6rem;
+  }
+
+  /* The figures overlap, and a press belongs to the nearest. */
+  .handle { display: flex; justify-content: center; width: 100% }
+  .handle > :global(svg) { flex: none; pointer-events: none }
 }
 
 .bench { position: relative; display: grid; grid-template-columns: repeat(4, minmax(0, 1fr)) }
