@@ -1,6 +1,7 @@
 // Where things fall on the screen, which only Chromium can say.
-import test_tabs { BoundingBox, BrowserTab, css }
-import ./steps { hosted_by_advice, open_on, seat, step }
+import test_tabs { BoundingBox, BrowserTab, css, wait }
+import ./rules/days { Day }
+import ./steps { hosted_by_advice, last_toast, open_on, seat, step }
 
 with test_tabs
 
@@ -14,7 +15,7 @@ test "with four at the gate on a laptop, their tags are as large as a seated gue
 }
 
 fn boxes(tab: BrowserTab, selector: Str) -> List<BoundingBox> {
-  if tab.count(css(selector)) == 0 { [] } else { tab.bounding_boxes(css(selector)) }
+  if tab.is_visible(css(selector)) { tab.bounding_boxes(css(selector)) } else { [] }
 }
 
 fn are_apart(boxes: [BoundingBox]) -> Bool {
@@ -49,11 +50,14 @@ fn expect_on_screen(tab: BrowserTab, selector: Str, width: Int, height: Int) {
   }
 }
 
+fn expect_news_clear_of(tab: BrowserTab, selector: Str) {
+  under = tab.bounding_boxes(css(":is({selector}):not(.toast *)"))
+  for news in boxes(tab, ".toast") { expect under.filter(box => box.overlaps(news)) == [] }
+}
+
 fn expect_news_covers_nothing(tab: BrowserTab) {
-  under = boxes(tab, "{essentials}, .game button")
-  for news in tab.bounding_boxes(css(".toast")) {
-    expect under.filter(box => box.overlaps(news)) == []
-  }
+  expect tab.is_visible(css(".toast"))
+  expect_news_clear_of(tab, "{essentials}, .game button")
 }
 
 test "on a phone, full benches and a guest at the gate show along with the pots and the news" {
@@ -73,4 +77,63 @@ test "on a phone, four guests at the gate show along with the pots and the news"
   expect tab.texts(css(".patience")) == ["7 min", "3 min", "4 min", "18 min"]
   expect_on_screen(tab, "{essentials}, .toast", width, height)
   expect_news_covers_nothing(tab)
+}
+
+// The longest of all the news, and then two more, since a laptop shows three at once.
+fn make_news(tab: BrowserTab) {
+  for name in ["Pape", "Aïda"] { tab.click("Serve {name}") }
+  for target in ["Seat Yacine", "Serve Pape"] { tab.click(target) }
+  expect last_toast(tab).starts_with("That seat is taken.")
+}
+
+fn expect_all_in_view(tab: BrowserTab, width: Int, height: Int) {
+  parts = "{essentials}, .close-up, .pour-away"
+  expect_on_screen(tab, "{parts}, .seat-choice, .toast", width, height)
+  expect not tab.overflows_horizontally(css("html, .tag, .condition, .pot button"))
+  if tab.is_visible(css(".toast")) { expect_news_covers_nothing(tab) }
+
+  // On a laptop, the close-up of a pour stands in front of the guests.
+  if phones.has((width, height)) { expect are_apart(boxes(tab, parts)) }
+}
+
+test "news, a choice and a pour all leave everything in view" {
+  set_time_limit(2m)
+  (width, height) = each(phones[..] + [(1280, 800), (390, 800), (820, 1100)])
+  tab = open_on(hosted_by_advice(:sunday, 56, 1), width: width, height: height)
+  make_news(tab)
+  expect_all_in_view(tab, width, height)
+  for target in ["Move Ndèye", "Glass 1", step("blue"), step("red")] {
+    tab.click(target)
+    expect tab.is_visible(css(".seat-choice, .pour-away, .close-up"))
+    expect_all_in_view(tab, width, height)
+    if tab.is_visible("Stop in the gold") { wait(2s) }
+  }
+}
+
+test "on a phone, everything stays in view and can be read, all afternoon" {
+  set_time_limit(3m)
+  (day, moves_a_minute) = each((Day.friday, 1), (Day.sunday, 2))
+  tab = open_on(hosted_by_advice(day, each(22, 43, 88, 140), moves_a_minute), width: 360)
+  for (width, height) in phones {
+    tab.resize(width, height)
+    expect_all_in_view(tab, width, height)
+
+    // A line of 12-pixel text is 14.4 pixels high.
+    expect boxes(tab, ".name, .patience").all(line => line.height >= 14.0)
+  }
+}
+
+test "news covers none of the controls of the pause or the closing picture" {
+  set_time_limit(2m)
+  (width, height) = each(phones[..] + [(1280, 800)])
+
+  // Lamine gives up at 17:44, and the afternoon ends when Binta does, two minutes later.
+  tab = open_on(hosted_by_advice(:tuesday, 73, 0), width: width, height: height)
+  wait(2500ms)
+  expect last_toast(tab).starts_with("Lamine couldn't wait")
+  tab.click("Pause and help")
+  expect_news_clear_of(tab, "dialog button, dialog label")
+  tab.press("escape")
+  wait(4s)
+  expect_news_clear_of(tab, ".ending button")
 }

@@ -94,12 +94,14 @@ pub fn hosted_by_advice(day: Day, minutes: Int, moves_a_minute: Int) -> Hosted {
   hosted
 }
 
-// Opens the page on this afternoon, as if it had been kept, with the sound off.
+// Opens the page on this afternoon, as if it had been kept, with the sound off. A screen that's
+// smaller than a laptop's is a touch screen.
 pub fn open_on(hosted: Hosted, width: Int = 1280, height: Int = 800) -> BrowserTab {
   tab = open_blank_tab()
   tab.store(:local, "settings", `{"has_sound":false}`)
   tab.store(:local, "afternoon", json.encode(hosted.diary))
   tab.resize(width, height)
+  if width < 1000 { tab.add_touch_screen() }
   tab.visit("/")
   if not hosted.afternoon.is_over() { tab.click("Carry on") }
   tab
