@@ -26,9 +26,13 @@ html, main { color: var(--ink); background: var(--indigo) }
 .game { display: flex; flex-direction: column; min-height: 100dvh; user-select: none }
 
 /* Toasts go in the sky, and never take a click that was meant for the courtyard. */
-.toasts { --toasts-inset: 3.4rem 0.6rem auto auto; pointer-events: none }
-.toast { pointer-events: none }
+.toasts { --toasts-inset: 3.4rem 0.6rem auto 0.6rem; width: auto; pointer-events: none }
+.toasts:popover-open { display: flex; flex-direction: row-reverse; align-items: start; gap: 0.6rem }
+.toast { flex: 0 1 25rem; margin: 0; pointer-events: none }
 .toast button { pointer-events: auto }
+
+/* The pause and the other screens have their buttons where the sky was. */
+:root:has(dialog) .toast, :root:not(:has(.game)) .toast { display: none }
 
 @keyframes appear { from { opacity: 0; scale: 0.85 } }
 @keyframes nod { from { rotate: -2.5deg } to { rotate: 2.5deg } }
@@ -42,6 +46,23 @@ html, main { color: var(--ink); background: var(--indigo) }
 @media (orientation: portrait), (max-width: 780px) {
   /* On a phone the benches are stacked, and the game is laid out on 30 by 68 rem. */
   :root { font-size: clamp(10.5px, min(3.33vw, 1.47svh), 24px) }
-  .toasts { --toasts-inset: 0.2rem 0.3rem auto 0.3rem }
+}
+
+@media (orientation: portrait), (max-width: 780px), (max-height: 549px) {
+  /* There's room for only the newest toast, between the clock and the gate. */
+  .toasts { --toasts-inset: 2.6rem 0.3rem auto 0.3rem }
+  .toast { flex: 1; height: 2.8rem; padding-block: 0; font-size: 1rem; line-height: 1.15 }
   .toast ~ .toast { display: none }
+}
+
+/* On a short screen the drawings give way to the words, and the game is laid out on 30 by 53 rem. */
+@media (max-width: 780px) and (max-height: 779px), (max-height: 549px) {
+  :root:has(.game) { font-size: clamp(10.5px, min(3.334vw, 1.875svh), 24px) }
+}
+
+/* Held sideways, the courtyard goes beside the mat, on 60 by 32 rem. */
+@media (min-width: 630px) and (max-height: 549px) {
+  :root:has(.game) { font-size: clamp(10.5px, min(1.66vw, 3.125svh), 24px) }
+  .game { display: grid; grid-template: "courtyard bar" "courtyard mat" 1fr / 1fr 30rem }
+  .toasts { --toasts-inset: 0.3rem 30.3rem auto 0.3rem }
 }

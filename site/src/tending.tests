@@ -86,7 +86,7 @@ test "the gold band covers the heights that give thick foam, which come later at
   for target in ["Pause and help", "Slow", "Carry on", step("blue")] { tab.click(target) }
 
   // Heights of 62 and 90 are drawn at -66 - 1.7 * 62 and -66 - 1.7 * 90.
-  expect tab.attribute(css("[stroke='#f5ad00']"), "d") == "M-54 -171.4V-219.0"
+  expect tab.attribute(css(".picture [stroke='#f5ad00']"), "d") == "M-54 -171.4V-219.0"
   wait(1150ms)
   expect tab.texts(css(".close-up")) == ["thin foam"]
   wait(500ms)
@@ -103,7 +103,7 @@ test "tea that goes cold in the middle of a pour doesn't reach the glass" {
 
 // How far down the scale the arrow is. Its path is "M-46 {y}l…".
 fn arrow_y(tab: BrowserTab) -> F64? {
-  path = try tab.attribute(css(".close-up [d^='M-46 ']"), "d")
+  path = try tab.attribute(css(".picture [d^='M-46 ']"), "d")
   (try path.strip_prefix("M-46 ")).cut('l').0.to_float()
 }
 
@@ -127,6 +127,21 @@ test "the arrow is in the gold exactly when letting go gives thick foam" {
   tab.click("Stop in the gold")
   expect tab.texts(css(".tray small")) == ["{foam}, hot 25 min"]
   expect last_toast(tab).starts_with("Too high!") == (caption == "too high!")
+}
+
+test "on a phone, the scale lies flat, and its arrow runs from left to right through the gold" {
+  tab = host_until_tea_is_ready()
+  tab.resize(360, 640)
+  tab.click(step("blue"))
+  for (later, caption) in [(880ms, "thin foam"), (120ms, "thick foam"), (420ms, "too high!")] {
+    wait(later)
+    arrow = tab.bounding_box(css(".flat-scale [d^='M-46 ']"))
+    gold = tab.bounding_box(css(".flat-scale [stroke='#f5ad00']"))
+    tip = arrow.x + arrow.width / 2.0
+    expect tab.texts(css(".close-up")) == [caption]
+    expect (tip < gold.x, tip > gold.x + gold.width)
+      == (caption == "thin foam", caption == "too high!")
+  }
 }
 
 test "the close-up shows the round that's being poured" {

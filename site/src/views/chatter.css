@@ -28,6 +28,6 @@
   clip-path: polygon(0 0, 100% 0, 50% 100%);
 }
 
-@media (orientation: portrait), (max-width: 780px) {
+@media (orientation: portrait), (max-width: 780px), (max-height: 549px) {
   .remark { display: none }
 }

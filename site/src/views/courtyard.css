@@ -45,7 +45,7 @@
 .handle { cursor: pointer }
 
 /* There's room for two tags side by side, so in a crowd every other one goes above its guest. */
-@media (orientation: landscape) and (min-width: 781px) {
+@media (orientation: landscape) and (min-width: 781px) and (min-height: 550px) {
   .gateway:has(.newcomer:nth-child(3)) .newcomer { flex-basis: 5.9rem }
   .gateway:has(.newcomer:nth-child(4)) .newcomer { --figure-width: 5.8rem; flex-basis: 4rem }
 
@@ -129,17 +129,38 @@
 .sociable .forecast { background: var(--gold) }
 .topics { display: flex; gap: 0.15em; align-items: center; height: 1.5em }
 
-@media (orientation: portrait), (max-width: 780px) {
+@media (orientation: portrait), (max-width: 780px), (max-height: 549px) {
   .courtyard {
     --figure-width: 4.1rem;
-    grid-template: "gate" minmax(10.4rem, 1fr) "left" "right" / minmax(0, 34rem);
+
+    /* The top of the gate's row is kept clear for news. */
+    grid-template: "gate" minmax(10.8rem, 1fr) "left" "right" / minmax(0, 34rem);
     padding-bottom: 0.4rem;
   }
 
   .backdrop { bottom: 24.6rem; width: 32rem }
-  .gateway { --figure-width: 3.3rem; margin-bottom: 0.2rem }
+  .gateway { --figure-width: 2.8rem; margin-bottom: 0.2rem }
   .newcomer { flex-direction: column-reverse; gap: 0.6rem }
   .seat { height: calc(var(--figure-width) * 1.7 + 6.1rem) }
   .conversation { font-size: 0.9rem }
   .seat-choice { inset-block: 0.1rem -0.1rem }
+}
+
+@media (max-width: 780px) and (max-height: 779px), (max-height: 549px) {
+  .courtyard {
+    --figure-width: 2.9rem;
+    grid-template-rows: minmax(9rem, 1fr) auto auto;
+    padding-bottom: 0.2rem;
+  }
+
+  .backdrop { bottom: 19.6rem; width: 26rem }
+  .gateway { --figure-width: 2.1rem; margin-bottom: 0 }
+  .newcomer { flex-basis: 7.5rem; gap: 0.3rem }
+  .bench::before { bottom: 3.5rem }
+  .seat { height: calc(var(--figure-width) * 1.7 + 5.7rem) }
+  .serve { width: 100% }
+}
+
+@media (min-width: 630px) and (max-height: 549px) {
+  .courtyard { grid-area: courtyard }
 }

@@ -15,7 +15,14 @@
 .hearth { grid-area: hearth }
 .pots { display: grid; grid-template-columns: repeat(3, minmax(0, 1fr)); gap: 0.6rem }
 
-@media (orientation: portrait), (max-width: 780px) {
+@media (orientation: portrait), (max-width: 780px), (max-height: 549px) {
   .mat { grid-template: "hint" "tray" "hearth" / minmax(0, 34rem); gap: 0; padding: 0.4rem }
   .pots { gap: 0.3rem }
+}
+
+@media (max-width: 780px) and (max-height: 779px), (max-height: 549px) {
+  .mat { padding: 0.4rem 0.3rem 0.3rem }
+
+  /* The scale of a pour is fixed to this, and not to the window. */
+  .pots { contain: layout }
 }

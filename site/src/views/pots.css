@@ -61,7 +61,7 @@ h2 {
 .other-steps { display: grid; grid-area: others }
 .other-steps button { height: auto; min-height: 1.5rem; padding: 0 0.3rem; font-size: 0.8rem }
 
-@media (orientation: portrait), (max-width: 780px) {
+@media (orientation: portrait), (max-width: 780px), (max-height: 549px) {
   .pot {
     grid-template: "name" "condition" 1fr "step" "others" / minmax(0, 1fr);
     padding: 0.7rem 0.4rem 0.1rem;
@@ -71,4 +71,11 @@ h2 {
   .condition { min-height: 3.45em; font-size: 0.85rem; line-height: 1.15 }
   .other-steps { display: flex; justify-content: space-between }
   .other-steps button { min-height: 2rem; padding: 0 0.1rem }
+}
+
+@media (max-width: 780px) and (max-height: 779px), (max-height: 549px) {
+  .pot { gap: 0.1rem; padding: 0.6rem 0.3rem 0 }
+  .condition { font-size: 0.92rem }
+  .step { min-height: 2.8rem; font-size: 1rem }
+  .other-steps button { font-size: 0.88rem }
 }

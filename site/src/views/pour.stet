@@ -11,7 +11,7 @@ pub view PourCloseUp(round: Round, height: Int) {
   live is_splashing = height >= splash_from
 
   <div class="close-up" class.perfect={@foam == :thick}>
-    <svg viewBox="-70 -290 180 298" aria-hidden="true">
+    <svg class="picture" viewBox="-70 -290 180 298" aria-hidden="true">
       <rect
         x="-70"
         y={lip_y(splash_from)}
@@ -20,11 +20,7 @@ pub view PourCloseUp(round: Round, height: Int) {
         fill="#ffc93c"
         opacity="0.35"
       />
-      <Band from={0} to={thin_from} color="#e5d6b8"/>
-      <Band from={thin_from} to={thick_from} color="#f3dc9a"/>
-      <Band from={thick_from} to={splash_from} color="#f5ad00"/>
-      <Band from={splash_from} to={full_reach} color="#c22f1e"/>
-      <path d="M-46 {lip_y(height)}l12-7v14z" fill="#35201a"/>
+      <Scale height={height}/>
       <path
         d="M6 {lip_y(height)}q-6 2-6 20V-30"
         fill="none"
@@ -45,10 +41,21 @@ pub view PourCloseUp(round: Round, height: Int) {
       }
       <g transform="translate(6 {lip_y(height)})"><PouringHand round={round}/></g>
     </svg>
+    <svg class="flat-scale" viewBox="58 -60 186 26" preserveAspectRatio="none" aria-hidden="true">
+      <g transform="rotate(90)"><Scale height={height}/></g>
+    </svg>
     <b>
       if @is_splashing { "too high!" } else { "{@foam.label}" }
     </b>
   </div>
+}
+
+view Scale(height: Int) {
+  <Band from={0} to={thin_from} color="#e5d6b8"/>
+  <Band from={thin_from} to={thick_from} color="#f3dc9a"/>
+  <Band from={thick_from} to={splash_from} color="#f5ad00"/>
+  <Band from={splash_from} to={full_reach} color="#c22f1e"/>
+  <path d="M-46 {lip_y(height)}l12-7v14z" fill="#35201a"/>
 }
 
 view Band(from: Int, to: Int, color: Literal) {

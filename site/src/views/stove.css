@@ -15,3 +15,7 @@
 }
 
 @keyframes glow { to { opacity: 0.45 } }
+
+@media (max-width: 629px) and (max-height: 779px), (max-width: 780px) and (550px <= height <= 779px) {
+  .stove { display: none }
+}

@@ -58,8 +58,23 @@ svg { width: auto; height: var(--glass-height); overflow: visible; transition: t
   white-space: nowrap;
 }
 
-@media (orientation: portrait), (max-width: 780px) {
+@media (orientation: portrait), (max-width: 780px), (max-height: 549px) {
   .tray { --glass-height: 3.1rem }
   .caption { height: 2.2em }
   .caption small { max-width: none; font-size: 0.68rem; white-space: nowrap }
+}
+
+@media (max-width: 780px) and (max-height: 779px), (max-height: 549px) {
+  .tray { --glass-height: 2.4rem; padding: 0 0 0.3rem }
+  .tray::before { content: none }
+
+  /* The caption's first line goes above the glass, and the rest beside it. */
+  .glass { display: flex; flex-wrap: wrap; justify-content: center; align-items: center; gap: 0.1rem 0 }
+  .caption { display: contents }
+  .caption b { order: -1; width: 100%; font-size: 1rem }
+  .caption small { width: 4.8rem; font-size: 0.88rem; line-height: 1.1; white-space: normal }
+  .used b { margin-inline: 1rem; padding: 0 }
+  svg { margin-inline: -0.3rem }
+  .glass.picked svg { translate: none }
+  .pour-away { top: 100%; bottom: auto; height: 2rem; min-height: 0 }
 }
