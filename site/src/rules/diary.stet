@@ -3,6 +3,8 @@
 import json { Json }
 import ./afternoon { Afternoon, Move }
 import ./days { Day }
+import ./laws/changes { is_a_minute_later, is_after_move }
+import ./laws/moves { is_allowed }
 
 pub type Entry = move(Move) | minute
 pub Entry is Json
@@ -23,6 +25,15 @@ spec fn lived_through(day: Day, seed: Int, entries: [Entry]) -> Afternoon? {
 fn first_minute(day: Day, seed: Int) -> Afternoon? { day.begin(seed: seed) }
 
 fn after(take before: Afternoon, entry: Entry) -> Afternoon? {
+  claim (result is none)
+    == ((old before).is_over() or (entry is :move(move) and not is_allowed(old before, move)))
+  claim if result is some(later) {
+    match entry {
+      :move(move) => is_after_move(old before, move, later)
+      :minute => is_a_minute_later(old before, later)
+    }
+  }
+
   if before.is_over() { return none }
   var afternoon = before
   match entry {
