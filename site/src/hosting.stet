@@ -15,11 +15,11 @@ import ./saved
 pub type Hand = empty | guest(Neighbor) | glass(GlassIndex)
 
 // A guest is there until they go home, and a glass for as long as it has tea in it.
-fn Hand.is_in(self, now: Afternoon) -> Bool {
+fn Hand.is_in(self, current: Afternoon) -> Bool {
   match self {
     :empty => true
-    :guest(who) => now.gathering.guests.any(guest => guest.who == who and guest.is_here())
-    :glass(index) => now.tea_set.glasses[index].tea() is not none
+    :guest(who) => current.gathering.guests.any(guest => guest.who == who and guest.is_here())
+    :glass(index) => current.tea_set.glasses[index].tea() is not none
   }
 }
 

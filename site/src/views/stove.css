@@ -16,6 +16,11 @@
 
 @keyframes glow { to { opacity: 0.45 } }
 
-@media (max-width: 629px) and (max-height: 779px), (max-width: 780px) and (550px <= height <= 779px) {
+/* A short screen has room for this only when it's held sideways. */
+@media (max-width: 780px) and (max-height: 779px), (max-height: 549px) {
   .stove { display: none }
+}
+
+@media (min-width: 630px) and (max-height: 549px) {
+  .stove { display: block }
 }
