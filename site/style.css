@@ -32,7 +32,7 @@ html, main { color: var(--ink); background: var(--indigo) }
 .toast button { pointer-events: auto }
 
 /* The pause and the other screens have their buttons where the sky was. */
-:root:has(dialog) .toast, :root:not(:has(.game)) .toast { display: none }
+main:not(.playing) .toast { display: none }
 
 @keyframes appear { from { opacity: 0; scale: 0.85 } }
 @keyframes nod { from { rotate: -2.5deg } to { rotate: 2.5deg } }

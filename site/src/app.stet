@@ -25,6 +25,7 @@ claim never uses sound.play except [sound.ring]
 view Page() {
   <main
     class="light"
+    class.playing={hosting.is_under_way and not hosting.is_paused}
     on.dragend={dragging.end()}
     on.keydown={keys.key_down(event)}
     on.keyup={keys.key_up(event)}
