@@ -8,10 +8,8 @@ const pirogue = "path[fill='#d8432f'][d^='M-26']"
 
 fn expect_nobody_wears_the_pirogue(tab: BrowserTab) {
   heads = tab.bounding_boxes(css("#portrait .head"))
-  if tab.is_visible(css(pirogue)) {
-    boat = tab.bounding_box(css(pirogue))
-    expect not heads.any(head => head.overlaps(boat))
-  }
+  boats = if tab.is_visible(css(pirogue)) { tab.bounding_boxes(css(pirogue)) } else { [] }
+  expect not heads.any(head => boats.any(boat => head.overlaps(boat)))
 }
 
 test "the pirogue isn't on the head of Sunday's middle guest" {
