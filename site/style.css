@@ -31,7 +31,7 @@ html, main { color: var(--ink); background: var(--indigo) }
 .toast { flex: 0 1 25rem; margin: 0; pointer-events: none }
 .toast button { pointer-events: auto }
 
-/* The pause and the other screens have their buttons where the sky was. */
+/* The pause, the list and the other screens have their buttons where the sky was. */
 main:not(.playing) .toast { display: none }
 
 @keyframes appear { from { opacity: 0; scale: 0.85 } }
@@ -49,8 +49,8 @@ main:not(.playing) .toast { display: none }
 }
 
 @media (orientation: portrait), (max-width: 780px), (max-height: 549px) {
-  /* There's room for only the newest toast, between the clock and the gate. */
-  .toasts { --toasts-inset: 2.6rem 0.3rem auto 0.3rem }
+  /* There's room for only the newest toast, between the top bar and the gate. */
+  .toasts { --toasts-inset: 4.8rem 0.3rem auto 0.3rem }
   .toast { flex: 1; height: 2.8rem; padding-block: 0; font-size: 1rem; line-height: 1.15 }
   .toast ~ .toast { display: none }
 }

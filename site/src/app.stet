@@ -8,6 +8,7 @@ import ./rules/afternoon { Afternoon }
 import ./sound
 import ./views/courtyard { Courtyard }
 import ./views/ending { Ending }
+import ./views/guest_list { GuestList }
 import ./views/mat { Mat }
 import ./views/pause { PauseDialog }
 import ./views/top_bar { TopBar }
@@ -25,7 +26,9 @@ claim never uses sound.play except [sound.ring]
 view Page() {
   <main
     class="light"
-    class.playing={hosting.is_under_way and not hosting.is_paused}
+    class.playing={
+      hosting.is_under_way and not hosting.is_paused and hosting.planning is not :reading
+    }
     on.dragend={dragging.end()}
     on.keydown={keys.key_down(event)}
     on.keyup={keys.key_up(event)}
@@ -38,7 +41,11 @@ view Page() {
         <Courtyard/>
         <Mat/>
       </div>
-      if hosting.is_paused { <PauseDialog/> }
+      if hosting.is_paused {
+        <PauseDialog/>
+      } else if hosting.planning is :reading {
+        <GuestList/>
+      }
     } else {
       <Welcome/>
     }

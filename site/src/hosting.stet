@@ -23,10 +23,14 @@ fn Hand.is_in(self, current: Afternoon) -> Bool {
   }
 }
 
+// The list of who's still to come.
+pub type Planning = closed | reading
+
 // This is none on the first screen.
 pub var day: Day? = none
 var hosted = placeholder()
 pub var hand = Hand.empty
+pub var planning = Planning.closed
 pub var is_paused = false
 
 // The clock waits for whatever is in hand, so that has to be something that's still there.
@@ -40,9 +44,10 @@ pub live gathering = @afternoon.gathering
 pub live tea_set = @afternoon.tea_set
 pub live score = score_of(@gathering)
 pub live is_under_way = @day is not none and not @afternoon.is_over()
+pub live is_planning = @planning is not :closed
 
 // Time stands still while something is picked up, so it can't leave or go cold in the host's hand.
-pub live is_ticking = @is_under_way and not @is_paused and @hand is :empty
+pub live is_ticking = @is_under_way and not @is_paused and not @is_planning and @hand is :empty
 
 // This stands in until a day is chosen, and is never shown.
 fn placeholder() -> Hosted { Hosted(:tuesday, 0) }
@@ -75,10 +80,11 @@ fn wait_out_the_minute() {
 }
 
 fn pass_minute() {
-  claim if old @is_paused { identical(@hosted, old @hosted) }
-  claim if not old @is_paused { saved.keep_diary called }
+  spec is_stopped = old @is_paused or old @planning is not :closed
+  claim if is_stopped { identical(@hosted, old @hosted) }
+  claim if not is_stopped { saved.keep_diary called }
 
-  if @is_paused { return }
+  if @is_paused or @is_planning { return }
   before = @afternoon
   @hosted.pass_minute()
   saved.keep_diary(@hosted.diary)
@@ -102,6 +108,7 @@ pub fn begin(chosen: Day) {
   @day = chosen
   @hosted = Hosted(chosen, Random.below(1_000_000))
   @hand = :empty
+  @planning = :closed
   @part_minute = 0s
   saved.keep_diary(@hosted.diary)
 }
@@ -116,14 +123,22 @@ pub fn pause() { @is_paused = true }
 
 pub fn resume() { @is_paused = false }
 
+pub fn show_list() {
+  @hand = :empty
+  @planning = :reading
+}
+
+pub fn close_list() { @planning = :closed }
+
 // Makes a move, empties the hand and returns true, or else says why it can't be made. A paused game
-// takes none.
+// takes none, and nor does one whose list is open.
 pub fn attempt(move: Move) -> ignorable Bool {
-  claim Afternoon.make.calls.size == if old @is_paused { 0 } else { 1 }
+  spec is_held_up = old @is_paused or old @planning is not :closed
+  claim Afternoon.make.calls.size == if is_held_up { 0 } else { 1 }
   claim before Afternoon.make(_, made) { made == move }
   claim after Hosted.make returned _ { saved.keep_diary called }
 
-  if @is_paused { return false }
+  if @is_paused or @is_planning { return false }
   @hosted.make(move) catch refusal {
     toasts.show(refusal.message)
     return false
@@ -138,9 +153,10 @@ pub fn attempt(move: Move) -> ignorable Bool {
 // Picking up what's already in hand puts it down.
 pub fn pick_up(thing: Hand) {
   claim @hand == old @hand or @hand.is_in(@hosted.afternoon)
+  claim if old @planning is not :closed { @hand == old @hand }
 
   // A drag gets here a frame after it begins, and a minute may have ended in between.
-  if not thing.is_in(@hosted.afternoon) { return }
+  if @is_planning or not thing.is_in(@hosted.afternoon) { return }
   @hand = if @hand == thing { :empty } else { thing }
 }
 

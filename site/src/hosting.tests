@@ -15,18 +15,19 @@ test "picking a guest up every second and a half doesn't hold the afternoon back
   expect time(tab) == "16:37"
 }
 
-type Stop = put_back | seat | pause | hide
+type Stop = put_back | seat | pause | hide | list
 
 fn stop_the_clock(tab: BrowserTab, stop: Stop, length: Duration) {
   match stop {
     :put_back | :seat => tab.click(css("#tag-ousmane"))
     :pause => tab.press("p")
     :hide => tab.hide()
+    :list => tab.press("g")
   }
 
   wait(length)
   match stop {
-    :put_back => tab.press("escape")
+    :put_back | :list => tab.press("escape")
     :seat => tab.click("Seat 1")
     :pause => tab.click("Carry on")
     :hide => {

@@ -4,13 +4,14 @@ import ./hosting
 import ./rules/tea_set { PotIndex }
 import ./tending
 
-pub type Shortcut = tend(PotIndex) | rinse | pause | put_down
+pub type Shortcut = tend(PotIndex) | rinse | list | pause | put_down
 
 pub live commands: List<Command<Shortcut>> = [
   Command { id: Shortcut.tend(0), label: "Blue pot's next step", keys: "1" },
   Command { id: Shortcut.tend(1), label: "Red pot's next step", keys: "2" },
   Command { id: Shortcut.tend(2), label: "Green pot's next step", keys: "3" },
   Command { id: Shortcut.rinse, label: "Rinse a used glass", keys: "r" },
+  Command { id: Shortcut.list, label: "Who's still to come", keys: "g" },
   Command { id: Shortcut.pause, label: "Pause", keys: "p" },
   Command { id: Shortcut.put_down, label: "Cancel a choice", keys: "escape" },
 ]
@@ -29,6 +30,7 @@ pub fn key_down(event: KeyEvent) {
   match shortcut {
     :tend(pot) => tending.press(pot, :key(event.code))
     :rinse => if hosting.tea_set.used_glass() is some(glass) { hosting.choose_glass(glass) }
+    :list => tending.turn_to_list()
     :pause => hosting.pause()
     :put_down => hosting.put_down()
   }

@@ -40,7 +40,8 @@ const phones = [(360, 640), (390, 664), (844, 390)]
 
 // What the host has to see at once.
 const essentials = """
-  [role=timer], [aria-label='Pause and help'], .tag, .rounds, .glass, .condition, .pot button, .hint p
+  [role=timer], .to-come, .tally li, [aria-label='Pause and help'], .tag, .rounds, .glass,
+  .condition, .pot button, .hint p
   """
 
 fn expect_on_screen(tab: BrowserTab, selector: Str, width: Int, height: Int) {

@@ -25,8 +25,11 @@ pub fn expect_screen(tab: BrowserTab, afternoon: Afternoon) {
 
 fn expect_tally(tab: BrowserTab, afternoon: Afternoon) {
   (guests, to_come) = (afternoon.gathering.guests, afternoon.expected.size)
-  expect tab.texts(css(".tally li")) == [
-    "{to_come} to come",
+  expect tab.texts(css(".to-come, .tally li")) == [
+    match afternoon.expected.min_by(arrival => arrival.at) {
+      some(next) => "{to_come} to come: {next.who.label} in {next.at - afternoon.now} min"
+      none => "Nobody left to come"
+    },
     "{guests.count(guest => guest.drunk.size == 3)} of {guests.size + to_come} had all three",
     afternoon.gathering.bonds.friendships().size.with_noun("friendship", "friendships"),
   ]

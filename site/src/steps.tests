@@ -65,12 +65,27 @@ pub fn pour_from(tab: BrowserTab, color: Str, held: Duration = 1150ms) {
 
 pub fn tray(tab: BrowserTab) -> List<Text> { tab.texts(css(".tray b")) }
 
-// It's 16:40 on Tuesday, Ousmane and Awa are side by side, and the blue and red pots each have a
-// first round that was sweetened half a second ago.
-pub fn host_until_tea_is_ready() -> BrowserTab {
+// It's 16:30 on Tuesday, with Ousmane in seat 1 and Awa in seat 2.
+pub fn host_tuesday() -> BrowserTab {
   tab = host("A quiet Tuesday")
   seat(tab, "Ousmane", 1)
   seat(tab, "Awa", 2)
+  tab
+}
+
+pub fn open_list(tab: BrowserTab) { tab.click(css(".to-come")) }
+
+pub fn close_list(tab: BrowserTab) { tab.click("Close the list") }
+
+// Each name in the open list, with its time.
+pub fn listed(tab: BrowserTab) -> List<Text> {
+  tab.texts(css(".guest-list :is(.who, .time)")).chunks(2).map(pair => pair.join(" "))
+}
+
+// It's 16:40 on Tuesday, Ousmane and Awa are side by side, and the blue and red pots each have a
+// first round that was sweetened half a second ago.
+pub fn host_until_tea_is_ready() -> BrowserTab {
+  tab = host_tuesday()
   for color in ["blue", "red"] { tab.click(step(color)) }
 
   // This ends 50 ms into 16:40, which leaves that minute time for a pour.

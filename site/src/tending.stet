@@ -74,6 +74,12 @@ pub fn lose(grip: Grip) {
 
 fn cancel_pour() { @pour = none }
 
+// The host puts the pot down to look at the list, so no tea leaves it.
+pub fn turn_to_list() {
+  cancel_pour()
+  hosting.show_list()
+}
+
 fn start_pour(index: PotIndex, grip: Grip?) -> Bool {
   if @pour is not none { return false }
   if hosting.tea_set.clean_glass() is none {

@@ -131,16 +131,16 @@
 
 @media (orientation: portrait), (max-width: 780px), (max-height: 549px) {
   .courtyard {
-    --figure-width: 4.1rem;
+    --figure-width: 3.8rem;
 
     /* The top of the gate's row is kept clear for news. */
     grid-template: "gate" minmax(10.8rem, 1fr) "left" "right" / minmax(0, 34rem);
     padding-bottom: 0.4rem;
   }
 
-  .backdrop { bottom: 24.6rem; width: 32rem }
-  .gateway { --figure-width: 2.8rem; margin-bottom: 0.2rem }
-  .newcomer { flex-direction: column-reverse; gap: 0.6rem }
+  .backdrop { bottom: 23.6rem; width: 32rem }
+  .gateway { --figure-width: 2.1rem; margin-bottom: 0.2rem }
+  .newcomer { flex-direction: column-reverse; gap: 0.3rem }
   .seat { height: calc(var(--figure-width) * 1.7 + 6.1rem) }
   .conversation { font-size: 0.9rem }
   .seat-choice { inset-block: 0.1rem -0.1rem }
@@ -148,14 +148,14 @@
 
 @media (max-width: 780px) and (max-height: 779px), (max-height: 549px) {
   .courtyard {
-    --figure-width: 2.9rem;
-    grid-template-rows: minmax(9rem, 1fr) auto auto;
+    --figure-width: 2.7rem;
+    grid-template-rows: minmax(9.9rem, 1fr) auto auto;
     padding-bottom: 0.2rem;
   }
 
-  .backdrop { bottom: 19.6rem; width: 26rem }
-  .gateway { --figure-width: 2.1rem; margin-bottom: 0 }
-  .newcomer { flex-basis: 7.5rem; gap: 0.3rem }
+  .backdrop { bottom: 18.9rem; width: 26rem }
+  .gateway { --figure-width: 1.9rem; margin-bottom: 0 }
+  .newcomer { flex-basis: 7.5rem }
   .bench::before { bottom: 3.5rem }
   .seat { height: calc(var(--figure-width) * 1.7 + 5.7rem) }
   .serve { width: 100% }

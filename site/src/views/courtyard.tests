@@ -56,7 +56,8 @@ test "the ring closes over half an hour of talk, and the friendship is counted" 
   seat(tab, "Awa", 2)
   wait_until(tab, "16:59")
   expect tab.attribute(css(".progress"), "stroke-dasharray") == "29 30"
-  expect tab.texts(css(".tally li")) == ["2 to come", "0 of 6 had all three", "0 friendships"]
+  expect tab.texts(css(".to-come, .tally li"))
+    == ["2 to come: Binta in 15 min", "0 of 6 had all three", "0 friendships"]
   wait_until(tab, "17:00")
   expect tab.name_of(css(".heart")) == "Awa and Ousmane are friends"
   expect tab.is_visible("1 friendship")

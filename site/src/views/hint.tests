@@ -40,7 +40,7 @@ test "the aunt names the pot that she means" {
 test "the aunt goes on advising after the last guest has come" {
   tab = host("A quiet Tuesday")
   wait_until(tab, "17:23")
-  expect tab.is_visible("0 to come") and hint(tab).starts_with("Binta is at the gate.")
+  expect tab.is_visible("Nobody left to come") and hint(tab).starts_with("Binta is at the gate.")
   tab.click("Seat Lamine")
   expect hint(tab).starts_with("Choose a seat for Lamine.")
 }

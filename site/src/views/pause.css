@@ -36,7 +36,7 @@ li > svg { width: 2rem }
 .keys {
   display: grid;
   grid-auto-flow: column;
-  grid-template: repeat(3, auto) / 1fr 1fr;
+  grid-template: repeat(4, auto) / 1fr 1fr;
   gap: 0 2.5rem;
   font-size: 0.9rem;
 }

@@ -4,6 +4,7 @@ import ../hosting
 import ../rules/afternoon { clock_time, sunset }
 import ../rules/days { Day }
 import ../saved
+import ../tending
 
 pub view TopBar(day: Day) {
   live score = hosting.score
@@ -15,8 +16,10 @@ pub view TopBar(day: Day) {
       <b role="timer">{clock_time(hosting.afternoon.now)}</b>
       <span class="aside">"sunset at {clock_time(sunset)}"</span>
     </p>
+    <button class="small to-come" aria-haspopup="dialog" on.click={tending.turn_to_list()}>
+      <Icon name={icons.footprints}/>{who_is_next()}
+    </button>
     <ul class="tally">
-      <li><Icon name={icons.footprints}/>"{hosting.afternoon.expected.size} to come"</li>
       <li>
         <Icon name={icons.glass_water}/>"{@score.finished} of {day.guest_count} had all three"
       </li>
@@ -35,4 +38,10 @@ pub view TopBar(day: Day) {
       </button>
     </div>
   </header>
+}
+
+fn who_is_next() -> Text {
+  to_come = hosting.afternoon.expected
+  next = to_come.first() else return "Nobody left to come"
+  "{to_come.size} to come: {next.who.label} in {next.at - hosting.afternoon.now} min"
 }
