@@ -31,6 +31,6 @@ pub fn acknowledge(move: Move) {
   match move {
     :serve(_, _) => sound.pluck([8, 10])
     :seat(_, _) => sound.pluck([5])
-    :chore(_) => sound.pluck([3])
+    :chore(_) | :plan(_) => sound.pluck([3])
   }
 }

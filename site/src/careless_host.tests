@@ -76,6 +76,7 @@ fn act_out(tab: BrowserTab, afternoon: Afternoon, move: Move) {
       expect tab.is_visible("Pour away") == is_full
       if is_full { tab.click("Pour away") }
     }
+    :plan(_) => panic("no plan is on offer")
   }
 }
 

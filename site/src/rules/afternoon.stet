@@ -3,8 +3,10 @@ import json { Json }
 import ./bonds { Pair }
 import ./gathering { Gathering, has_waited_a_minute }
 import ./guest { Seat }
-import ./laws/changes { has_let_in, is_a_minute_later, is_after_move }
-import ./laws/guests { has_just_come }
+import ./latecomer { Latecomer, Plan }
+import ./laws/changes { is_a_minute_later, is_after_move }
+import ./laws/guests { gives_way }
+import ./laws/latecomers { has_begun_with, has_just_come, is_there_at_the_start }
 import ./laws/leaves { glasses_to_give }
 import ./laws/moves { is_allowed }
 import ./neighbors { Neighbor }
@@ -16,18 +18,30 @@ pub const sunset = 19 * 60
 
 pub data Arrival { who: Neighbor, at: Int }
 
-pub type Move = chore(Chore) | seat(Neighbor, Seat) | serve(GlassIndex, Neighbor)
+pub type Move = chore(Chore) | seat(Neighbor, Seat) | serve(GlassIndex, Neighbor) | plan(Plan)
 pub Move is Json
 
 pub type Afternoon {
   pub readonly now: Int,
-  pub readonly expected: List<Arrival>,
+  pub readonly expected: List<Latecomer>,
   pub readonly tea_set: TeaSet,
   pub readonly gathering: Gathering,
 }
   // The next to come is first in the list.
   claim every later in 0..@expected.size {
     every earlier in 0..later { @expected[earlier].at <= @expected[later].at }
+  }
+  // Nobody is expected twice, and no seat is kept for two guests.
+  claim every a in 0..@expected.size {
+    every b in 0..@expected.size {
+      (one, other) = (@expected[a], @expected[b])
+      a == b
+        or (one.who != other.who and (one.kept_seat is none or one.kept_seat != other.kept_seat))
+    }
+  }
+  // Nobody who's expected is overdue, or has already come.
+  claim every latecomer in @expected {
+    latecomer.at > @now and every guest in @gathering.guests { guest.who != latecomer.who }
   }
   // Apart from a move, all that a method may do is pass a minute, even one that's added later.
   claim every pub method except [make] {
@@ -37,23 +51,39 @@ pub type Afternoon {
 pub fn Afternoon.new(start: Int, arrivals: [Arrival]) -> Afternoon {
   claim every pot in result.tea_set.pots { pot.rounds_brewed == 0 and pot.stage is :idle }
   claim every glass in result.tea_set.glasses { glass.state is :clean }
-  claim every guest in result.gathering.guests { has_just_come(guest, arrivals, start) }
+  claim every guest in result.gathering.guests { is_there_at_the_start(guest, arrivals, start) }
   claim every pair: Pair { result.gathering.bonds.minutes_talked(pair) == 0 }
-  claim result.now == start and has_let_in(result, arrivals)
+  claim result.now == start and has_begun_with(result, arrivals)
 
-  expected = arrivals.sorted_by(arrival => arrival.at)
-  var afternoon = Afternoon { now: start, expected, tea_set: TeaSet(), gathering: Gathering() }
-  afternoon.open_gate()
-  afternoon
+  var expected = List<Latecomer>(), gathering = Gathering()
+  for arrival in arrivals.sorted_by(arrival => arrival.at) {
+    if expected.all(latecomer => latecomer.who != arrival.who) {
+      expected.push(Latecomer { who: arrival.who, at: arrival.at })
+    }
+  }
+
+  open_gate(edit gathering, edit expected, start)
+  Afternoon { now: start, expected, tea_set: TeaSet(), gathering }
 }
 
-fn Afternoon.open_gate(edit self) {
-  claim has_let_in(self, old @expected)
-  claim identical(@gathering.bonds, old @gathering.bonds)
+fn open_gate(edit gathering: Gathering, edit expected: List<Latecomer>, now: Int) {
+  claim identical(gathering.bonds, old gathering.bonds)
 
-  while @expected.first() is some(arrival) and arrival.at <= @now {
-    @gathering.welcome(@expected.remove(0).who)
+  for latecomer in expected {
+    if latecomer.at > now { continue }
+    gathering.welcome(latecomer.who)
+
+    // If the host couldn't have seated them there, they wait at the gate.
+    if latecomer.kept_seat is some(seat) {
+      gathering.seat(latecomer.who, seat) catch _ {}
+    }
   }
+
+  expected.retain(latecomer => latecomer.at > now)
+}
+
+pub fn Afternoon.kept_for(self, seat: Seat) -> Neighbor? {
+  @expected.first_where(latecomer => latecomer.kept_seat == seat)?.who
 }
 
 pub fn Afternoon.is_over(self) -> Bool {
@@ -123,6 +153,28 @@ pub fn Afternoon.make(edit self, move: Move) {
       @gathering.serve(who, tea)
       @tea_set.hand_over(glass)
     }
+    :plan(plan) => @arrange(plan)
+  }
+}
+
+fn Afternoon.index_of(self, who: Neighbor) -> Int {
+  @expected.find_where(latecomer => latecomer.who == who) else fail Refusal.not_expected
+}
+
+fn Afternoon.arrange(edit self, plan: Plan) {
+  match plan {
+    :keep_seat(who, seat) => {
+      index = @index_of(who)
+      for edit other in @expected {
+        if other.kept_seat == seat { other.kept_seat = none }
+      }
+
+      @expected[index].kept_seat = seat
+    }
+    :give_up_seat(who) => {
+      index = @index_of(who)
+      @expected[index].kept_seat = none
+    }
   }
 }
 
@@ -134,12 +186,21 @@ pub fn Afternoon.pass_minute(edit self) {
       and @gathering.guests.size >= old @gathering.guests.size
       and every i, guest in old @gathering.guests {
         has_waited_a_minute(old @gathering, guest, @gathering.guests[i])
+          or gives_way(old self, guest)
       }
   }
 
-  claim (old self).is_over() or has_let_in(self, old @expected)
   claim every i in old @gathering.guests.size..@gathering.guests.size {
-    has_just_come(@gathering.guests[i], old @expected, @now)
+    has_just_come(@gathering.guests[i], old @expected, self)
+  }
+
+  // A kept seat never turns out anyone who's owed tea or still sipping.
+  claim every i, guest in old @gathering.guests {
+    later = @gathering.guests[i]
+    has_run_out_of_time = not guest.is_sipping() and (old @gathering).patience(guest) <= 1
+    if not later.has_had_all_three() or later.is_sipping() {
+      later.place == guest.place or has_run_out_of_time
+    }
   }
 
   // Waiting never gets more tea out of a set of leaves.
@@ -151,7 +212,7 @@ pub fn Afternoon.pass_minute(edit self) {
   @now += 1
   @tea_set.pass_minute()
   @gathering.pass_minute()
-  @open_gate()
+  open_gate(edit @gathering, edit @expected, @now)
 }
 
 pub fn clock_time(minute: Int) -> Text { "{minute / 60}:{(minute % 60).zero_pad(2)}" }

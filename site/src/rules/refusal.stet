@@ -14,5 +14,6 @@ pub table Refusal  | message: Str {
   out_of_order     | "That isn't their next round. Everyone drinks the three in order."
   had_all_three    | "They've had their three glasses."
   seat_taken       | "That seat is taken. Only someone who has finished all three will give theirs up."
+  not_expected     | "That guest isn't on the list."
   afternoon_over   | "The afternoon is over."
 }

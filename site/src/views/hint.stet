@@ -33,6 +33,7 @@ fn words_for(move: Move) -> Text {
     :seat(who, seat) => words_for_seating(who, seat)
     :serve(_, who) => "{who.label}'s glass is ready. Press {who.label} to hand it over."
     :chore(chore) => words_for_chore(chore)
+    :plan(_) => panic("the aunt can't see who's coming")
   }
 }
 

@@ -1,19 +1,10 @@
 // The rules of the guests, as all that a move or a minute may do to one guest.
-import ../afternoon { Afternoon, Arrival, Move }
+import ../afternoon { Afternoon, Move }
 import ../gathering { Gathering }
 import ../glass { sipping_minutes }
 import ../guest { Guest, Place, Seat, sixths }
 import ../neighbors { Neighbor }
 import ../tea { Tea, stewing_penalty }
-
-pub spec fn has_just_come(guest: Guest, arrivals: [Arrival], now: Int) -> Bool {
-  is_due = any arrival in arrivals { arrival.who == guest.who and arrival.at <= now }
-  is_due
-    and guest.place is :gate
-    and guest.drunk.size == 0
-    and guest.sipping_for == 0
-    and guest.spare == guest.who.spare_minutes * sixths
-}
 
 // Only a glass changes a guest's spare time or sipping, and only a seating changes their place.
 pub spec fn is_guest_after_move(
@@ -58,15 +49,26 @@ spec fn has_made_way_for(gathering: Gathering, who: Neighbor, after: Guest) -> B
 }
 
 // A minute is taken from a guest's sip, or else from their spare time, of which company saves some.
-pub spec fn is_guest_a_minute_later(gathering: Gathering, before: Guest, after: Guest) -> Bool {
+pub spec fn is_guest_a_minute_later(afternoon: Afternoon, before: Guest, after: Guest) -> Bool {
   if before.place is :gone { return after == before }
-  is_sipping = before.sipping_for > 0
+  (gathering, is_sipping) = (afternoon.gathering, before.sipping_for > 0)
+  goes_home = (not is_sipping and after.spare <= 0) or gives_way(afternoon, before)
   company = company_on(gathering, before, -1) + company_on(gathering, before, 1)
   after.who == before.who
     and after.drunk == before.drunk
     and after.sipping_for == before.sipping_for - (if is_sipping { 1 } else { 0 })
     and after.spare == before.spare - (if is_sipping { 0 } else { sixths / (1 + company) })
-    and after.place == if not is_sipping and after.spare <= 0 { Place.gone } else { before.place }
+    and after.place == if goes_home { Place.gone } else { before.place }
+}
+
+// Whether this guest will have finished all three in a minute, when someone comes for their seat.
+pub spec fn gives_way(afternoon: Afternoon, guest: Guest) -> Bool {
+  guest.drunk.size == 3
+    and guest.sipping_for <= 1
+    and guest.place is :seated(seat)
+    and any latecomer in afternoon.expected {
+      latecomer.kept_seat == seat and latecomer.at == afternoon.now + 1
+    }
 }
 
 // `side` is -1 for the guest's left and 1 for their right.

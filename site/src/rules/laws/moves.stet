@@ -14,6 +14,8 @@ pub spec fn is_allowed(afternoon: Afternoon, move: Move) -> Bool {
     }
     :serve(glass, who) => afternoon.tea_set.glasses[glass].state is :full(tea)
       and any guest in guests { guest.who == who and would_drink(guest, tea) }
+    :plan(:keep_seat(who, _) | :give_up_seat(who)) =>
+      any latecomer in afternoon.expected { latecomer.who == who }
   }
 }
 

@@ -1,0 +1,68 @@
+import ./afternoon { Afternoon, Arrival, Move }
+import ./days { Day }
+import ./guest { Place, all_seats }
+import ./refusal { Refusal }
+
+// It's 16:30 on Tuesday, with Ousmane and Awa in the first two seats.
+fn tuesday() -> Afternoon {
+  var afternoon = Day.tuesday.begin()
+  afternoon.make(:seat(:ousmane, 0))
+  afternoon.make(:seat(:awa, 1))
+  afternoon
+}
+
+fn wait_until(edit afternoon: Afternoon, hour: Int, minute: Int) {
+  for _ in afternoon.now..hour * 60 + minute { afternoon.pass_minute() }
+}
+
+fn kept_seats(afternoon: Afternoon) -> List<(Seat, Neighbor)> {
+  all_seats.filter_map(seat => (seat, try afternoon.kept_for(seat)))
+}
+
+test "a new choice replaces the guest's old seat, and the seat's old guest" {
+  var afternoon = tuesday()
+  for (plan, kept) in [
+    (Plan.keep_seat(:fatou, 2), [(2, Neighbor.fatou)]),
+    (Plan.keep_seat(:fatou, 4), [(4, Neighbor.fatou)]),
+    (Plan.keep_seat(:ibou, 4), [(4, Neighbor.ibou)]),
+    (Plan.keep_seat(:ibou, 4), [(4, Neighbor.ibou)]),
+    (Plan.give_up_seat(:fatou), [(4, Neighbor.ibou)]),
+  ] {
+    afternoon.make(:plan(plan))
+    expect kept_seats(afternoon) == kept.map(((seat, who)) => (all_seats[seat], who))
+  }
+
+  afternoon.make(:plan(:give_up_seat(:ibou)))
+  expect afternoon == tuesday()
+}
+
+test "no seat can be kept for someone who has come, or isn't coming" {
+  var afternoon = tuesday()
+  expect afternoon.make(
+    :plan(:keep_seat(each(Neighbor.awa, Neighbor.pape), 2))
+  ) fails Refusal.not_expected
+}
+
+test "keeping a seat comes to the same as seating its guest, or trying to, the minute they come" {
+  (seat, latecomer) = (each(all_seats), each(tuesday().expected))
+  var planned = tuesday(), by_hand = tuesday()
+  planned.make(:plan(:keep_seat(latecomer.who, seat)))
+  while planned.now < latecomer.at {
+    expect planned.gathering == by_hand.gathering and planned.kept_for(seat) == latecomer.who
+    planned.pass_minute()
+    by_hand.pass_minute()
+  }
+
+  by_hand.make(:seat(latecomer.who, seat)) catch _ {}
+  expect planned == by_hand and kept_seats(planned) == []
+}
+
+test "a seat is free for its guest in the minute that its sitter gives up" {
+  (due, place) = each((911, Place.gate), (912, Place.seated(0)))
+  var afternoon =
+    Afternoon(900, [Arrival { who: :moussa, at: 900 }, Arrival { who: :awa, at: due }])
+  afternoon.make(:seat(:moussa, 0))
+  afternoon.make(:plan(:keep_seat(:awa, 0)))
+  wait_until(edit afternoon, 15, 20)
+  expect afternoon.gathering.guest(:awa)?.place == place
+}
