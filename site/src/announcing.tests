@@ -25,3 +25,10 @@ test "a guest who leaves halfway is said to have missed their next round" {
   wait_until(tab, "17:13")
   expect last_toast(tab) == "Fatou couldn't wait for a second round, and has left."
 }
+
+test "guests who come for their seats in the same minute share one piece of news" {
+  expect words_for_kept_seats([:fatou, :ibou], [:pape])
+    == "Fatou and Ibou are in the seats you kept. Pape's seat was taken, so Pape is at the gate."
+  expect words_for_kept_seats([], [:fatou, :ibou])
+    == "Fatou and Ibou are at the gate, as their seats were taken."
+}

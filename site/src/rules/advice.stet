@@ -14,22 +14,24 @@ pub fn advise(afternoon: Afternoon) -> Move? {
     .filter(guest => guest.is_here() and not guest.has_had_all_three())
     .sorted_by(guest => gathering.patience(guest))
 
-  if seating(gathering) is some(move) { return move }
+  open_seats = all_seats.filter(seat => afternoon.kept_for(seat) is none)
+  if seating(gathering, open_seats) is some(move) { return move }
   if serving(set, thirsty) is some(move) { return move }
-  if reseating(gathering, thirsty) is some(move) { return move }
+  if reseating(gathering, thirsty, open_seats) is some(move) { return move }
   chores = [sweetening(set), pouring(set, thirsty), brewing(set, thirsty), rinsing(set)]
   :chore(try chores.filter_map(chore => chore).first())
 }
 
-fn seating(gathering: Gathering) -> Move? {
+// The open seats are those that aren't kept. A kept one is only for a guest who has no other.
+fn seating(gathering: Gathering, open_seats: [Seat]) -> Move? {
   who = (try gathering.at_gate().first()).who
-  (seat, _) = try best_seat(gathering, who, all_seats)
+  (seat, _) = best_seat(gathering, who, open_seats) else try best_seat(gathering, who, all_seats)
   :seat(who, seat)
 }
 
 // Moves a guest who has nobody to talk to, if a free seat would give them someone.
-fn reseating(gathering: Gathering, thirsty: [Guest]) -> Move? {
-  free_seats = all_seats.filter(seat => gathering.guest_in(seat) is none)
+fn reseating(gathering: Gathering, thirsty: [Guest], open_seats: [Seat]) -> Move? {
+  free_seats = open_seats.filter(seat => gathering.guest_in(seat) is none)
   for guest in thirsty {
     if gathering.conversations(guest) > 0 { continue }
     (seat, company) = try best_seat(gathering, guest.who, free_seats)

@@ -12,9 +12,23 @@ pub type News =
   | befriended(Pair)
   | boiled
   | went_cold
+  | came_for_kept_seats(seated: List<Neighbor>, at_gate: List<Neighbor>)
 
 pub fn news_between(before: Afternoon, after: Afternoon) -> List<News> {
-  news_of_guests(before.gathering, after.gathering) + news_of_tea(before.tea_set, after.tea_set)
+  news_of_guests(before.gathering, after.gathering)
+    + news_of_tea(before.tea_set, after.tea_set)
+    + news_of_kept_seats(before, after)
+}
+
+// A phone shows only the newest news, so this is all one piece, and is told last.
+fn news_of_kept_seats(before: Afternoon, after: Afternoon) -> List<News> {
+  came = before.expected
+    .filter(latecomer => latecomer.kept_seat is not none)
+    .filter_map(latecomer => after.gathering.guest(latecomer.who))
+  if came.is_empty() { return [] }
+  seated = came.filter(guest => guest.place is not :gate).map(guest => guest.who)
+  at_gate = came.filter(guest => guest.place is :gate).map(guest => guest.who)
+  [:came_for_kept_seats(seated, at_gate)]
 }
 
 fn news_of_guests(before: Gathering, after: Gathering) -> List<News> {

@@ -1,4 +1,4 @@
-import ./afternoon { Arrival }
+import ./afternoon { Arrival, Move }
 
 // Each piece of news, with the minute at which it came.
 fn news_over(edit afternoon: Afternoon, minutes: Int) -> List<(Int, News)> {
@@ -20,4 +20,27 @@ test "an arrival, a boil and cold tea are each news once, whether the tea is in 
   for _ in 0..each(0, 3) { afternoon.make(:chore(:pour(0, :thick))) }
   expect news_over(edit afternoon, 30)
     == [(37, News.went_cold), (39, News.gave_up(:ousmane, :first))]
+}
+
+test "the news says who got their kept seat, after all the other news of that minute" {
+  var afternoon = Afternoon(0, [
+    Arrival { who: :ousmane, at: 0 },
+    Arrival { who: :awa, at: 10 },
+    Arrival { who: :ibou, at: 10 },
+    Arrival { who: :pape, at: 10 },
+  ])
+  for move in [
+    Move.seat(:ousmane, 0), :plan(:keep_seat(:awa, 0)), :plan(:keep_seat(:pape, 1)),
+    :chore(:brew(0)),
+  ] {
+    afternoon.make(move)
+  }
+
+  expect news_over(edit afternoon, 11).map(((_, news)) => news) == [
+    :arrived(:awa),
+    :arrived(:ibou),
+    :arrived(:pape),
+    :boiled,
+    :came_for_kept_seats([:pape], [:awa]),
+  ]
 }

@@ -38,12 +38,20 @@ fn words_for(move: Move) -> Text {
 }
 
 fn words_for_seating(who: Neighbor, seat: Seat) -> Text {
+  which = which_seat(seat)
   company = hosting.gathering.if_seated(who, seat)?.company_of(who) else []
   if company.first() is some(other) and common_topic(who, other) is some(topic) {
-    return "Put {who.label} beside {other.label}, since they both love {topic.label}. Press the name, then the seat."
+    return "Put {who.label} beside {other.label}, since they both love {topic.label}. Press the name, then {which else "the seat"}."
   }
 
-  "{who.label} is at the gate. Press the name, then a seat."
+  "{who.label} is at the gate. Press the name, then {which else "a seat"}."
+}
+
+// The aunt doesn't point at a seat, so she says when it matters whether it's kept.
+fn which_seat(seat: Seat) -> Text? {
+  if hosting.afternoon.kept_for(seat) is some(owner) { return "the seat kept for {owner.label}" }
+  if hosting.afternoon.expected.all(latecomer => latecomer.kept_seat is none) { return none }
+  "a seat that isn't kept"
 }
 
 fn words_for_chore(chore: Chore) -> Text {

@@ -1,5 +1,6 @@
 import test_tabs { BrowserTab, css }
-import ../steps { host, pour_from, seat, step, sweeten, wait_until }
+import ../rules/diary { Hosted }
+import ../steps { host, open_on, pour_from, seat, step, sweeten, wait_until }
 
 with test_tabs
 
@@ -43,4 +44,16 @@ test "the aunt goes on advising after the last guest has come" {
   expect tab.is_visible("Nobody left to come") and hint(tab).starts_with("Binta is at the gate.")
   tab.click("Seat Lamine")
   expect hint(tab).starts_with("Choose a seat for Lamine.")
+}
+
+test "once a seat is kept, the aunt says whether she means a kept one" {
+  (seats_kept, which) = each((1, "a seat that isn't kept"), (7, "the seat kept for Aïda"))
+  var hosted = Hosted(:sunday, 0)
+  hosted.make(:seat(:lamine, 2))
+  for i, seat in [3, 0, 4, 1, 5, 6, 7][..seats_kept] {
+    hosted.make(:plan(:keep_seat(hosted.afternoon.expected[i].who, seat)))
+  }
+
+  expect hint(open_on(hosted))
+    == "Put Ndèye beside Lamine, since they both love wrestling. Press the name, then {which}."
 }
