@@ -23,8 +23,8 @@ fn Hand.is_in(self, current: Afternoon) -> Bool {
   }
 }
 
-// The list of who's still to come.
-pub type Planning = closed | reading
+// The list of who's still to come. It stands aside while a seat is chosen, but is still open.
+pub type Planning = closed | reading | choosing_seat(Neighbor)
 
 // This is none on the first screen.
 pub var day: Day? = none
@@ -128,17 +128,19 @@ pub fn show_list() {
   @planning = :reading
 }
 
+pub fn choose_guest(who: Neighbor) { @planning = :choosing_seat(who) }
+
 pub fn close_list() { @planning = :closed }
 
 // Makes a move, empties the hand and returns true, or else says why it can't be made. A paused game
-// takes none, and nor does one whose list is open.
+// takes none, and an open list takes only its own.
 pub fn attempt(move: Move) -> ignorable Bool {
-  spec is_held_up = old @is_paused or old @planning is not :closed
+  spec is_held_up = old @is_paused or (old @planning is not :closed and move is not :plan(_))
   claim Afternoon.make.calls.size == if is_held_up { 0 } else { 1 }
   claim before Afternoon.make(_, made) { made == move }
   claim after Hosted.make returned _ { saved.keep_diary called }
 
-  if @is_paused or @is_planning { return false }
+  if @is_paused or (@is_planning and move is not :plan(_)) { return false }
   @hosted.make(move) catch refusal {
     toasts.show(refusal.message)
     return false

@@ -1,7 +1,9 @@
 // Where things fall on the screen, which only Chromium can say.
 import test_tabs { BoundingBox, BrowserTab, css, wait }
 import ./rules/days { Day }
-import ./steps { hosted_by_advice, last_toast, open_on, seat, step }
+import ./rules/diary { Hosted }
+import ./rules/guest { all_seats }
+import ./steps { hosted_by_advice, last_toast, listed, open_list, open_on, seat, step }
 
 with test_tabs
 
@@ -40,8 +42,8 @@ const phones = [(360, 640), (390, 664), (844, 390)]
 
 // What the host has to see at once.
 const essentials = """
-  [role=timer], .to-come, .tally li, [aria-label='Pause and help'], .tag, .rounds, .glass,
-  .condition, .pot button, .hint p
+  [role=timer], .to-come, .tally li, [aria-label='Pause and help'], .tag, .rounds, .kept,
+  .glass, .condition, .pot button, .hint p
   """
 
 fn expect_on_screen(tab: BrowserTab, selector: Str, width: Int, height: Int) {
@@ -122,6 +124,38 @@ test "on a phone, everything stays in view and can be read, all afternoon" {
     // A line of 12-pixel text is 14.4 pixels high.
     expect boxes(tab, ".name, .patience").all(line => line.height >= 14.0)
   }
+}
+
+// Keeps seats for those who come last, as many as there are.
+fn with_seats_kept(take hosted: Hosted) -> Hosted {
+  var planned = hosted
+  for seat, latecomer in planned.afternoon.expected.reversed() {
+    if seat < 8 {
+      planned.make(:plan(:keep_seat(latecomer.who, all_seats[seat])))
+    }
+  }
+
+  planned
+}
+
+test "a kept seat's mark can be read with someone in it, and while another seat is chosen" {
+  set_time_limit(2m)
+  (width, height) = each(phones[..] + [(1280, 800)])
+  tab = open_on(with_seats_kept(hosted_by_advice(:sunday, 56, 1)), width: width, height: height)
+  make_news(tab)
+  expect_all_in_view(tab, width, height)
+  marks = boxes(tab, ".kept")
+  expect marks.size == 6 and marks.all(mark => mark.height >= 14.0)
+
+  open_list(tab)
+  tab.click("Seat 1 kept for Ousmane")
+  expect_all_in_view(tab, width, height)
+  expect are_apart(boxes(tab, ".kept, .tag, .forecast, .prompt button"))
+
+  // The browser mustn't take this same Escape to close the list as well.
+  tab.press("escape")
+  wait(1s)
+  expect listed(tab).size == 6
 }
 
 test "news covers none of the controls of the pause or the closing picture" {

@@ -4,6 +4,7 @@ import test_tabs { BrowserTab, css, open_blank_tab, open_tab, role, wait }
 import ./rules/advice { advise }
 import ./rules/days { Day }
 import ./rules/diary { Hosted }
+import ./rules/neighbors { Neighbor }
 
 pub fn host(day: Str, browser: Str = "tab") -> BrowserTab {
   tab = open_tab("/", browser: browser)
@@ -76,6 +77,23 @@ pub fn host_tuesday() -> BrowserTab {
 pub fn open_list(tab: BrowserTab) { tab.click(css(".to-come")) }
 
 pub fn close_list(tab: BrowserTab) { tab.click("Close the list") }
+
+// From the open list, to which this comes back.
+pub fn keep_seat(tab: BrowserTab, who: Neighbor, number: Int) {
+  tab.click(css("#keep-{who.name}"))
+  tab.click("Seat {number}")
+}
+
+// The number of each seat that has a mark on it, with what that says.
+pub fn kept_seats(tab: BrowserTab) -> List<Text> {
+  [1, 2, 3, 4, 5, 6, 7, 8].filter_map(
+    number => "{number} {try tab.texts(css("[data-seat='{number}'] .kept")).first()}"
+  )
+}
+
+pub fn sitter(tab: BrowserTab, number: Int) -> Text {
+  tab.texts(css("[data-seat='{number}'] :is(.name, .patience)")).join(" ")
+}
 
 // Each name in the open list, with its time.
 pub fn listed(tab: BrowserTab) -> List<Text> {

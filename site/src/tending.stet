@@ -81,7 +81,7 @@ pub fn turn_to_list() {
 }
 
 fn start_pour(index: PotIndex, grip: Grip?) -> Bool {
-  if @pour is not none { return false }
+  if @pour is not none or hosting.is_planning { return false }
   if hosting.tea_set.clean_glass() is none {
     toasts.show(Refusal.no_clean_glass.message)
     return false

@@ -1,8 +1,8 @@
 // Everyone who has come through the gate, where they sit, and who they talk to.
 import ./bonds { Bonds, Pair }
-import ./guest { Conversations, Guest, Place, Seat, seat_count }
+import ./guest { Conversations, Guest, Place, Seat, all_seats, seat_count }
 import ./laws/friends { are_talking_at, have_talked_a_minute }
-import ./neighbors { Neighbor, common_topic }
+import ./neighbors { Neighbor, Topic, common_topic }
 import ./refusal { Refusal }
 import ./tea { Tea }
 
@@ -145,6 +145,18 @@ pub fn Gathering.if_seated(self, who: Neighbor, seat: Seat) -> Gathering? {
   var imagined = self
   imagined.seat(who, seat) catch _ { return none }
   imagined
+}
+
+// What a newcomer would talk about in this seat, with whoever is on each side of it now.
+pub fn Gathering.topics_beside(self, who: Neighbor, seat: Seat) -> List<Topic> {
+  all_seats
+    .filter(other => are_side_by_side(seat, other))
+    .filter_map(other => common_topic(who, (try @guest_in(other)).who))
+}
+
+// How long they'd wait there.
+pub fn Gathering.forecast(self, who: Neighbor, seat: Seat) -> Int {
+  Guest(who).patience(@topics_beside(who, seat).size)
 }
 
 // The people that this guest is talking to.

@@ -1,5 +1,7 @@
+import random
 import ./afternoon { Afternoon, Arrival, Move }
 import ./days { Day }
+import ./gathering { Gathering }
 import ./guest { Place, all_seats }
 import ./refusal { Refusal }
 
@@ -65,4 +67,35 @@ test "a seat is free for its guest in the minute that its sitter gives up" {
   afternoon.make(:plan(:keep_seat(:awa, 0)))
   wait_until(edit afternoon, 15, 20)
   expect afternoon.gathering.guest(:awa)?.place == place
+}
+
+test "a seat's forecast is what its guest would have on coming, if nobody else had moved" (
+  seed: Int,
+) {
+  var afternoon = Day.sunday.begin(), rng = random.new(seed)
+  for _ in 0..rng.below(100) {
+    for guest in afternoon.gathering.at_gate() {
+      afternoon.make(:seat(guest.who, all_seats[rng.below(8)])) catch _ {}
+    }
+
+    afternoon.pass_minute()
+  }
+
+  for latecomer in afternoon.expected {
+    for seat in all_seats {
+      // Whoever is in the seat makes way.
+      var imagined = Gathering()
+      for guest in afternoon.gathering.guests {
+        if guest.seat() is some(own) and own != seat {
+          imagined.welcome(guest.who)
+          imagined.seat(guest.who, own)
+        }
+      }
+
+      imagined.welcome(latecomer.who)
+      imagined.seat(latecomer.who, seat)
+      expect imagined.guest_in(seat).map(guest => imagined.patience(guest))
+        == afternoon.gathering.forecast(latecomer.who, seat)
+    }
+  }
 }

@@ -98,6 +98,23 @@
 .heart { position: absolute; top: -1.1em; color: var(--paper); animation: appear 0.6s }
 .heart :global(svg) { width: 1.4em; height: 1.4em; fill: #e2477a }
 
+/* This lies across the lap of anyone who's in the seat, just above their tag. */
+.kept {
+  position: absolute;
+  bottom: 3.9rem;
+  left: 50%;
+  padding: 0.15em 0.4em;
+  border-radius: 0.4em;
+  color: var(--paper);
+  background: var(--indigo);
+  box-shadow: 0 0 0 1px var(--paper);
+  font-size: 0.9rem;
+  line-height: 1.2;
+  white-space: nowrap;
+  translate: -50%;
+  pointer-events: none;
+}
+
 .seat-choice {
   position: absolute;
   z-index: 2;
@@ -159,6 +176,7 @@
   .bench::before { bottom: 3.5rem }
   .seat { height: calc(var(--figure-width) * 1.7 + 5.7rem) }
   .serve { width: 100% }
+  .kept { bottom: 3.35rem; padding: 0 0.25em; font-size: 1rem }
 }
 
 @media (min-width: 630px) and (max-height: 549px) {

@@ -8,7 +8,7 @@ import ../rules/afternoon { sunset }
 import ../rules/bonds { Pair, minutes_to_friendship }
 import ../rules/gathering { seats_per_bench }
 import ../rules/guest { Guest, Seat, all_seats }
-import ../rules/neighbors { Neighbor, common_topic }
+import ../rules/neighbors { Neighbor, Topic, common_topic }
 import ./chatter { Chatter }
 import ./visitor { Figure, NameTag, Rounds }
 
@@ -27,7 +27,7 @@ pub view Courtyard() {
 }
 
 view Gateway() {
-  <div class="gateway" role="group" aria-label="At the gate">
+  <div class="gateway" role="group" aria-label="At the gate" inert={hosting.is_planning}>
     for guest in hosting.gathering.at_gate() key guest.who {
       <div
         class="newcomer"
@@ -56,7 +56,11 @@ view Bench(label: Str, seats: [Seat]) {
           <Conversation pair={pair}/>
           <Chatter seat={seat} topic={pair.topic}/>
         }
+        if hosting.afternoon.kept_for(seat) is some(who) {
+          <b class="kept">"For {who.label}"</b>
+        }
         if hosting.hand is :guest(who) { <SeatChoice who={who} seat={seat}/> }
+        if hosting.planning is :choosing_seat(who) { <SeatToKeep who={who} seat={seat}/> }
       </div>
     }
   </div>
@@ -65,6 +69,7 @@ view Bench(label: Str, seats: [Seat]) {
 view Sitter(guest: Guest) {
   <div
     class="sitter"
+    inert={hosting.is_planning}
     draggable="true"
     on.dragstart={dragging.start(:guest(guest.who))}
     data-guest={guest.who.label}
@@ -118,22 +123,48 @@ view SeatChoice(who: Neighbor, seat: Seat) {
 
   if @imagined is some(imagined) and imagined.guest(who) is some(guest) {
     topics = imagined.company_of(who).filter_map(other => common_topic(who, other))
-    <button
-      class="plain seat-choice"
-      class.sociable={not topics.is_empty()}
-      aria-label="Seat {seat + 1}"
-      aria-describedby="forecast-{seat}"
+    <SeatButton
+      seat={seat}
+      topics={topics}
+      minutes={max(imagined.patience(guest), 1)}
       on.click={choose()}
       on.dragover.prevent={}
       on.drop={choose()}
-    >
-      <span class="forecast" id="forecast-{seat}">
-        <span class="topics">
-          for i, topic in topics key i { <TopicBadge topic={topic}/> }
-          if topics.is_empty() { "no talk" }
-        </span>
-        <b>"{max(imagined.patience(guest), 1)} min"</b>
-      </span>
-    </button>
+    />
   }
+}
+
+// The same for a guest who's still to come, for whom any seat can be kept.
+view SeatToKeep(who: Neighbor, seat: Seat) {
+  fn choose() {
+    hosting.attempt(:plan(:keep_seat(who, seat)))
+    hosting.show_list()
+    Window.focus("keep-{who.name}")
+  }
+
+  // The second half of a double click was meant for the list, which was here a moment ago.
+  <SeatButton
+    seat={seat}
+    topics={hosting.gathering.topics_beside(who, seat)}
+    minutes={hosting.gathering.forecast(who, seat)}
+    on.click={if event.click_count < 2 { choose() }}
+  />
+}
+
+view SeatButton(seat: Seat, topics: [Topic], minutes: Int, ...button) {
+  <button
+    class="plain seat-choice"
+    class.sociable={not topics.is_empty()}
+    aria-label="Seat {seat + 1}"
+    aria-describedby="forecast-{seat}"
+    ...
+  >
+    <span class="forecast" id="forecast-{seat}">
+      <span class="topics">
+        for i, topic in topics key i { <TopicBadge topic={topic}/> }
+        if topics.is_empty() { "no talk" }
+      </span>
+      <b>"{minutes} min"</b>
+    </span>
+  </button>
 }

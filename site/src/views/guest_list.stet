@@ -1,14 +1,11 @@
 // The list of everyone who's still to come.
-import fields
 import extra/data_table
 import widgets/dialog
 import ../art/topics { TopicBadge }
 import ../hosting
 import ../rules/afternoon { clock_time }
+import ../rules/latecomer { Latecomer }
 import ../rules/neighbors { Neighbor }
-
-data Line { who: Neighbor, at: Int }
-Line is fields.Fields
 
 pub view GuestList() {
   <dialog.AlertDialog
@@ -32,9 +29,9 @@ view Latecomers() {
     data_table.column("at", "Comes at", sortable: false),
     data_table.column("topics", "Topics", has_data: false),
     data_table.column("spare", "Spare time", has_data: false),
+    data_table.column("kept_seat", "Seat", sortable: false),
   ]
-  live lines = hosting.afternoon.expected.map(arrival => Line { who: arrival.who, at: arrival.at })
-  live table = data_table.table(@lines, line => line.who.name, @columns)
+  live table = data_table.table(hosting.afternoon.expected, line => line.who.name, @columns)
 
   <data_table.Table
     table={@table}
@@ -48,7 +45,8 @@ view Latecomers() {
         "who" => <b class="who">{who.label}</b>
         "at" => <span class="time">{clock_time(line.at)}</span>
         "topics" => <Topics who={who}/>
-        else => <span class="spare">"{who.spare_minutes} min"</span>
+        "spare" => <span class="spare">"{who.spare_minutes} min"</span>
+        else => <SeatControls latecomer={line}/>
       }
     }
   </data_table.Table>
@@ -60,5 +58,31 @@ view Topics(who: Neighbor) {
       <TopicBadge topic={who.topic}/><TopicBadge topic={who.other_topic}/>
     </span>
     "{who.topic.label} and {who.other_topic.label}"
+  </span>
+}
+
+view SeatControls(latecomer: Latecomer) {
+  live who = latecomer.who
+
+  fn give_up() {
+    hosting.attempt(:plan(:give_up_seat(@who)))
+    Window.focus("keep-{@who.name}")
+  }
+
+  <span class="buttons">
+    <button
+      id="keep-{@who.name}"
+      class="small"
+      class.keeping={latecomer.kept_seat is not none}
+      on.click={hosting.choose_guest(@who)}
+    >
+      if latecomer.kept_seat is some(seat) { "Seat {seat + 1} kept" } else { "Keep a seat" }
+      <span class="sr-only">" for {@who.label}"</span>
+    </button>
+    if latecomer.kept_seat is not none {
+      <button class="small" aria-label="Give up {@who.label}'s seat" on.click={give_up()}>
+        "Give up"
+      </button>
+    }
   </span>
 }

@@ -16,6 +16,8 @@ h2 {
 }
 
 p { min-height: 2.6em; margin: 0; font-size: 1.05rem; line-height: 1.3 }
+.prompt { display: flex; justify-content: space-between; align-items: center; gap: 0.6rem }
+.prompt button { flex: none; height: 2.3rem; min-height: 0; font-size: 1rem }
 
 @media (orientation: portrait), (max-width: 780px), (max-height: 549px) {
   .hint { margin-block: 0.3rem; padding: 0.2rem 0.6rem }

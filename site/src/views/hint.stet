@@ -14,6 +14,14 @@ pub view Hint() {
   </aside>
 }
 
+// This takes the advice's place while a seat is being chosen from the list.
+pub view SeatPrompt(who: Neighbor) {
+  <aside class="hint prompt">
+    <p>"Choose a seat to keep for {who.label}. Gold means someone to talk to."</p>
+    <button class="small" autofocus on.click={hosting.show_list()}>"Back to the list"</button>
+  </aside>
+}
+
 fn words() -> Text {
   match hosting.hand {
     :guest(who) if all_seats.all(seat => hosting.gathering.if_seated(who, seat) is none) =>

@@ -13,6 +13,7 @@
 }
 
 .hearth { grid-area: hearth }
+.mat > :global([inert]) { opacity: 0.5 }
 .pots { display: grid; grid-template-columns: repeat(3, minmax(0, 1fr)); gap: 0.6rem }
 
 @media (orientation: portrait), (max-width: 780px), (max-height: 549px) {

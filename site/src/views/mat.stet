@@ -1,15 +1,19 @@
 // The host's mat, in the foreground, where the tea is made.
 import ../hosting
 import ../saved
-import ./hint { Hint }
+import ./hint { Hint, SeatPrompt }
 import ./pots { PotCard }
 import ./stove { Stove }
 import ./tray { Tray }
 
 pub view Mat() {
   <section class="mat" aria-label="Your mat">
-    if saved.shows_hints { <Hint/> }
-    <div class="hearth">
+    if hosting.planning is :choosing_seat(who) {
+      <SeatPrompt who={who}/>
+    } else if saved.shows_hints {
+      <Hint/>
+    }
+    <div class="hearth" inert={hosting.is_planning}>
       <Stove/>
       <div class="pots">
         for index, pot in hosting.tea_set.pots key index { <PotCard index={index} pot={pot}/> }

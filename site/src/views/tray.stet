@@ -6,7 +6,7 @@ import ../rules/glass { Glass }
 import ../rules/tea_set { GlassIndex }
 
 pub view Tray() {
-  <div class="tray" role="group" aria-label="The tray">
+  <div class="tray" role="group" aria-label="The tray" inert={hosting.is_planning}>
     for index, glass in hosting.tea_set.glasses key index {
       <TrayPlace index={index} glass={glass}/>
     }
