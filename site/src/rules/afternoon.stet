@@ -3,7 +3,7 @@ import json { Json }
 import ./bonds { Pair }
 import ./gathering { Gathering, has_waited_a_minute }
 import ./guest { Seat }
-import ./latecomer { Latecomer, Plan }
+import ./latecomer { Latecomer, Nephew, Plan, Shift, errand_minutes, least_notice }
 import ./laws/changes { is_a_minute_later, is_after_move }
 import ./laws/guests { gives_way }
 import ./laws/latecomers { has_begun_with, has_just_come, is_there_at_the_start }
@@ -23,14 +23,13 @@ pub Move is Json
 
 pub type Afternoon {
   pub readonly now: Int,
+  // These stay in the order that the afternoon began with, whatever their times become.
   pub readonly expected: List<Latecomer>,
+  pub readonly nephew: Nephew,
   pub readonly tea_set: TeaSet,
   pub readonly gathering: Gathering,
 }
-  // The next to come is first in the list.
-  claim every later in 0..@expected.size {
-    every earlier in 0..later { @expected[earlier].at <= @expected[later].at }
-  }
+  claim 0 <= @nephew.errands_left <= 3
   // Nobody is expected twice, and no seat is kept for two guests.
   claim every a in 0..@expected.size {
     every b in 0..@expected.size {
@@ -54,6 +53,7 @@ pub fn Afternoon.new(start: Int, arrivals: [Arrival]) -> Afternoon {
   claim every guest in result.gathering.guests { is_there_at_the_start(guest, arrivals, start) }
   claim every pair: Pair { result.gathering.bonds.minutes_talked(pair) == 0 }
   claim result.now == start and has_begun_with(result, arrivals)
+  claim result.nephew.errands_left == 3 and result.nephew.back_at <= start
 
   var expected = List<Latecomer>(), gathering = Gathering()
   for arrival in arrivals.sorted_by(arrival => arrival.at) {
@@ -63,7 +63,13 @@ pub fn Afternoon.new(start: Int, arrivals: [Arrival]) -> Afternoon {
   }
 
   open_gate(edit gathering, edit expected, start)
-  Afternoon { now: start, expected, tea_set: TeaSet(), gathering }
+  Afternoon {
+    now: start,
+    expected,
+    nephew: Nephew { back_at: start },
+    tea_set: TeaSet(),
+    gathering,
+  }
 }
 
 fn open_gate(edit gathering: Gathering, edit expected: List<Latecomer>, now: Int) {
@@ -80,6 +86,34 @@ fn open_gate(edit gathering: Gathering, edit expected: List<Latecomer>, now: Int
   }
 
   expected.retain(latecomer => latecomer.at > now)
+}
+
+// The list, as the host reads it.
+pub fn Afternoon.to_come(self) -> List<Latecomer> {
+  claim is_permutation(result, @expected)
+
+  // The next to come is first, and ties keep their order.
+  claim every later in 0..result.size {
+    every earlier in 0..later { result[earlier].at <= result[later].at }
+  }
+
+  claim every time: Int {
+    result.filter(latecomer => latecomer.at == time)
+      == @expected.filter(latecomer => latecomer.at == time)
+  }
+
+  @expected.sorted_by(latecomer => latecomer.at)
+}
+
+pub fn Afternoon.is_nephew_out(self) -> Bool { @now < @nephew.back_at }
+
+// Why word can't be sent, if it can't. The one reason that waiting would cure comes last.
+pub fn Afternoon.objection(self, latecomer: Latecomer, shift: Shift) -> Refusal? {
+  if @nephew.errands_left == 0 { return :no_errands_left }
+  if latecomer.was_asked { return :already_asked }
+  if latecomer.at < @now + least_notice { return :nearly_here }
+  if latecomer.time_if_asked(shift) < @now + least_notice { return :too_soon }
+  if @is_nephew_out() { :nephew_is_out } else { none }
 }
 
 pub fn Afternoon.kept_for(self, seat: Seat) -> Neighbor? {
@@ -139,6 +173,11 @@ pub fn Afternoon.make(edit self, move: Move) {
         and @tea_set.glasses[glass].state is :with_guest(_))
   }
 
+  // A time that's near, or that has been changed once, can be relied on.
+  claim every i, latecomer in old @expected {
+    if latecomer.was_asked or latecomer.at < @now + 5 { @expected[i].at == latecomer.at }
+  }
+
   // Nothing that the host does turns out a guest who's still owed tea.
   claim every i, guest in guests_before {
     guest.has_had_all_three() or @gathering.guests[i].is_here() == guest.is_here()
@@ -174,6 +213,13 @@ fn Afternoon.arrange(edit self, plan: Plan) {
     :give_up_seat(who) => {
       index = @index_of(who)
       @expected[index].kept_seat = none
+    }
+    :send_word(who, shift) => {
+      index = @index_of(who)
+      asked = @expected[index]
+      if @objection(asked, shift) is some(refusal) { fail refusal }
+      @expected[index] = Latecomer { ..asked, at: asked.time_if_asked(shift), was_asked: true }
+      @nephew = Nephew { errands_left: @nephew.errands_left - 1, back_at: @now + errand_minutes }
     }
   }
 }

@@ -1,5 +1,7 @@
 import random
 import ./advice { advise }
+import ./latecomer { any_plan }
+import ./neighbors { Neighbor }
 
 fn read_back(text: Str) -> Hosted? { json.try_decode<Diary>(text)?.relive() }
 
@@ -8,7 +10,8 @@ test "an afternoon that's written down at any point comes back as it stood" (day
   for _ in 0..rng.below(240) {
     if advise(hosted.afternoon) is some(move) { hosted.make(move) }
 
-    // This is often refused, which mustn't be written down.
+    // These are often refused, which mustn't be written down.
+    hosted.make(:plan(any_plan(edit rng, Neighbor.all[rng.below(Neighbor.all.size)]))) catch _ {}
     hosted.make(:chore(:tip_out(rng.below(3)))) catch _ {}
     hosted.pass_minute()
   }
@@ -26,6 +29,9 @@ test "a diary is refused if the rules would have refused any of it" {
     (brew + ten_minutes + sweeten, true),
     (brew[..] + sweeten + ten_minutes, false),
     ([Entry.move(:seat(:fatou, 0))] + ten_minutes, false),
+    ([Entry.move(:plan(:send_word(:fatou, :later)))] + ten_minutes, true),
+    ([Entry.move(:plan(:send_word(:fatou, :sooner)))] + ten_minutes, false),
+    (ten_minutes[..] + [Entry.move(:plan(:keep_seat(:fatou, 0)))], false),
     // Binta is the last to give up, at 17:46.
     (List.filled(76, Entry.minute), true),
     (List.filled(77, Entry.minute), false),

@@ -1,5 +1,6 @@
 import random
-import ./afternoon { Afternoon, Arrival, Move }
+import ./advice { advise }
+import ./afternoon { Afternoon, Arrival }
 import ./days { Day }
 import ./gathering { Gathering }
 import ./guest { Place, all_seats }
@@ -98,4 +99,70 @@ test "a seat's forecast is what its guest would have on coming, if nobody else h
         == afternoon.gathering.forecast(latecomer.who, seat)
     }
   }
+}
+
+test "word is sent only with five minutes' notice of both times, and a refusal changes nothing" {
+  // Ibou is due at 16:56.
+  (minute, shift, refusal) = each<(Int, Shift, Refusal?)>(
+    (41, Shift.sooner, none),
+    (42, Shift.sooner, some(Refusal.too_soon)),
+    (51, Shift.later, none),
+    (52, Shift.later, some(Refusal.nearly_here)),
+    (56, Shift.later, some(Refusal.not_expected)),
+  )
+  var afternoon = tuesday()
+  wait_until(edit afternoon, 16, minute)
+  before = afternoon
+  afternoon.make(:plan(:send_word(:ibou, shift))) catch reason {
+    expect reason == refusal and afternoon == before
+    return
+  }
+
+  expect refusal is none
+}
+
+test "a tie keeps the order that the afternoon began with, even after one has passed the other" {
+  var afternoon = Afternoon(900, [Arrival { who: :pape, at: 930 }, Arrival { who: :awa, at: 930 }])
+  afternoon.make(:plan(:send_word(:pape, :later)))
+  expect afternoon.to_come().map(latecomer => latecomer.who) == [:awa, :pape]
+  wait_until(edit afternoon, 15, 10)
+  afternoon.make(:plan(:send_word(:awa, :later)))
+  expect afternoon.to_come().map(latecomer => latecomer.who) == [:pape, :awa]
+  wait_until(edit afternoon, 15, 40)
+  expect afternoon.gathering.at_gate().map(guest => guest.who) == [:pape, :awa]
+}
+
+// Any move from the list, which may well be refused.
+pub fn any_plan(edit rng: random.Rng, who: Neighbor) -> Plan {
+  plans: List<Plan> = [
+    :keep_seat(who, all_seats[rng.below(8)]),
+    :keep_seat(who, all_seats[rng.below(8)]),
+    :give_up_seat(who),
+    :send_word(who, Shift.all[rng.below(2)]),
+  ]
+  plans[rng.below(plans.size)]
+}
+
+test "whatever is planned, each guest comes once, at the time that the list last gave" (
+  day: Day,
+  seed: Int,
+) {
+  var afternoon = day.begin(seed: seed), rng = random.new(seed), errands = List<Int>()
+  while not afternoon.is_over() {
+    plan = any_plan(edit rng, Neighbor.all[rng.below(Neighbor.all.size)])
+    _ = {
+      afternoon.make(:plan(plan))
+      if plan is :send_word(_, _) { errands.push(afternoon.now) }
+    } catch _ {}
+
+    if advise(afternoon) is some(move) { afternoon.make(move) }
+
+    (list, already_come) = (afternoon.to_come(), afternoon.gathering.guests.size)
+    afternoon.pass_minute()
+    expect afternoon.gathering.guests[already_come..].map(guest => guest.who)
+      == list.filter(latecomer => latecomer.at == afternoon.now).map(latecomer => latecomer.who)
+  }
+
+  expect afternoon.gathering.guests.size == day.guest_count and errands.size <= 3
+  for i in 1..errands.size { expect errands[i] >= errands[i - 1] + 10 }
 }

@@ -15,5 +15,10 @@ pub table Refusal  | message: Str {
   had_all_three    | "They've had their three glasses."
   seat_taken       | "That seat is taken. Only someone who has finished all three will give theirs up."
   not_expected     | "That guest isn't on the list."
+  no_errands_left  | "Your nephew has no errands left this afternoon."
+  already_asked    | "They've been asked already, and nobody can be asked twice."
+  nearly_here      | "They're less than 5 minutes away, so it's too late to ask."
+  too_soon         | "Their new time has to be at least 5 minutes away."
+  nephew_is_out    | "Your nephew is out, and can't go again until he's back."
   afternoon_over   | "The afternoon is over."
 }

@@ -31,7 +31,7 @@ view Latecomers() {
     data_table.column("spare", "Spare time", has_data: false),
     data_table.column("kept_seat", "Seat", sortable: false),
   ]
-  live table = data_table.table(hosting.afternoon.expected, line => line.who.name, @columns)
+  live table = data_table.table(hosting.afternoon.to_come(), line => line.who.name, @columns)
 
   <data_table.Table
     table={@table}

@@ -41,7 +41,7 @@ pub view TopBar(day: Day) {
 }
 
 fn who_is_next() -> Text {
-  to_come = hosting.afternoon.expected
+  to_come = hosting.afternoon.to_come()
   next = to_come.first() else return "Nobody left to come"
   "{to_come.size} to come: {next.who.label} in {next.at - hosting.afternoon.now} min"
 }

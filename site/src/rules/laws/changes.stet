@@ -4,7 +4,7 @@ import ../afternoon { Afternoon, Move }
 import ./friends { have_talked_a_minute }
 import ./glasses { is_glass_a_minute_later, is_glass_after_move }
 import ./guests { is_guest_a_minute_later, is_guest_after_move }
-import ./latecomers { has_let_in, is_latecomer_after_move }
+import ./latecomers { has_let_in, is_latecomer_after_move, is_nephew_after_move }
 import ./leaves { is_pot_a_minute_later, is_pot_after_move }
 
 pub spec fn is_after_move(before: Afternoon, move: Move, after: Afternoon) -> Bool {
@@ -14,6 +14,7 @@ pub spec fn is_after_move(before: Afternoon, move: Move, after: Afternoon) -> Bo
     and every i, latecomer in before.expected {
       is_latecomer_after_move(latecomer, move, after.expected[i])
     }
+    and is_nephew_after_move(before, move, after.nephew)
     and every i, pot in before.tea_set.pots { is_pot_after_move(pot, i, move, set.pots[i]) }
     and every i, glass in set.glasses { is_glass_after_move(before.tea_set, i, move, glass) }
     and identical(after.gathering.bonds, before.gathering.bonds)
@@ -29,6 +30,7 @@ pub spec fn is_a_minute_later(before: Afternoon, after: Afternoon) -> Bool {
     and every i, pot in before.tea_set.pots { is_pot_a_minute_later(pot, set.pots[i]) }
     and every i, glass in before.tea_set.glasses { is_glass_a_minute_later(glass, set.glasses[i]) }
     and has_let_in(after, before.expected)
+    and after.nephew == before.nephew
     and have_talked_a_minute(before.gathering, after.gathering)
     and guests.size >= before.gathering.guests.size
     and every i, guest in before.gathering.guests {

@@ -1,7 +1,7 @@
 // The rules of those who are still to come, and of their coming.
 import ../afternoon { Afternoon, Arrival, Move }
 import ../guest { Guest, Place, sixths }
-import ../latecomer { Latecomer }
+import ../latecomer { Latecomer, Nephew, Shift }
 
 // Those who are due have come in, and just the rest are expected, with nothing arranged. For anyone
 // who's given two times, it's the earlier that counts.
@@ -10,7 +10,11 @@ pub spec fn has_begun_with(afternoon: Afternoon, arrivals: [Arrival]) -> Bool {
     any arrival in arrivals { latecomer == Latecomer { who: arrival.who, at: arrival.at } }
   }
 
-  expects_no_others and every arrival in arrivals {
+  is_soonest_first = every later in 0..afternoon.expected.size {
+    every earlier in 0..later { afternoon.expected[earlier].at <= afternoon.expected[later].at }
+  }
+
+  expects_no_others and is_soonest_first and every arrival in arrivals {
     has_come = any guest in afternoon.gathering.guests { guest.who == arrival.who }
     has_come or any latecomer in afternoon.expected {
       latecomer.who == arrival.who and afternoon.now < latecomer.at <= arrival.at
@@ -60,6 +64,28 @@ pub spec fn is_latecomer_after_move(before: Latecomer, move: Move, after: Lateco
       after == Latecomer { ..before, kept_seat: none }
     :plan(:give_up_seat(who)) if who == before.who =>
       after == Latecomer { ..before, kept_seat: none }
+    :plan(:send_word(who, shift)) if who == before.who =>
+      after == Latecomer { ..before, at: after.at, was_asked: true } and after.at == new_time(before, shift)
     else => after == before
   }
+}
+
+spec fn new_time(latecomer: Latecomer, shift: Shift) -> Int {
+  match shift {
+    :sooner => latecomer.at - 10
+    :later => latecomer.at + 10
+  }
+}
+
+pub spec fn can_be_asked(afternoon: Afternoon, latecomer: Latecomer, shift: Shift) -> Bool {
+  latecomer.at - afternoon.now >= 5
+    and new_time(latecomer, shift) - afternoon.now >= 5
+    and not latecomer.was_asked
+    and afternoon.nephew.back_at <= afternoon.now
+    and afternoon.nephew.errands_left > 0
+}
+
+pub spec fn is_nephew_after_move(before: Afternoon, move: Move, after: Nephew) -> Bool {
+  if move is not :plan(:send_word(_, _)) { return after == before.nephew }
+  after.errands_left == before.nephew.errands_left - 1 and after.back_at == before.now + 10
 }

@@ -4,6 +4,7 @@ import ../gathering { Gathering }
 import ../guest { Guest, Seat }
 import ../tea { Tea }
 import ../tea_set { Chore, TeaSet }
+import ./latecomers { can_be_asked }
 
 pub spec fn is_allowed(afternoon: Afternoon, move: Move) -> Bool {
   guests = afternoon.gathering.guests
@@ -16,6 +17,9 @@ pub spec fn is_allowed(afternoon: Afternoon, move: Move) -> Bool {
       and any guest in guests { guest.who == who and would_drink(guest, tea) }
     :plan(:keep_seat(who, _) | :give_up_seat(who)) =>
       any latecomer in afternoon.expected { latecomer.who == who }
+    :plan(:send_word(who, shift)) => any latecomer in afternoon.expected {
+      latecomer.who == who and can_be_asked(afternoon, latecomer, shift)
+    }
   }
 }
 
