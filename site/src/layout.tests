@@ -158,6 +158,23 @@ test "a kept seat's mark can be read with someone in it, and while another seat 
   expect listed(tab).size == 6
 }
 
+test "the longest list scrolls, with its button and the reason for a refusal still in view" {
+  set_time_limit(2m)
+  (width, height) = each(phones[..] + [(1280, 800)])
+  tab = open_on(with_seats_kept(Hosted(:sunday, 0)), width: width, height: height)
+  for color in ["blue", "red", "green"] { tab.click(step(color)) }
+  open_list(tab)
+  expect_news_clear_of(tab, "dialog button")
+  for name in ["Awa", "Ousmane"] { tab.click("Ask {name} to come later") }
+  expect_on_screen(
+    tab,
+    "dialog, dialog header button, .nephew, .refusal, #keep-ousmane",
+    width,
+    height,
+  )
+  expect not tab.overflows_horizontally(css("html, dialog, .latecomers"))
+}
+
 test "news covers none of the controls of the pause or the closing picture" {
   set_time_limit(2m)
   (width, height) = each(phones[..] + [(1280, 800)])

@@ -4,10 +4,19 @@ import widgets/dialog
 import ../art/topics { TopicBadge }
 import ../hosting
 import ../rules/afternoon { clock_time }
-import ../rules/latecomer { Latecomer }
+import ../rules/latecomer { Latecomer, Shift, shift_minutes }
 import ../rules/neighbors { Neighbor }
+import ../rules/refusal { Refusal }
 
 pub view GuestList() {
+  // News isn't shown over the list, so this says why word couldn't be sent.
+  var refusal: Refusal? = none
+
+  fn send_word(latecomer: Latecomer, shift: Shift) {
+    @refusal = hosting.afternoon.objection(latecomer, shift)
+    if @refusal is none { hosting.attempt(:plan(:send_word(latecomer.who, shift))) }
+  }
+
   <dialog.AlertDialog
     class="guest-list"
     role="dialog"
@@ -15,21 +24,42 @@ pub view GuestList() {
     on.close={hosting.close_list()}
   >
     <header>
-      <h2>"Still to come"</h2>
+      <h2>"Still to come at {clock_time(hosting.afternoon.now)}"</h2>
       <button class="primary" autofocus on.click={hosting.close_list()}>"Close the list"</button>
     </header>
-    <Latecomers/>
+    <div role="status">
+      <p class="nephew">{nephew_in_words()}</p>
+      <p class="note" class.refusal={@refusal is not none}>
+        {
+          @refusal?.message
+            else "He can ask a guest to come {shift_minutes} minutes sooner or later, and that can't be undone."
+        }
+      </p>
+    </div>
+    <Latecomers on.ask={send_word(value.0, value.1)}/>
   </dialog.AlertDialog>
 }
 
+fn nephew_in_words() -> Text {
+  nephew = hosting.afternoon.nephew
+  place = if hosting.afternoon.is_nephew_out() {
+    "back at {clock_time(nephew.back_at)}"
+  } else {
+    "here"
+  }
+
+  "Your nephew is {place}, with {nephew.errands_left.with_noun("errand", "errands")} left."
+}
+
 // The rules give the order, so no column can be sorted.
-view Latecomers() {
+view Latecomers(on.ask: (Latecomer, Shift)) {
   live columns = [
     data_table.column("who", "Guest", sortable: false),
-    data_table.column("at", "Comes at", sortable: false),
-    data_table.column("topics", "Topics", has_data: false),
+    data_table.column("time", "Comes at", has_data: false),
+    data_table.column("topics", "Topics", cell_class: "topics-cell", has_data: false),
     data_table.column("spare", "Spare time", has_data: false),
-    data_table.column("kept_seat", "Seat", sortable: false),
+    data_table.column("seat", "Seat", cell_class: "seat-cell", has_data: false),
+    data_table.column("word", "Ask to come", has_data: false),
   ]
   live table = data_table.table(hosting.afternoon.to_come(), line => line.who.name, @columns)
 
@@ -43,10 +73,11 @@ view Latecomers() {
       who = line.who
       match field {
         "who" => <b class="who">{who.label}</b>
-        "at" => <span class="time">{clock_time(line.at)}</span>
+        "time" => <span class="time">{clock_time(line.at)}</span>
         "topics" => <Topics who={who}/>
         "spare" => <span class="spare">"{who.spare_minutes} min"</span>
-        else => <SeatControls latecomer={line}/>
+        "seat" => <SeatControls latecomer={line}/>
+        else => <WordControls latecomer={line} on.ask={on.ask((line, value))}/>
       }
     }
   </data_table.Table>
@@ -82,6 +113,23 @@ view SeatControls(latecomer: Latecomer) {
     if latecomer.kept_seat is not none {
       <button class="small" aria-label="Give up {@who.label}'s seat" on.click={give_up()}>
         "Give up"
+      </button>
+    }
+  </span>
+}
+
+// An errand that would be refused is dimmed, but can still be pressed to see why. None can be
+// undone, so none is run by the second half of a double click that brought the list up.
+view WordControls(latecomer: Latecomer, on.ask: Shift) {
+  <span class="buttons">
+    for shift in Shift.all {
+      <button
+        class="small"
+        class.refused={hosting.afternoon.objection(latecomer, shift) is not none}
+        aria-label="Ask {latecomer.who.label} to come {shift.name}"
+        on.click={if event.click_count < 2 { on.ask(shift) }}
+      >
+        {shift.name}
       </button>
     }
   </span>

@@ -11,7 +11,9 @@ pub spec fn has_begun_with(afternoon: Afternoon, arrivals: [Arrival]) -> Bool {
   }
 
   is_soonest_first = every later in 0..afternoon.expected.size {
-    every earlier in 0..later { afternoon.expected[earlier].at <= afternoon.expected[later].at }
+    every earlier in 0..later {
+      afternoon.expected[earlier].at <= afternoon.expected[later].at
+    }
   }
 
   expects_no_others and is_soonest_first and every arrival in arrivals {
@@ -39,13 +41,12 @@ pub spec fn has_let_in(afternoon: Afternoon, expected: [Latecomer]) -> Bool {
 // They're in the seat that was kept for them, unless someone else is still in it.
 pub spec fn has_just_come(guest: Guest, expected: [Latecomer], afternoon: Afternoon) -> Bool {
   is_fresh(guest) and any latecomer in expected {
-    latecomer.who == guest.who
-      and latecomer.at == afternoon.now
-      and match latecomer.kept_seat {
-        some(seat) => guest.place == :seated(seat)
-          or (guest.place is :gate and any other in afternoon.gathering.guests { other.place == :seated(seat) })
-        none => guest.place is :gate
-      }
+    latecomer.who == guest.who and latecomer.at == afternoon.now and match latecomer.kept_seat {
+      some(seat) => guest.place == :seated(seat)
+        or (guest.place is :gate
+          and any other in afternoon.gathering.guests { other.place == :seated(seat) })
+      none => guest.place is :gate
+    }
   }
 }
 
@@ -58,14 +59,15 @@ spec fn is_fresh(guest: Guest) -> Bool {
 // Only a plan changes anything about a guest who's still to come.
 pub spec fn is_latecomer_after_move(before: Latecomer, move: Move, after: Latecomer) -> Bool {
   match move {
-    :plan(:keep_seat(who, seat)) if who == before.who =>
-      after == Latecomer { ..before, kept_seat: seat }
-    :plan(:keep_seat(_, seat)) if before.kept_seat == seat =>
-      after == Latecomer { ..before, kept_seat: none }
-    :plan(:give_up_seat(who)) if who == before.who =>
-      after == Latecomer { ..before, kept_seat: none }
-    :plan(:send_word(who, shift)) if who == before.who =>
-      after == Latecomer { ..before, at: after.at, was_asked: true } and after.at == new_time(before, shift)
+    :plan(:keep_seat(who, seat)) if who == before.who => after
+      == Latecomer { ..before, kept_seat: seat }
+    :plan(:keep_seat(_, seat)) if before.kept_seat == seat => after
+      == Latecomer { ..before, kept_seat: none }
+    :plan(:give_up_seat(who)) if who == before.who => after
+      == Latecomer { ..before, kept_seat: none }
+    :plan(:send_word(who, shift)) if who == before.who => after
+        == Latecomer { ..before, at: after.at, was_asked: true }
+      and after.at == new_time(before, shift)
     else => after == before
   }
 }

@@ -15,8 +15,9 @@ pub spec fn is_allowed(afternoon: Afternoon, move: Move) -> Bool {
     }
     :serve(glass, who) => afternoon.tea_set.glasses[glass].state is :full(tea)
       and any guest in guests { guest.who == who and would_drink(guest, tea) }
-    :plan(:keep_seat(who, _) | :give_up_seat(who)) =>
-      any latecomer in afternoon.expected { latecomer.who == who }
+    :plan(:keep_seat(who, _) | :give_up_seat(who)) => any latecomer in afternoon.expected {
+      latecomer.who == who
+    }
     :plan(:send_word(who, shift)) => any latecomer in afternoon.expected {
       latecomer.who == who and can_be_asked(afternoon, latecomer, shift)
     }
