@@ -104,9 +104,14 @@ task pause_when_hidden {
   }
 }
 
-pub fn begin(chosen: Day) {
+pub fn begin_afresh(chosen: Day) { begin(chosen, Random.below(1_000_000)) }
+
+// The same guests come, at their original times.
+pub fn begin_again() { begin(@hosted.diary.day, @hosted.diary.seed) }
+
+pub fn begin(chosen: Day, seed: Int) {
   @day = chosen
-  @hosted = Hosted(chosen, Random.below(1_000_000))
+  @hosted = Hosted(chosen, seed)
   @hand = :empty
   @planning = :closed
   @part_minute = 0s

@@ -1,7 +1,7 @@
 import test_tabs { BrowserTab, css, open_blank_tab, open_tab, role, wait }
 import ./steps {
-  condition_of, host, host_until_tea_is_ready, patience, pour_from, seat, step, time, tray,
-  wait_until,
+  close_list, condition_of, host, host_until_tea_is_ready, kept_seats, listed, open_list, patience,
+  pour_from, seat, step, time, tray, wait_until,
 }
 
 with test_tabs
@@ -103,6 +103,32 @@ test "hosting it again replaces a picture that has come back, and isn't paused" 
   expect is_paused(tab) and time(tab) == "16:30"
 }
 
+test "hosting a random day again brings the same guests at their first times, with nothing planned" {
+  set_time_limit(2m)
+  tab = host("Any other day")
+  open_list(tab)
+  (at_gate, first_list) = (tab.texts(css(".name")), listed(tab))
+  last = first_list[10].cut(' ').0
+  for target in ["Keep a seat for {last}", "Seat 4", "Ask {last} to come later"] {
+    tab.click(target)
+  }
+
+  expect listed(tab) != first_list and kept_seats(tab) == ["4 For {last}"]
+  close_list(tab)
+  wait(7m)
+  tab.reload()
+  tab.click("Host it again")
+  open_list(tab)
+  expect listed(tab) == first_list and tab.texts(css(".name")) == at_gate and kept_seats(tab) == []
+  expect tab.is_visible("Your nephew is here, with 3 errands left.")
+
+  // From the first screen, it's drawn afresh.
+  close_list(tab)
+  for target in ["Pause and help", "Abandon this afternoon", "Any other day"] { tab.click(target) }
+  open_list(tab)
+  expect listed(tab).size == 11 and listed(tab) != first_list
+}
+
 test "once storage is full, play goes on in silence, and a reload can't take any of it back" {
   tab = host("A quiet Tuesday")
   wait_until(tab, "16:33")
@@ -161,6 +187,19 @@ test "what this version keeps still opens, and its seed still brings the same gu
   tab.store(:local, "afternoon", `{"day":"any_day","seed":7,"entries":[]}`)
   tab.reload()
   expect tab.texts(css(".name")) == ["Aïda"]
+}
+
+test "plans are kept in this form, so that a later version can read them" {
+  plans = [
+    `{"keep_seat":["fatou",2]}`,
+    `{"keep_seat":["ibou",4]}`,
+    `{"give_up_seat":"fatou"}`,
+    `{"send_word":["ibou","sooner"]}`,
+  ]
+  tab = open_with(tuesday_of(plans.map(plan => `{"move":{"plan":` + plan + "}}").join(",")))
+  tab.click("Carry on")
+  open_list(tab)
+  expect kept_seats(tab) == ["5 For Ibou"] and listed(tab)[1] == "Ibou 16:46"
 }
 
 test "what can't be read, or breaks the rules, gives the first screen and loses nothing else" {

@@ -22,7 +22,7 @@ pub view Ending(day: Day) {
       <h1 tabindex="-1" autofocus>{verdict(100 * @score.finished / day.guest_count)}</h1>
       <div class="row">
         <button on.click={save_picture()}><Icon name={icons.download}/>"Save the picture"</button>
-        <button on.click={hosting.begin(day)}>"Host it again"</button>
+        <button on.click={hosting.begin_again()}>"Host it again"</button>
         <button class="primary" on.click={hosting.leave()}>"Choose another day"</button>
       </div>
     </header>

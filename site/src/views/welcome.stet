@@ -33,7 +33,7 @@ view DayCard(day: Day) {
     class.suggested={day == :tuesday}
     aria-label={day.title}
     aria-describedby="about-{day.name}"
-    on.click={hosting.begin(day)}
+    on.click={hosting.begin_afresh(day)}
   >
     <b>{day.title} <Icon name={icons.arrow_right}/></b>
     <span id="about-{day.name}">"{day.guest_count} guests. {day.blurb}"</span>
