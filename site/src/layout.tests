@@ -25,7 +25,7 @@ fn are_apart(boxes: [BoundingBox]) -> Bool {
 }
 
 test "however many are at the gate, each tag is at full size, and clear of all the others" {
-  // Nobody is seated, and no day has more than four at the gate.
+  // Nobody is seated, and with no word sent, no day has more than four at the gate.
   (minutes, crowd) = each((22, 1), (0, 2), (5, 3), (15, 4))
   (width, height) = each((1280, 800), (1366, 650))
   tab = open_on(hosted_by_advice(:sunday, minutes, 0), width: width, height: height)
@@ -80,6 +80,46 @@ test "on a phone, four guests at the gate show along with the pots and the news"
   expect tab.texts(css(".patience")) == ["7 min", "3 min", "4 min", "18 min"]
   expect_on_screen(tab, "{essentials}, .toast", width, height)
   expect_news_covers_nothing(tab)
+}
+
+// Nobody is seated, and Pape and Aïda have been asked to come sooner. It's 15:47.
+fn with_six_at_the_gate() -> Hosted {
+  var hosted = Hosted(:sunday, 0)
+  for minute in 30..47 {
+    if minute == 30 { hosted.make(:plan(:send_word(:pape, :sooner))) }
+    if minute == 40 { hosted.make(:plan(:send_word(:aida, :sooner))) }
+    hosted.pass_minute()
+  }
+
+  hosted
+}
+
+test "six at the gate show at full size along with all the rest, and each can be picked up" {
+  set_time_limit(2m)
+  (width, height) = each(phones[..] + [(1280, 800), (390, 800)])
+  tab = open_on(with_seats_kept(with_six_at_the_gate()), width: width, height: height)
+  for color in ["blue", "red", "green"] { tab.click(step(color)) }
+  names = ["Lamine", "Ndèye", "Coumba", "Pape", "Modou", "Aïda"]
+  expect tab.texts(css(".gateway .name")) == names.map(name => "{name}")
+  expect tab.texts(css(".patience")) == [5, 1, 2, 17, 16, 14].map(minutes => "{minutes} min")
+  expect tab.texts(css(".to-come")) == ["9 to come: Moussa in 23 min"]
+  expect_news_covers_nothing(tab)
+  expect_all_in_view(tab, width, height)
+  six = boxes(tab, ".tag")
+  expect are_apart(six + boxes(tab, ".bench, .game > header"))
+  for name in names {
+    tab.click("Seat {name}")
+    expect tab.texts(css(".picked .name")) == [name]
+  }
+
+  // That leaves five.
+  tab.click("Seat 4")
+  expect_all_in_view(tab, width, height)
+  expect are_apart(boxes(tab, ".tag"))
+  seated = tab.bounding_box(css(".bench .tag"))
+  expect six.all(
+    tag => (tag.width - seated.width).abs() < 0.5 and (tag.height - seated.height).abs() < 0.5
+  )
 }
 
 // The longest of all the news, and then two more, since a laptop shows three at once.

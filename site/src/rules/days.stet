@@ -66,10 +66,23 @@ test "each day brings as many different guests as it says, with an hour left for
   expect afternoon.expected.all(arrival => arrival.at <= sunset - 60)
 }
 
-test "no more than four are ever at the gate, which is all that the page has room for" (seed: Int) {
+test "with no word sent, no more than four are ever at the gate" (seed: Int) {
   var afternoon = each(Day.all).begin(seed: seed)
   while not afternoon.is_over() {
     expect afternoon.gathering.at_gate().size <= 4
     afternoon.pass_minute()
+  }
+}
+
+test "three errands can't bring more than six to the gate, which is all that the page has room for" (
+  seed: Int,
+) {
+  afternoon = each(Day.all).begin(seed: seed)
+  visits = afternoon.gathering.guests.map(guest => (guest.who, afternoon.now))
+    + afternoon.expected.map(latecomer => (latecomer.who, latecomer.at))
+  for now in afternoon.now..sunset {
+    there = visits.count(((who, at)) => at <= now < at + who.spare_minutes)
+    could_be = visits.count(((who, at)) => at - 10 <= now < at + 10 + who.spare_minutes)
+    expect min(there + 3, could_be) <= 6
   }
 }

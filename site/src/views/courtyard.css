@@ -44,12 +44,16 @@
 .serve { display: grid; justify-items: center; gap: 0; cursor: pointer }
 .handle { cursor: pointer }
 
-/* There's room for two tags side by side, so in a crowd every other one goes above its guest. */
+/* Five or six stand in rows, each beside their tag. */
+.gateway.crowded { display: grid; grid-template-columns: repeat(2, auto); gap: 0.8rem 0.2rem }
+.crowded .newcomer { flex-direction: row; align-items: end; gap: 0 }
+
+/* There's room for two tags side by side, so of three or four, every other goes above its guest. */
 @media (orientation: landscape) and (min-width: 781px) and (min-height: 550px) {
   .gateway:has(.newcomer:nth-child(3)) .newcomer { flex-basis: 5.9rem }
-  .gateway:has(.newcomer:nth-child(4)) .newcomer { --figure-width: 5.8rem; flex-basis: 4rem }
+  .gateway:has(.newcomer:nth-child(4):last-child) .newcomer { --figure-width: 5.8rem; flex-basis: 4rem }
 
-  .gateway:has(.newcomer:nth-child(3)) .newcomer:nth-child(even) {
+  .gateway:not(.crowded):has(.newcomer:nth-child(3)) .newcomer:nth-child(even) {
     flex-direction: column-reverse;
     gap: 0.6rem;
     margin-bottom: 3.6rem;
@@ -58,6 +62,9 @@
   /* The figures overlap, and a press belongs to the nearest. */
   .handle { display: flex; justify-content: center; width: 100% }
   .handle > :global(svg) { flex: none; pointer-events: none }
+
+  .gateway.crowded { --figure-width: 3.3rem }
+  .crowded .handle { width: 2.5rem }
 }
 
 .bench { position: relative; display: grid; grid-template-columns: repeat(4, minmax(0, 1fr)) }
@@ -157,6 +164,7 @@
 
   .backdrop { bottom: 23.6rem; width: 32rem }
   .gateway { --figure-width: 2.1rem; margin-bottom: 0.2rem }
+  .gateway.crowded { grid-template-columns: repeat(3, auto); gap: 0.15rem 0.4rem }
   .newcomer { flex-direction: column-reverse; gap: 0.3rem }
   .seat { height: calc(var(--figure-width) * 1.7 + 6.1rem) }
   .conversation { font-size: 0.9rem }

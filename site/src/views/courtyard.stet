@@ -27,8 +27,16 @@ pub view Courtyard() {
 }
 
 view Gateway() {
-  <div class="gateway" role="group" aria-label="At the gate" inert={hosting.is_planning}>
-    for guest in hosting.gathering.at_gate() key guest.who {
+  live guests = hosting.gathering.at_gate()
+
+  <div
+    class="gateway"
+    class.crowded={@guests.size > 4}
+    role="group"
+    aria-label="At the gate"
+    inert={hosting.is_planning}
+  >
+    for guest in @guests key guest.who {
       <div
         class="newcomer"
         draggable="true"
