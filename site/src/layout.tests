@@ -134,8 +134,9 @@ fn expect_all_in_view(tab: BrowserTab, width: Int, height: Int) {
   expect_on_screen(tab, "{parts}, .seat-choice, .toast", width, height)
   expect not tab.overflows_horizontally(css("html, .tag, .condition, .pot button"))
   if tab.is_visible(css(".toast")) { expect_news_covers_nothing(tab) }
+  expect are_apart(boxes(tab, "{essentials}, .close-up"))
 
-  // On a laptop, the close-up of a pour stands in front of the guests.
+  // On a tall screen, "Pour away" stands in front of the advice.
   if phones.has((width, height)) { expect are_apart(boxes(tab, parts)) }
 }
 

@@ -14,7 +14,9 @@
 
 .hearth { grid-area: hearth }
 .mat > :global([inert]) { opacity: 0.5 }
-.pots { display: grid; grid-template-columns: repeat(3, minmax(0, 1fr)); gap: 0.6rem }
+
+/* The close-up of a pour is fixed to this, and not to the window. */
+.pots { display: grid; grid-template-columns: repeat(3, minmax(0, 1fr)); gap: 0.6rem; contain: layout }
 
 @media (orientation: portrait), (max-width: 780px), (max-height: 549px) {
   .mat { grid-template: "hint" "tray" "hearth" / minmax(0, 34rem); gap: 0; padding: 0.4rem }
@@ -23,7 +25,4 @@
 
 @media (max-width: 780px) and (max-height: 779px), (max-height: 549px) {
   .mat { padding: 0.4rem 0.3rem 0.3rem }
-
-  /* The scale of a pour is fixed to this, and not to the window. */
-  .pots { contain: layout }
 }
