@@ -230,3 +230,12 @@ test "news covers none of the controls of the pause or the closing picture" {
   wait(4s)
   expect_news_clear_of(tab, ".ending button")
 }
+
+test "on a laptop, the longest day's name leaves the top bar room, and the help needs no scrolling" {
+  tab = open_on(hosted_by_advice(:friday, 51, 1))
+  expect are_apart(boxes(tab, ".game > header :is(h1, p, li, button)"))
+  expect not tab.overflows_horizontally(css("html, .aside"))
+  tab.press("p")
+  (help, last) = (tab.bounding_box(css("dialog")), tab.bounding_box("Abandon this afternoon"))
+  expect last.y + last.height <= help.y + help.height <= 800.0
+}

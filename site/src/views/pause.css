@@ -1,4 +1,4 @@
-.pause { width: min(56rem, 94vw); max-width: none; color: var(--ink); background: var(--paper) }
+.pause { width: min(78rem, 96vw); max-width: none; color: var(--ink); background: var(--paper) }
 header { display: flex; flex-flow: row wrap; align-items: center; gap: 0.6rem }
 h2 { margin: 0 auto 0 0; font: bold 1.8rem var(--font-heading) }
 h3 { margin: 0; font: bold 1.3rem var(--font-heading) }
@@ -12,10 +12,10 @@ h3 { margin: 0; font: bold 1.3rem var(--font-heading) }
   border-block: 1px solid #35201a22;
 }
 
-.help {
+.help, .keys {
   display: grid;
   grid-template-columns: repeat(auto-fit, minmax(18rem, 1fr));
-  gap: 1rem 2.5rem;
+  gap: 1rem 2rem;
 }
 
 p { margin: 0.5rem 0 0; font-size: 0.97rem; line-height: 1.4 }
@@ -33,13 +33,7 @@ p { margin: 0.5rem 0 0; font-size: 0.97rem; line-height: 1.4 }
 li { display: flex; align-items: center; gap: 0.4em; margin: 0 }
 li > svg { width: 2rem }
 
-.keys {
-  display: grid;
-  grid-auto-flow: column;
-  grid-template: repeat(4, auto) / 1fr 1fr;
-  gap: 0 2.5rem;
-  font-size: 0.9rem;
-}
+.keys { row-gap: 0; font-size: 0.9rem }
 
 @media (hover: none) {
   .keys { display: none }

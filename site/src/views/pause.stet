@@ -6,6 +6,7 @@ import ../art/topics { TopicBadge }
 import ../hosting
 import ../keys
 import ../rules/bonds { minutes_to_friendship }
+import ../rules/latecomer { errand_minutes, errands_an_afternoon, least_notice, shift_minutes }
 import ../rules/neighbors { Topic }
 import ../rules/pot { minutes_to_stew }
 import ../rules/tea { Foam, Round, hot_minutes, stewing_penalty }
@@ -18,7 +19,7 @@ pub view PauseDialog() {
       <button class="primary" autofocus on.click={hosting.resume()}>"Carry on"</button>
     </header>
     <Settings/>
-    <div class="help"><AboutTea/><AboutGuests/></div>
+    <div class="help"><AboutTea/><AboutGuests/><AboutLatecomers/></div>
     <shortcuts.Sheet class="keys" commands={keys.commands}/>
     <div><button on.click={hosting.leave()}>"Abandon this afternoon"</button></div>
   </dialog.Dialog>
@@ -88,6 +89,28 @@ view AboutGuests() {
     <p>
       <b>"Serve"</b>
       " a guest by pressing them when their bubble lights up. A glass gives them {Foam.flat.minutes} more minutes to spare, or {Foam.thin.minutes} with thin foam and {Foam.thick.minutes} with thick. Stewed tea gives {stewing_penalty} fewer. After the third, those are all they stay for."
+    </p>
+  </section>
+}
+
+view AboutLatecomers() {
+  <section>
+    <h3>"The latecomers"</h3>
+    <p>
+      <b>"Open the list"</b>
+      " by pressing the count to come. It says who's coming, and when. The clock stops, a pour is called off, and only the list's own moves can be made until you close it."
+    </p>
+    <p>
+      <b>"Keep a seat"</b>
+      " for anyone on it, one each, even a seat that's in use. They take it when they come, unless someone in it is owed tea or still sipping. Until then it's no company, and you may seat anyone there."
+    </p>
+    <p>
+      <b>"Send word"</b>
+      " by your nephew, to ask a guest to come {shift_minutes} minutes sooner or later. Both times must be at least {least_notice} minutes away. Each guest can be asked once, and it can't be undone. He's back in {errand_minutes} minutes, and runs {errands_an_afternoon} errands an afternoon."
+    </p>
+    <p>
+      <b>"Host it again"</b>
+      " at the end brings the same guests at their original times, so you can try a better plan."
     </p>
   </section>
 }

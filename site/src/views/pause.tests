@@ -86,6 +86,8 @@ test "the instructions give the game's own numbers" {
     "stays hot for 25 minutes",
     "30 minutes of talk",
     "4 more minutes to spare, or 7 with thin foam and 10 with thick. Stewed tea gives 4 fewer.",
+    "10 minutes sooner or later. Both times must be at least 5 minutes away.",
+    "He's back in 10 minutes, and runs 3 errands an afternoon.",
   ] {
     expect tab.has_text(css(".help"), words)
   }
