@@ -1,5 +1,5 @@
 // Where things fall on the screen, which only Chromium can say.
-import test_tabs { BoundingBox, BrowserTab, css, wait }
+import test_tabs { BoundingBox, BrowserTab, css, role, wait }
 import ./rules/days { Day }
 import ./rules/diary { Hosted }
 import ./rules/guest { all_seats }
@@ -231,11 +231,29 @@ test "news covers none of the controls of the pause or the closing picture" {
   expect_news_clear_of(tab, ".ending button")
 }
 
+fn expect_no_scrolling_in_the_pause(tab: BrowserTab, height: Int) {
+  (help, last) = (tab.bounding_box(css("dialog")), tab.bounding_box("Abandon this afternoon"))
+  expect last.y + last.height <= help.y + help.height <= F64(height)
+}
+
+test "on a phone, the help has a tab for each chapter, and none needs scrolling" {
+  set_time_limit(2m)
+  (width, height) = each(phones)
+  tab = open_on(Hosted(:tuesday, 0), width: width, height: height)
+  tab.click("Pause and help")
+  for (chapter, first_step) in [
+    ("The guests", "Seat"), ("The latecomers", "Open the list"), ("The tea", "Brew"),
+  ] {
+    tab.click(role(:tab, chapter))
+    expect tab.texts(css(".chapter b"))[0] == first_step
+    expect_no_scrolling_in_the_pause(tab, height)
+  }
+}
+
 test "on a laptop, the longest day's name leaves the top bar room, and the help needs no scrolling" {
   tab = open_on(hosted_by_advice(:friday, 51, 1))
   expect are_apart(boxes(tab, ".game > header :is(h1, p, li, button)"))
   expect not tab.overflows_horizontally(css("html, .aside"))
   tab.press("p")
-  (help, last) = (tab.bounding_box(css("dialog")), tab.bounding_box("Abandon this afternoon"))
-  expect last.y + last.height <= help.y + help.height <= 800.0
+  expect_no_scrolling_in_the_pause(tab, 800)
 }

@@ -18,6 +18,9 @@ h3 { margin: 0; font: bold 1.3rem var(--font-heading) }
   gap: 1rem 2rem;
 }
 
+.chapter { margin: 0 0 0.5rem; padding: 0 }
+.chapter h3 { display: none }
+
 p { margin: 0.5rem 0 0; font-size: 0.97rem; line-height: 1.4 }
 
 .legend {
@@ -34,6 +37,11 @@ li { display: flex; align-items: center; gap: 0.4em; margin: 0 }
 li > svg { width: 2rem }
 
 .keys { row-gap: 0; font-size: 0.9rem }
+
+/* The tabs mustn't move as the chapter changes. */
+@media (max-width: 780px), (max-height: 549px) {
+  .pause { margin-top: 0.6rem; padding: 1rem }
+}
 
 @media (hover: none) {
   .keys { display: none }

@@ -1,6 +1,8 @@
 // The dialog that stops the afternoon. It has the instructions and the settings.
+import viewport
 import widgets/dialog
 import widgets/shortcuts
+import widgets/tabs
 import ../art/tea_glass { TeaGlass }
 import ../art/topics { TopicBadge }
 import ../hosting
@@ -19,7 +21,7 @@ pub view PauseDialog() {
       <button class="primary" autofocus on.click={hosting.resume()}>"Carry on"</button>
     </header>
     <Settings/>
-    <div class="help"><AboutTea/><AboutGuests/><AboutLatecomers/></div>
+    <Help/>
     <shortcuts.Sheet class="keys" commands={keys.commands}/>
     <div><button on.click={hosting.leave()}>"Abandon this afternoon"</button></div>
   </dialog.Dialog>
@@ -44,6 +46,38 @@ view Settings() {
       "Your aunt's advice"
     </label>
   </div>
+}
+
+table Chapter | title: Str {
+  tea         | "The tea"
+  guests      | "The guests"
+  latecomers  | "The latecomers"
+}
+
+// A phone has room for only one chapter at a time.
+view Help() {
+  var chapter = Chapter.tea
+
+  if viewport.width > 780 and viewport.height > 549 {
+    <div class="help"><AboutTea/><AboutGuests/><AboutLatecomers/></div>
+  } else {
+    <tabs.Tabs
+      id="help"
+      aria-label="Help"
+      items={Chapter.all}
+      selected={@chapter}
+      on.select={@chapter = value}
+    >
+      view label(tab) { {tab.title} }
+    </tabs.Tabs>
+    <tabs.Panel id="help" class="chapter">
+      match @chapter {
+        :tea => <AboutTea/>
+        :guests => <AboutGuests/>
+        :latecomers => <AboutLatecomers/>
+      }
+    </tabs.Panel>
+  }
 }
 
 view AboutTea() {
