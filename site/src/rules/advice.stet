@@ -8,6 +8,14 @@ import ./tea_set { Chore, PotIndex, TeaSet }
 import ./neighbors { Neighbor }
 
 pub fn advise(afternoon: Afternoon) -> Move? {
+  // A kept seat is advised only for a guest at the gate who has no other.
+  claim if result is some(:seat(who, seat)) and afternoon.kept_for(seat) is not none {
+    (any guest in afternoon.gathering.guests { guest.who == who and guest.place is :gate })
+      and every other: Seat {
+        afternoon.kept_for(other) is not none or afternoon.gathering.if_seated(who, other) is none
+      }
+  }
+
   if afternoon.is_over() or not afternoon.needs_more_tea() { return none }
   (set, gathering) = (afternoon.tea_set, afternoon.gathering)
   thirsty = gathering.guests
@@ -15,6 +23,10 @@ pub fn advise(afternoon: Afternoon) -> Move? {
     .sorted_by(guest => gathering.patience(guest))
 
   open_seats = all_seats.filter(seat => afternoon.kept_for(seat) is none)
+  prove every seat: Seat {
+    all_seats[seat] == seat and open_seats.has(seat) == (afternoon.kept_for(seat) is none)
+  }
+
   if seating(gathering, open_seats) is some(move) { return move }
   if serving(set, thirsty) is some(move) { return move }
   if reseating(gathering, thirsty, open_seats) is some(move) { return move }
@@ -43,6 +55,11 @@ fn reseating(gathering: Gathering, thirsty: [Guest], open_seats: [Seat]) -> Move
 
 // The seat that gives this guest the most people to talk to, and how many that is.
 fn best_seat(gathering: Gathering, who: Neighbor, seats: [Seat]) -> (Seat, Int)? {
+  claim if result is some((seat, _)) { seats.has(seat) }
+  claim if result is none {
+    every seat in seats { gathering.if_seated(who, seat) is none }
+  }
+
   seats
     .filter_map(seat => (seat, Int((try gathering.if_seated(who, seat)).company_of(who).size)))
     .max_by(((seat, company)) => (company, -seat))

@@ -1,12 +1,15 @@
 // A whole afternoon. It changes in just two ways: the host makes a move, or a minute passes.
 import json { Json }
 import ./bonds { Pair }
+import ./gate { first_times, open_gate }
 import ./gathering { Gathering, has_waited_a_minute }
 import ./guest { Seat }
 import ./latecomer { Latecomer, Nephew, Plan, Shift, errand_minutes, least_notice }
 import ./laws/changes { is_a_minute_later, is_after_move }
 import ./laws/guests { gives_way }
-import ./laws/latecomers { has_begun_with, has_just_come, is_there_at_the_start }
+import ./laws/latecomers {
+  has_begun_with, has_come, has_just_come, have_no_clash, is_soonest_first, is_there_at_the_start,
+}
 import ./laws/leaves { glasses_to_give }
 import ./laws/moves { is_allowed }
 import ./neighbors { Neighbor }
@@ -31,16 +34,10 @@ pub type Afternoon {
 }
   claim 0 <= @nephew.errands_left <= 3
   // Nobody is expected twice, and no seat is kept for two guests.
-  claim every a in 0..@expected.size {
-    every b in 0..@expected.size {
-      (one, other) = (@expected[a], @expected[b])
-      a == b
-        or (one.who != other.who and (one.kept_seat is none or one.kept_seat != other.kept_seat))
-    }
-  }
+  claim have_no_clash(@expected)
   // Nobody who's expected is overdue, or has already come.
   claim every latecomer in @expected {
-    latecomer.at > @now and every guest in @gathering.guests { guest.who != latecomer.who }
+    latecomer.at > @now and not has_come(@gathering, latecomer.who)
   }
   // Apart from a move, all that a method may do is pass a minute, even one that's added later.
   claim every pub method except [make] {
@@ -55,13 +52,7 @@ pub fn Afternoon.new(start: Int, arrivals: [Arrival]) -> Afternoon {
   claim result.now == start and has_begun_with(result, arrivals)
   claim result.nephew.errands_left == 3 and result.nephew.back_at <= start
 
-  var expected = List<Latecomer>(), gathering = Gathering()
-  for arrival in arrivals.sorted_by(arrival => arrival.at) {
-    if expected.all(latecomer => latecomer.who != arrival.who) {
-      expected.push(Latecomer { who: arrival.who, at: arrival.at })
-    }
-  }
-
+  var expected = first_times(arrivals.sorted_by(arrival => arrival.at)), gathering = Gathering()
   open_gate(edit gathering, edit expected, start)
   Afternoon {
     now: start,
@@ -72,35 +63,13 @@ pub fn Afternoon.new(start: Int, arrivals: [Arrival]) -> Afternoon {
   }
 }
 
-fn open_gate(edit gathering: Gathering, edit expected: List<Latecomer>, now: Int) {
-  claim identical(gathering.bonds, old gathering.bonds)
-
-  for latecomer in expected {
-    if latecomer.at > now { continue }
-    gathering.welcome(latecomer.who)
-
-    // If the host couldn't have seated them there, they wait at the gate.
-    if latecomer.kept_seat is some(seat) {
-      gathering.seat(latecomer.who, seat) catch _ {}
-    }
-  }
-
-  expected.retain(latecomer => latecomer.at > now)
-}
-
 // The list, as the host reads it.
 pub fn Afternoon.to_come(self) -> List<Latecomer> {
   claim is_permutation(result, @expected)
 
   // The next to come is first, and ties keep their order.
-  claim every later in 0..result.size {
-    every earlier in 0..later { result[earlier].at <= result[later].at }
-  }
-
-  claim every time: Int {
-    result.filter(latecomer => latecomer.at == time)
-      == @expected.filter(latecomer => latecomer.at == time)
-  }
+  claim is_soonest_first(result)
+  claim keeps_ties(result, @expected, (one, other) => one.at < other.at)
 
   @expected.sorted_by(latecomer => latecomer.at)
 }
@@ -117,6 +86,11 @@ pub fn Afternoon.objection(self, latecomer: Latecomer, shift: Shift) -> Refusal?
 }
 
 pub fn Afternoon.kept_for(self, seat: Seat) -> Neighbor? {
+  claim every who: Neighbor {
+    (result == who)
+      == any latecomer in @expected { latecomer.who == who and latecomer.kept_seat == seat }
+  }
+
   @expected.first_where(latecomer => latecomer.kept_seat == seat)?.who
 }
 
@@ -237,7 +211,7 @@ pub fn Afternoon.pass_minute(edit self) {
   }
 
   claim every i in old @gathering.guests.size..@gathering.guests.size {
-    has_just_come(@gathering.guests[i], old @expected, self)
+    has_just_come(@gathering.guests[i], old @expected, @now, @gathering)
   }
 
   // A kept seat never turns out anyone who's owed tea or still sipping.

@@ -2,6 +2,8 @@
 import ./bonds { Bonds, Pair }
 import ./guest { Conversations, Guest, Place, Seat, all_seats, seat_count }
 import ./laws/friends { are_talking_at, have_talked_a_minute }
+import ./laws/guests { has_only_moved }
+import ./laws/latecomers { has_come, is_placed }
 import ./neighbors { Neighbor, Topic, common_topic }
 import ./refusal { Refusal }
 import ./tea { Tea }
@@ -97,6 +99,32 @@ pub fn Gathering.seat(edit self, who: Neighbor, seat: Seat) {
   @guests[mover].go_to(:seated(seat))
 }
 
+// A newcomer takes the seat that was kept for them, just as if the host had seated them. If that
+// would have been refused, they wait at the gate.
+pub fn Gathering.let_in(edit self, who: Neighbor, kept_seat: Seat?) {
+  proved require not has_come(self, who)
+  claim identical(@bonds, old @bonds) and @guests.size == old @guests.size + 1
+  claim every i, guest in old @guests {
+    has_only_moved(guest, @guests[i])
+      and @guests[i].place == if would_give_up(guest, kept_seat) { Place.gone } else { guest.place }
+  }
+
+  claim @guests[old @guests.size].who == who
+    and is_placed(@guests[old @guests.size], kept_seat, self)
+
+  @welcome(who)
+  if kept_seat is some(seat) {
+    @seat(who, seat) catch _ {}
+  }
+}
+
+pub spec fn would_give_up(guest: Guest, kept_seat: Seat?) -> Bool {
+  kept_seat is some(seat)
+    and guest.place == :seated(seat)
+    and guest.drunk.size == 3
+    and guest.sipping_for <= 0
+}
+
 pub fn Gathering.serve(edit self, who: Neighbor, tea: Tea) {
   index = @index_of(who)
   @guests[index].drink(tea)
@@ -156,6 +184,13 @@ pub fn Gathering.topics_beside(self, who: Neighbor, seat: Seat) -> List<Topic> {
 
 // How long they'd wait there.
 pub fn Gathering.forecast(self, who: Neighbor, seat: Seat) -> Int {
+  spec company = [seat - 1, seat + 1].count(
+    beside => (beside <= 3) == (seat <= 3) and any other in @guests {
+      other.seat() is some(theirs) and theirs == beside and common_topic(who, other.who) is not none
+    }
+  )
+  claim result == who.spare_minutes * (1 + company)
+
   Guest(who).patience(@topics_beside(who, seat).size)
 }
 

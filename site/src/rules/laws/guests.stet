@@ -34,7 +34,7 @@ spec fn has_been_served(before: Guest, tea: Tea, after: Guest) -> Bool {
     and after.spare == kept + earned * sixths
 }
 
-spec fn has_only_moved(before: Guest, after: Guest) -> Bool {
+pub spec fn has_only_moved(before: Guest, after: Guest) -> Bool {
   after.who == before.who
     and after.drunk == before.drunk
     and after.sipping_for == before.sipping_for

@@ -1,7 +1,28 @@
 // The rules of those who are still to come, and of their coming.
 import ../afternoon { Afternoon, Arrival, Move }
-import ../guest { Guest, Place, sixths }
+import ../gathering { Gathering }
+import ../guest { Guest, Seat, sixths }
 import ../latecomer { Latecomer, Nephew, Shift }
+import ../neighbors { Neighbor }
+
+pub spec fn has_come(gathering: Gathering, who: Neighbor) -> Bool {
+  any guest in gathering.guests { guest.who == who }
+}
+
+// Nobody is expected twice, and no seat is kept for two guests.
+pub spec fn have_no_clash(expected: [Latecomer]) -> Bool {
+  expected.all_distinct(latecomer => latecomer.who) and every one in expected {
+    every other in expected {
+      one.who == other.who or one.kept_seat is none or one.kept_seat != other.kept_seat
+    }
+  }
+}
+
+pub spec fn is_soonest_first(expected: [Latecomer]) -> Bool {
+  every later in 0..expected.size {
+    every earlier in 0..later { expected[earlier].at <= expected[later].at }
+  }
+}
 
 // Those who are due have come in, and just the rest are expected, with nothing arranged. For anyone
 // who's given two times, it's the earlier that counts.
@@ -10,15 +31,8 @@ pub spec fn has_begun_with(afternoon: Afternoon, arrivals: [Arrival]) -> Bool {
     any arrival in arrivals { latecomer == Latecomer { who: arrival.who, at: arrival.at } }
   }
 
-  is_soonest_first = every later in 0..afternoon.expected.size {
-    every earlier in 0..later {
-      afternoon.expected[earlier].at <= afternoon.expected[later].at
-    }
-  }
-
-  expects_no_others and is_soonest_first and every arrival in arrivals {
-    has_come = any guest in afternoon.gathering.guests { guest.who == arrival.who }
-    has_come or any latecomer in afternoon.expected {
+  expects_no_others and is_soonest_first(afternoon.expected) and every arrival in arrivals {
+    has_come(afternoon.gathering, arrival.who) or any latecomer in afternoon.expected {
       latecomer.who == arrival.who and afternoon.now < latecomer.at <= arrival.at
     }
   }
@@ -33,20 +47,29 @@ pub spec fn is_there_at_the_start(guest: Guest, arrivals: [Arrival], start: Int)
 pub spec fn has_let_in(afternoon: Afternoon, expected: [Latecomer]) -> Bool {
   afternoon.expected == expected.filter(latecomer => latecomer.at > afternoon.now)
     and every latecomer in expected {
-      has_come = any guest in afternoon.gathering.guests { guest.who == latecomer.who }
-      has_come == (latecomer.at <= afternoon.now)
+      has_come(afternoon.gathering, latecomer.who) == (latecomer.at <= afternoon.now)
     }
 }
 
-// They're in the seat that was kept for them, unless someone else is still in it.
-pub spec fn has_just_come(guest: Guest, expected: [Latecomer], afternoon: Afternoon) -> Bool {
-  is_fresh(guest) and any latecomer in expected {
-    latecomer.who == guest.who and latecomer.at == afternoon.now and match latecomer.kept_seat {
-      some(seat) => guest.place == :seated(seat)
-        or (guest.place is :gate
-          and any other in afternoon.gathering.guests { other.place == :seated(seat) })
-      none => guest.place is :gate
-    }
+pub spec fn has_just_come(
+  guest: Guest,
+  expected: [Latecomer],
+  now: Int,
+  gathering: Gathering,
+) -> Bool {
+  any latecomer in expected {
+    latecomer.who == guest.who
+      and latecomer.at <= now
+      and is_placed(guest, latecomer.kept_seat, gathering)
+  }
+}
+
+// A newcomer is in the seat that was kept for them, unless someone else is still in it.
+pub spec fn is_placed(guest: Guest, kept_seat: Seat?, gathering: Gathering) -> Bool {
+  is_fresh(guest) and match kept_seat {
+    some(seat) => guest.place == :seated(seat)
+      or (guest.place is :gate and any other in gathering.guests { other.place == :seated(seat) })
+    none => guest.place is :gate
   }
 }
 
