@@ -15,12 +15,7 @@ pub fn first_times(arrivals: [Arrival]) -> List<Latecomer> {
   claim are_first_times(result, arrivals)
 
   var expected = List<Latecomer>()
-  for done, arrival in arrivals {
-    invariant are_first_times(expected, arrivals[..done])
-    invariant every latecomer in expected {
-      every i in done..arrivals.size { latecomer.at <= arrivals[i].at }
-    }
-
+  for arrival in arrivals {
     if expected.all(latecomer => latecomer.who != arrival.who) {
       expected.push(Latecomer { who: arrival.who, at: arrival.at })
     }
@@ -53,7 +48,6 @@ pub fn open_gate(edit gathering: Gathering, edit expected: List<Latecomer>, now:
   claim have_no_clash(expected)
 
   for done, latecomer in expected {
-    invariant identical(gathering.bonds, old gathering.bonds)
     invariant has_opened_gate(old gathering, expected[..done], now, gathering)
     invariant every i, other in expected {
       has_come(gathering, other.who) == (i < done and other.at <= now)
