@@ -32,7 +32,11 @@ pub fn key_down(event: KeyEvent) {
     :rinse => if hosting.tea_set.used_glass() is some(glass) { hosting.choose_glass(glass) }
     :list => tending.turn_to_list()
     :pause => hosting.pause()
-    :put_down => if hosting.is_planning { hosting.show_list() } else { hosting.put_down() }
+    :put_down => match hosting.planning {
+      :closed => hosting.put_down()
+      :reading => hosting.close_list()
+      :choosing_seat(_) => hosting.show_list()
+    }
   }
 }
 

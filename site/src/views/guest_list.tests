@@ -1,7 +1,8 @@
 import test_tabs { css, role, wait }
+import ../rules/diary { Hosted }
 import ../steps {
-  close_list, condition_of, host, host_tuesday, host_until_tea_is_ready, listed, open_list, step,
-  time, tray, wait_until,
+  close_list, condition_of, host, host_tuesday, host_until_tea_is_ready, listed, open_list, open_on,
+  step, time, tray, wait_until,
 }
 
 with test_tabs
@@ -69,8 +70,20 @@ test "a press outside the list neither closes it nor makes a move" {
   tab.point_at(role(:dialog), pot.x + 9.0 - list.x, pot.y + 9.0 - list.y)
   tab.pointer_down()
   tab.pointer_up()
-  close_list(tab)
-  expect tab.texts(step("blue")) == ["Brew first round"]
+  tab.press("1")
+  expect listed(tab).size == 4
+  tab.press("escape")
+  expect listed(tab) == [] and tab.texts(step("blue")) == ["Brew first round"]
+}
+
+test "in Chromium, Escape still closes the list after an errand has moved the focused guest's row" {
+  (name, shift) = each(("Binta", "later"), ("Lamine", "sooner"))
+  tab = open_on(Hosted(:tuesday, 0), width: 844, height: 390)
+  open_list(tab)
+  tab.click("Ask {name} to come {shift}")
+  expect listed(tab)[2].starts_with("Lamine") and tab.is_focused("Ask {name} to come {shift}")
+  tab.press("escape")
+  expect listed(tab) == []
 }
 
 test "the list is still open after a pause, and closed in a new afternoon" {
