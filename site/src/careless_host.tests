@@ -1,6 +1,6 @@
 // A host who half listens to the advice, and otherwise presses anything. That reaches stewed and
-// cold tea, refusals and swaps, which a good host never sees. The page has to keep up with the
-// rules, even though it's reloaded now and then.
+// cold tea, refusals, swaps and plans, which a good host never sees. The page has to keep up with
+// the rules, even though it's reloaded now and then.
 import random
 import test_tabs { BrowserTab, becomes_true, css, in_row, wait }
 import ./art/kitchen { enamel_of }
@@ -8,10 +8,13 @@ import ./rules/advice { advise }
 import ./rules/afternoon { Afternoon, Move, clock_time }
 import ./rules/days { Day }
 import ./rules/guest { all_seats }
+import ./rules/latecomer { Plan, any_plan }
 import ./rules/tea { Foam }
 import ./rules/tea_set { Chore, TeaSet }
-import ./screen { expect_ending, expect_forecasts, expect_glass_in_hand, expect_screen }
-import ./steps { host, pour_from, step, time }
+import ./screen {
+  expect_ending, expect_forecasts, expect_glass_in_hand, expect_list, expect_screen,
+}
+import ./steps { close_list, host, keep_seat, pour_from, step, time }
 
 with test_tabs
 
@@ -76,7 +79,23 @@ fn act_out(tab: BrowserTab, afternoon: Afternoon, move: Move) {
       expect tab.is_visible("Pour away") == is_full
       if is_full { tab.click("Pour away") }
     }
-    :plan(_) => panic("no plan is on offer")
+    :plan(plan) => {
+      tab.press("g")
+      expect_list(tab, afternoon)
+      act_out_plan(tab, plan)
+      close_list(tab)
+    }
+  }
+}
+
+fn act_out_plan(tab: BrowserTab, plan: Plan) {
+  match plan {
+    :keep_seat(who, seat) => keep_seat(tab, who, seat + 1)
+    :give_up_seat(who) => {
+      give_up = "Give up {who.label}'s seat"
+      if tab.is_visible(give_up) { tab.click(give_up) }
+    }
+    :send_word(who, shift) => tab.click("Ask {who.label} to come {shift.name}")
   }
 }
 
@@ -84,7 +103,7 @@ fn try_move(tab: BrowserTab, edit afternoon: Afternoon, move: Move) {
   act_out(tab, afternoon, move)
   afternoon.make(move) catch _ {
     // Whatever was picked up stays in hand, to be tried somewhere else.
-    expect tab.is_visible(css(".picked")) == (move is not :chore(_))
+    expect tab.is_visible(css(".picked")) == (move is not :chore(_) | :plan(_))
     tab.press("escape")
   }
 
@@ -94,6 +113,10 @@ fn try_move(tab: BrowserTab, edit afternoon: Afternoon, move: Move) {
 fn spend_a_minute(tab: BrowserTab, edit afternoon: Afternoon, edit rng: random.Rng) {
   // The host dozes off for the last quarter of each hour.
   if afternoon.now % 60 >= 45 { return }
+  if afternoon.now % 6 == 0 and afternoon.to_come().first() is some(next) {
+    try_move(tab, edit afternoon, :plan(any_plan(edit rng, next.who)))
+  }
+
   for _ in 0..3 {
     offered = on_offer(afternoon, edit rng)
     whim = offered[rng.below(offered.size)]

@@ -2,7 +2,7 @@
 import test_tabs { BrowserTab, css }
 import ./art/head { Mood }
 import ./art/tea_glass { tea_color }
-import ./rules/afternoon { Afternoon, Move }
+import ./rules/afternoon { Afternoon, Move, clock_time }
 import ./rules/days { Day }
 import ./rules/gathering { Gathering }
 import ./rules/glass { Glass }
@@ -15,6 +15,7 @@ import ./rules/tea_set { GlassIndex, TeaSet }
 pub fn expect_screen(tab: BrowserTab, afternoon: Afternoon) {
   expect_tally(tab, afternoon)
   expect_places(tab, afternoon.gathering)
+  expect_kept_seats(tab, afternoon)
   expect_patience(tab, afternoon.gathering)
   expect_rounds(tab, afternoon)
   expect_talk(tab, afternoon.gathering)
@@ -54,6 +55,23 @@ fn expect_places(tab: BrowserTab, gathering: Gathering) {
   taken = all_seats.filter(seat => gathering.guest_in(seat) is not none)
   places = [".gateway .name"] + taken.map(seat => "[data-seat='{seat + 1}'] .name")
   expect tab.texts(css(places.join(", "))) == names(gathering, _ => true)
+}
+
+fn expect_kept_seats(tab: BrowserTab, afternoon: Afternoon) {
+  kept = all_seats.filter_map(seat => (seat, try afternoon.kept_for(seat)))
+  expect tab.count(css(".kept")) == kept.size
+  for (seat, who) in kept {
+    expect tab.texts(css("[data-seat='{seat + 1}'] .kept")) == ["For {who.label}"]
+  }
+}
+
+pub fn expect_list(tab: BrowserTab, afternoon: Afternoon) {
+  expect tab.texts(css(".guest-list :is(.who, .time, .spare, [id^=keep-])"))
+    == afternoon.to_come().flat_map(latecomer => {
+      name = latecomer.who.label
+      seat = latecomer.kept_seat.map(seat => "Seat {seat + 1} kept") else "Keep a seat"
+      ["{name}", clock_time(latecomer.at), "{latecomer.who.spare_minutes} min", "{seat} for {name}"]
+    })
 }
 
 fn is_about_to_give_up(gathering: Gathering, guest: Guest) -> Bool {
