@@ -51,7 +51,11 @@
 /* There's room for two tags side by side, so of three or four, every other goes above its guest. */
 @media (orientation: landscape) and (min-width: 781px) and (min-height: 550px) {
   .gateway:has(.newcomer:nth-child(3)) .newcomer { flex-basis: 5.9rem }
-  .gateway:has(.newcomer:nth-child(4):last-child) .newcomer { --figure-width: 5.8rem; flex-basis: 4rem }
+
+  .gateway:has(.newcomer:nth-child(4):last-child) .newcomer {
+    --figure-width: 5.8rem;
+    flex-basis: 4rem;
+  }
 
   .gateway:not(.crowded):has(.newcomer:nth-child(3)) .newcomer:nth-child(even) {
     flex-direction: column-reverse;

@@ -52,7 +52,14 @@ p { margin: 0; line-height: 1.3 }
   }
 
   .latecomers :global(tbody tr::before), .latecomers :global(tbody tr::after) { content: none }
-  .latecomers :global(tbody td::before) { position: static; width: auto; margin: 0; font-size: 0.9rem }
+
+  .latecomers :global(tbody td::before) {
+    position: static;
+    width: auto;
+    margin: 0;
+    font-size: 0.9rem;
+  }
+
   .latecomers :global(td:first-child) { flex: 1 }
   .latecomers :global(td.topics-cell) { order: 1; width: 100% }
   .latecomers :global(td.seat-cell) { order: 2; margin-right: auto }

@@ -16,7 +16,12 @@
 .mat > :global([inert]) { opacity: 0.5 }
 
 /* The close-up of a pour is fixed to this, and not to the window. */
-.pots { display: grid; grid-template-columns: repeat(3, minmax(0, 1fr)); gap: 0.6rem; contain: layout }
+.pots {
+  display: grid;
+  grid-template-columns: repeat(3, minmax(0, 1fr));
+  gap: 0.6rem;
+  contain: layout;
+}
 
 @media (orientation: portrait), (max-width: 780px), (max-height: 549px) {
   .mat { grid-template: "hint" "tray" "hearth" / minmax(0, 34rem); gap: 0; padding: 0.4rem }

@@ -22,7 +22,17 @@ header > p { min-width: 0 }
   h1 { margin-right: auto; font-size: 1.25rem }
   .aside { display: none }
   .controls { align-items: center; height: 2.5rem }
-  .to-come { order: 1; flex: 1 0 55%; height: 2.1rem; min-height: 0; margin: 0; padding: 0; font-size: 1rem }
+
+  .to-come {
+    order: 1;
+    flex: 1 0 55%;
+    height: 2.1rem;
+    min-height: 0;
+    margin: 0;
+    padding: 0;
+    font-size: 1rem;
+  }
+
   .tally { order: 1; flex-direction: column; gap: 0; font-size: 0.9rem }
   li { line-height: 1.15 }
 }
