@@ -25,6 +25,7 @@ fn act_out(tab: BrowserTab, move: Move) {
     :chore(:tip_out(pot)) => tab.click(in_row(enamel_of(pot).label, "Tip out"))
     :chore(:change_leaves(pot)) => tab.click(in_row(enamel_of(pot).label, "New leaves"))
     :chore(:rinse(glass)) => tab.click("Glass {glass + 1}")
+    :chore(:pour_back(_)) => panic("the aunt pours nothing back")
     :plan(_) => panic("the aunt makes no plans")
   }
 }

@@ -79,6 +79,7 @@ fn act_out(tab: BrowserTab, afternoon: Afternoon, move: Move) {
       expect tab.is_visible("Pour away") == is_full
       if is_full { tab.click("Pour away") }
     }
+    :chore(:pour_back(_)) => panic("the page has no control for that")
     :plan(plan) => {
       tab.press("g")
       expect_list(tab, afternoon)

@@ -175,7 +175,7 @@ pub fn choose_seat(seat: Seat) {
 
 pub fn choose_glass(index: GlassIndex) {
   match @tea_set.glasses[index].state {
-    :full(_) => pick_up(:glass(index))
+    :full(_, _) => pick_up(:glass(index))
     :used => attempt(:chore(:rinse(index)))
     else => put_down()
   }

@@ -195,7 +195,7 @@ fn expect_stove(tab: BrowserTab, set: TeaSet) {
 fn look_of(glass: Glass) -> (Text, Text) {
   match glass.state {
     :clean => ("Clean", ".idle svg > :nth-child(2):last-child")
-    :full(tea) => (
+    :full(tea, _) => (
       "{tea.round.label} {tea.foam.label}, hot {tea.hot_for} min",
       ":not(.idle) .tea[fill='{tea_color(tea.round)}']",
     )

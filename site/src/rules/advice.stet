@@ -16,6 +16,8 @@ pub fn advise(afternoon: Afternoon) -> Move? {
       }
   }
 
+  claim result is not some(:chore(:pour_back(_)))
+
   if afternoon.is_over() or not afternoon.needs_more_tea() { return none }
   (set, gathering) = (afternoon.tea_set, afternoon.gathering)
   thirsty = gathering.guests

@@ -39,6 +39,7 @@ fn whim(gathering: Gathering, edit rng: random.Rng) -> Move {
     :chore(:tip_out(pot)),
     :chore(:change_leaves(pot)),
     :chore(:rinse(glass)),
+    :chore(:pour_back(glass)),
   ]
   moves[rng.below(moves.size)]
 }

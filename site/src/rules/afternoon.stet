@@ -6,11 +6,12 @@ import ./gathering { Gathering, has_waited_a_minute }
 import ./guest { Seat }
 import ./latecomer { Latecomer, Nephew, Plan, Shift, errand_minutes, least_notice }
 import ./laws/changes { is_a_minute_later, is_after_move }
+import ./laws/glasses { glassfuls_ready, is_from }
 import ./laws/guests { gives_way }
 import ./laws/latecomers {
   has_begun_with, has_come, has_just_come, have_no_clash, is_soonest_first, is_there_at_the_start,
 }
-import ./laws/leaves { glasses_to_give }
+import ./laws/leaves { glasses_to_give, glasses_within_reach }
 import ./laws/moves { is_allowed }
 import ./neighbors { Neighbor }
 import ./refusal { Refusal }
@@ -119,13 +120,36 @@ pub fn Afternoon.make(edit self, move: Move) {
   // Only the clock ends an afternoon, which is when the page records its score.
   claim @is_over() == (old self).is_over()
 
-  // Short of changing the leaves, no move gets more tea out of them, and each pour uses up a glass.
+  // Short of changing the leaves, no move gets more tea out of them. Each pour uses up a glass, and
+  // only pouring one back returns it.
   claim every i, pot in old @tea_set.pots {
     used_up = glasses_to_give(pot) - glasses_to_give(@tea_set.pots[i])
     match move {
       :chore(:change_leaves(changed)) if changed == i => true
       :chore(:pour(poured, _)) if poured == i => fails or used_up == 1
+      :chore(:pour_back(glass)) if is_from((old @tea_set).glasses[glass], i) =>
+        fails or used_up == -1
       else => used_up >= 0
+    }
+  }
+
+  // No pouring back and forth gets a tenth glass out of a set of leaves, old or new.
+  claim every i in 0..@tea_set.pots.size {
+    within_reach = glasses_within_reach(@tea_set, i)
+    within_reach <= 9
+      and (move == :chore(:change_leaves(i))
+        or within_reach <= glasses_within_reach(old @tea_set, i))
+  }
+
+  // Tea that has been handed to a guest never comes back, since only a new brew adds to what's
+  // ready.
+  claim if succeeds {
+    gained = glassfuls_ready(@tea_set) - glassfuls_ready(old @tea_set)
+    match move {
+      :chore(:sweeten(_)) => gained == 3
+      :chore(:pour(_, _) | :pour_back(_)) => gained == 0
+      :serve(_, _) => gained == -1
+      else => gained <= 0
     }
   }
 
@@ -226,6 +250,7 @@ pub fn Afternoon.pass_minute(edit self) {
   // Waiting never gets more tea out of a set of leaves.
   claim every i, pot in old @tea_set.pots {
     glasses_to_give(@tea_set.pots[i]) <= glasses_to_give(pot)
+      and glasses_within_reach(@tea_set, i) <= glasses_within_reach(old @tea_set, i)
   }
 
   if @is_over() { return }

@@ -13,6 +13,7 @@ test "an afternoon that's written down at any point comes back as it stood" (day
     // These are often refused, which mustn't be written down.
     hosted.make(:plan(any_plan(edit rng, Neighbor.all[rng.below(Neighbor.all.size)]))) catch _ {}
     hosted.make(:chore(:tip_out(rng.below(3)))) catch _ {}
+    hosted.make(:chore(:pour_back(rng.below(4)))) catch _ {}
     hosted.pass_minute()
   }
 

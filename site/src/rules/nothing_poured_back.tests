@@ -39,7 +39,7 @@ fn how_it_stands(afternoon: Afternoon) -> Text {
 
   glasses = afternoon.tea_set.glasses.map(glass => match glass.state {
     :clean => "clean"
-    :full(tea) => describe(tea)
+    :full(tea, _) => describe(tea)
     :with_guest(minutes) => "with a guest {minutes}"
     :used => "used"
     :rinsing(minutes) => "rinsing {minutes}"

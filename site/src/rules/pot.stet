@@ -72,6 +72,12 @@ pub fn Pot.pour(edit self) -> Tea {
   tea
 }
 
+pub fn Pot.take_back(edit self, tea: Tea) {
+  proved require @burner() is none and tea.round.number == @rounds_brewed and @glasses_left() < 3
+
+  @stage = :sweetened(Tea { ..tea, foam: :flat }, @glasses_left() + 1)
+}
+
 pub fn Pot.tip_out(edit self) {
   if @stage is not :sweetened(_, _) { fail Refusal.nothing_to_pour }
   @stage = :idle

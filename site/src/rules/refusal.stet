@@ -8,6 +8,7 @@ pub table Refusal  | message: Str {
   no_clean_glass   | "There's no clean glass. A used one has to be rinsed first."
   nothing_to_rinse | "That glass can't be rinsed just now."
   nothing_to_serve | "There's no tea in that glass."
+  pot_moved_on     | "That tea can't go back. Its pot has since been brewed again, or given new leaves."
   not_here         | "That guest has gone."
   not_seated       | "Nobody drinks standing at the gate. Find them a seat first."
   still_sipping    | "They're still sipping their last glass."

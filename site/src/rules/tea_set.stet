@@ -1,6 +1,7 @@
 // All that the host has to work with: three pots, two burners and four glasses.
 import json { Json }
 import ./glass { Glass, is_hygienic_step }
+import ./laws/glasses { glasses_from, is_like_the_rest }
 import ./pot { Burner, Pot }
 import ./refusal { Refusal }
 import ./tea { Foam, Round, Tea }
@@ -18,6 +19,7 @@ pub type Chore =
   | tip_out(PotIndex)
   | change_leaves(PotIndex)
   | rinse(GlassIndex)
+  | pour_back(GlassIndex)
 
 pub Chore is Json
 
@@ -27,6 +29,11 @@ pub type TeaSet { pub readonly pots: [Pot; pot_count], pub readonly glasses: [Gl
     every b in 0..a {
       @pots[a].burner() is none or @pots[a].burner() != @pots[b].burner()
     }
+  }
+  // Tea that can go back finds room in its pot, and is the same as any that it would join there.
+  claim every i, pot in @pots { pot.glasses_left() + glasses_from(@glasses, i) <= 3 }
+  claim every glass in @glasses {
+    if glass.state is :full(tea, some(source)) { is_like_the_rest(tea, source, @pots, @glasses) }
   }
 
 pub fn TeaSet.new() -> TeaSet {
@@ -45,10 +52,10 @@ pub fn TeaSet.used_glass(self) -> GlassIndex? { @glasses.find_where(glass => gla
 
 // Of the glasses on the tray that hold this round, the one that will go cold first.
 pub fn TeaSet.glass_of(self, round: Round) -> GlassIndex? {
-  claim if result is some(i) { @glasses[i].state is :full(tea) and tea.round == round }
+  claim if result is some(i) { @glasses[i].state is :full(tea, _) and tea.round == round }
   claim every glass in @glasses {
-    if glass.state is :full(other) and other.round == round {
-      result is some(i) and @glasses[i].state is :full(tea) and tea.hot_for <= other.hot_for
+    if glass.state is :full(other, _) and other.round == round {
+      result is some(i) and @glasses[i].state is :full(tea, _) and tea.hot_for <= other.hot_for
     }
   }
 
@@ -66,7 +73,8 @@ pub fn TeaSet.glass_of(self, round: Round) -> GlassIndex? {
 // `chore` is what the host did in between, if anything.
 pub spec fn keeps_hygiene(before: TeaSet, after: TeaSet, chore: Chore?) -> Bool {
   every i in 0..glass_count {
-    is_hygienic_step(before.glasses[i], after.glasses[i], host_rinses_it: chore == Chore.rinse(i))
+    host_rinses_it = chore == Chore.rinse(i) or chore == Chore.pour_back(i)
+    is_hygienic_step(before.glasses[i], after.glasses[i], host_rinses_it: host_rinses_it)
   }
 }
 
@@ -85,9 +93,11 @@ pub fn TeaSet.work(edit self, chore: Chore) {
     }
   }
 
-  // A pot never gains tea except from a brew that has boiled.
+  // A pot never gains tea except from a brew that has boiled, or a glass of its own.
   claim every i in 0..pot_count {
-    @pots[i].glasses_left() <= (old @pots[i]).glasses_left() or (old @pots[i]).has_boiled()
+    @pots[i].glasses_left() <= (old @pots[i]).glasses_left()
+      or (old @pots[i]).has_boiled()
+      or (chore is :pour_back(glass) and (old @glasses)[glass].source() == i)
   }
 
   // A pot goes on the coals only for a brew, so no round escapes that count.
@@ -108,16 +118,26 @@ pub fn TeaSet.work(edit self, chore: Chore) {
     :brew(pot) => {
       burner = @free_burner() else fail Refusal.burners_busy
       @pots[pot].brew(burner)
+      for edit glass in @glasses { glass.part_from(pot) }
     }
     :sweeten(pot) => @pots[pot].sweeten()
     :pour(pot, foam) => {
       glass = @clean_glass() else fail Refusal.no_clean_glass
       tea = @pots[pot].pour()
-      @glasses[glass].fill(Tea { ..tea, foam })
+      @glasses[glass].fill(Tea { ..tea, foam }, pot)
     }
     :tip_out(pot) => @pots[pot].tip_out()
-    :change_leaves(pot) => @pots[pot].change_leaves()
+    :change_leaves(pot) => {
+      @pots[pot].change_leaves()
+      for edit glass in @glasses { glass.part_from(pot) }
+    }
     :rinse(glass) => @glasses[glass].rinse()
+    :pour_back(glass) => {
+      tea = @glasses[glass].tea() else fail Refusal.nothing_to_serve
+      pot = @glasses[glass].source() else fail Refusal.pot_moved_on
+      @pots[pot].take_back(tea)
+      @glasses[glass].rinse()
+    }
   }
 }
 

@@ -72,6 +72,7 @@ fn words_for_chore(chore: Chore) -> Text {
     :change_leaves(pot) =>
       "Someone is behind the pots. Start the {name_of(pot)} again with new leaves."
     :rinse(_) => "There's a used glass on the tray. Rinse it."
+    :pour_back(_) => panic("the aunt never advises pouring a glass back")
   }
 }
 

@@ -15,7 +15,7 @@ pub view Tray() {
 
 view TrayPlace(index: GlassIndex, glass: Glass) {
   live is_picked = hosting.hand == :glass(index)
-  live is_idle = glass.state is not :used | :full(_)
+  live is_idle = glass.state is not :used | :full(_, _)
 
   <div
     class="place"
@@ -46,7 +46,7 @@ view GlassPicture(glass: Glass) {
   <svg viewBox="-36 -62 72 66" aria-hidden="true">
     match glass.state {
       :clean => <TeaGlass round={none}/>
-      :full(tea) => <TeaGlass round={tea.round} foam={tea.foam} is_numbered={true}/>
+      :full(tea, _) => <TeaGlass round={tea.round} foam={tea.foam} is_numbered={true}/>
       :with_guest(_) => <MissingGlass/>
       :used => <Dregs/>
       :rinsing(_) => <Basin/>
@@ -57,7 +57,7 @@ view GlassPicture(glass: Glass) {
 view Caption(glass: Glass) {
   match glass.state {
     :clean => <b>"Clean"</b>
-    :full(tea) => {
+    :full(tea, _) => {
       <b>"{tea.round.label} "</b>
       <small>"{tea.foam.label}, hot {tea.hot_for} min"</small>
     }

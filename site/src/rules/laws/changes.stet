@@ -15,7 +15,7 @@ pub spec fn is_after_move(before: Afternoon, move: Move, after: Afternoon) -> Bo
       is_latecomer_after_move(latecomer, move, after.expected[i])
     }
     and is_nephew_after_move(before, move, after.nephew)
-    and every i, pot in before.tea_set.pots { is_pot_after_move(pot, i, move, set.pots[i]) }
+    and every i, pot in set.pots { is_pot_after_move(before.tea_set, i, move, pot) }
     and every i, glass in set.glasses { is_glass_after_move(before.tea_set, i, move, glass) }
     and identical(after.gathering.bonds, before.gathering.bonds)
     and guests.size == before.gathering.guests.size

@@ -1,16 +1,21 @@
 // The rule of the glasses, as all that a move or a minute may do to one glass.
 import ../afternoon { Move }
 import ../glass { Glass, rinsing_minutes, sipping_minutes }
+import ../pot { Pot }
 import ../tea { Tea }
-import ../tea_set { GlassIndex, TeaSet }
+import ../tea_set { GlassIndex, PotIndex, TeaSet, glass_count, pot_count }
 import ./leaves { is_a_minute_cooler }
 
-// A pour fills just one glass, with the pot's own tea. Only a serve or a rinse moves a glass on.
+// A pour fills just one glass, with the pot's own tea. That can go back until the pot is brewed
+// again or given new leaves. Only a serve, a rinse or pouring it back moves a glass on.
 pub spec fn is_glass_after_move(set: TeaSet, index: GlassIndex, move: Move, after: Glass) -> Bool {
   match move {
     :chore(:pour(pot, foam)) if is_first_clean_glass(set, index) =>
-      set.pots[pot].stage is :sweetened(tea, _) and after.state == :full(Tea { ..tea, foam })
-    :chore(:rinse(glass)) if glass == index => after.state == :rinsing(rinsing_minutes)
+      set.pots[pot].stage is :sweetened(tea, _) and after.state == :full(Tea { ..tea, foam }, pot)
+    :chore(:brew(pot) | :change_leaves(pot)) if is_from(set.glasses[index], pot) =>
+      set.glasses[index].state is :full(tea, _) and after.state == :full(tea, none)
+    :chore(:rinse(glass) | :pour_back(glass)) if glass == index =>
+      after.state == :rinsing(rinsing_minutes)
     :serve(glass, _) if glass == index => after.state == :with_guest(sipping_minutes)
     else => after == set.glasses[index]
   }
@@ -22,11 +27,49 @@ spec fn is_first_clean_glass(set: TeaSet, index: GlassIndex) -> Bool {
 
 pub spec fn is_glass_a_minute_later(before: Glass, after: Glass) -> Bool {
   match before.state {
-    :full(tea) if tea.hot_for > 1 =>
-      after.state is :full(cooler) and is_a_minute_cooler(tea, cooler)
+    :full(tea, source) if tea.hot_for > 1 =>
+      after.state is :full(cooler, same) and is_a_minute_cooler(tea, cooler) and same == source
     :with_guest(minutes) if minutes > 1 => after.state is :with_guest(left) and left == minutes - 1
     :rinsing(minutes) if minutes > 1 => after.state is :rinsing(left) and left == minutes - 1
-    :full(_) | :with_guest(_) | :used => after.state is :used
+    :full(_, _) | :with_guest(_) | :used => after.state is :used
     :rinsing(_) | :clean => after.state is :clean
   }
+}
+
+// Whether this glass has tea that could go back to that pot.
+pub spec fn is_from(glass: Glass, pot: Int) -> Bool {
+  glass.state is :full(_, some(source)) and source == pot
+}
+
+pub spec fn glasses_from(glasses: [Glass; glass_count], pot: Int) -> Int {
+  glasses.count(glass => is_from(glass, pot))
+}
+
+// Whether this tea is the round that its pot's leaves have reached, and differs only in its foam
+// from what's still in that pot and what else could go back to it.
+pub spec fn is_like_the_rest(
+  tea: Tea,
+  source: PotIndex,
+  pots: [Pot; pot_count],
+  glasses: [Glass; glass_count],
+) -> Bool {
+  is_like_the_pot = match pots[source].stage {
+    :idle => true
+    :brewing(_, _, _) => false
+    :sweetened(rest, _) => is_alike(tea, rest)
+  }
+
+  tea.round.number == pots[source].rounds_brewed and is_like_the_pot and every glass in glasses {
+    if is_from(glass, source) { glass.state is :full(other, _) and is_alike(tea, other) }
+  }
+}
+
+spec fn is_alike(one: Tea, other: Tea) -> Bool {
+  one.round == other.round and one.is_stewed == other.is_stewed and one.hot_for == other.hot_for
+}
+
+// How many glassfuls are ready to drink, in the pots and on the tray.
+pub spec fn glassfuls_ready(set: TeaSet) -> Int {
+  set.pots.sum(pot => if pot.stage is :sweetened(_, glasses) { glasses } else { 0 })
+    + set.glasses.count(glass => glass.state is :full(_, _))
 }

@@ -14,8 +14,10 @@ pub spec fn is_guest_after_move(
   after: Guest,
 ) -> Bool {
   match move {
-    :serve(glass, who) if who == before.who =>
-      afternoon.tea_set.glasses[glass].state is :full(tea) and has_been_served(before, tea, after)
+    :serve(glass, who) if who == before.who => {
+      served = afternoon.tea_set.glasses[glass]
+      served.state is :full(tea, _) and has_been_served(before, tea, after)
+    }
     :seat(who, seat) if who == before.who =>
       has_only_moved(before, after) and after.place == :seated(seat)
     :seat(who, seat) if before.place == :seated(seat) =>

@@ -2,6 +2,8 @@
 import ../afternoon { Move }
 import ../pot { Pot, minutes_to_stew }
 import ../tea { Tea, hot_minutes }
+import ../tea_set { PotIndex, TeaSet }
+import ./glasses { glasses_from, is_from }
 
 // How many more glasses these leaves could fill: those in the pot, and three for each round that
 // hasn't been brewed.
@@ -17,8 +19,14 @@ pub spec fn glasses_to_give(pot: Pot) -> Int {
   in_the_pot + 3 * (3 - pot.rounds_brewed)
 }
 
+// The same, along with the glasses on the tray that could go back to them.
+pub spec fn glasses_within_reach(set: TeaSet, index: PotIndex) -> Int {
+  glasses_to_give(set.pots[index]) + glasses_from(set.glasses, index)
+}
+
 // A chore does its own job on its own pot, and nothing else touches a pot.
-pub spec fn is_pot_after_move(before: Pot, index: Int, move: Move, after: Pot) -> Bool {
+pub spec fn is_pot_after_move(set: TeaSet, index: PotIndex, move: Move, after: Pot) -> Bool {
+  before = set.pots[index]
   has_same_leaves = after.rounds_brewed == before.rounds_brewed
   match move {
     :chore(:brew(pot)) if pot == index =>
@@ -27,6 +35,9 @@ pub spec fn is_pot_after_move(before: Pot, index: Int, move: Move, after: Pot) -
     :chore(:pour(pot, _)) if pot == index => has_same_leaves and has_a_glass_less(before, after)
     :chore(:tip_out(pot)) if pot == index => has_same_leaves and after.stage is :idle
     :chore(:change_leaves(pot)) if pot == index => after.rounds_brewed == 0 and after.stage is :idle
+    :chore(:pour_back(glass)) if is_from(set.glasses[glass], index) => has_same_leaves
+      and set.glasses[glass].state is :full(tea, _)
+      and has_a_glass_more(before, tea, after)
     else => after == before
   }
 }
@@ -45,6 +56,17 @@ spec fn has_a_glass_less(before: Pot, after: Pot) -> Bool {
     :idle => glasses == 1
     :brewing(_, _, _) => false
   }
+}
+
+// The tea is as hot as it was in the glass, and stewed if it was, and has no foam.
+spec fn has_a_glass_more(before: Pot, tea: Tea, after: Pot) -> Bool {
+  after.stage is :sweetened(mixed, glasses)
+    and mixed == Tea { ..tea, foam: :flat }
+    and match before.stage {
+      :sweetened(_, fewer) => glasses == fewer + 1
+      :idle => glasses == 1
+      :brewing(_, _, _) => false
+    }
 }
 
 // Time alone never renews a pot's leaves, refills it or puts it on the coals.

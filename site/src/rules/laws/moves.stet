@@ -13,7 +13,7 @@ pub spec fn is_allowed(afternoon: Afternoon, move: Move) -> Bool {
     :seat(who, seat) => any guest in guests {
       guest.who == who and can_take_seat(afternoon.gathering, guest, seat)
     }
-    :serve(glass, who) => afternoon.tea_set.glasses[glass].state is :full(tea)
+    :serve(glass, who) => afternoon.tea_set.glasses[glass].state is :full(tea, _)
       and any guest in guests { guest.who == who and would_drink(guest, tea) }
     :plan(:keep_seat(who, _) | :give_up_seat(who)) => any latecomer in afternoon.expected {
       latecomer.who == who
@@ -50,6 +50,7 @@ spec fn can_be_done(set: TeaSet, chore: Chore) -> Bool {
       and any glass in set.glasses { glass.state is :clean }
     :tip_out(pot) => set.pots[pot].stage is :sweetened(_, _)
     :change_leaves(pot) => set.pots[pot].stage is :idle
-    :rinse(glass) => set.glasses[glass].state is :used | :full(_)
+    :rinse(glass) => set.glasses[glass].state is :used | :full(_, _)
+    :pour_back(glass) => set.glasses[glass].state is :full(_, some(_))
   }
 }
