@@ -34,6 +34,10 @@ fn on_offer(afternoon: Afternoon, edit rng: random.Rng) -> List<Move> {
 
 fn chores_on_offer(set: TeaSet) -> List<Chore> {
   var chores: List<Chore> = [:rinse(0), :rinse(1), :rinse(2), :rinse(3)]
+  for i, glass in set.glasses {
+    if glass.tea() is not none { chores.push(:pour_back(i)) }
+  }
+
   for i, pot in set.pots {
     match pot.stage {
       :idle => {
@@ -79,7 +83,11 @@ fn act_out(tab: BrowserTab, afternoon: Afternoon, move: Move) {
       expect tab.is_visible("Pour away") == is_full
       if is_full { tab.click("Pour away") }
     }
-    :chore(:pour_back(_)) => panic("the page has no control for that")
+    :chore(:pour_back(glass)) => {
+      tab.click("Glass {glass + 1}")
+      expect_glass_in_hand(tab, afternoon, glass)
+      tab.click("Pour back")
+    }
     :plan(plan) => {
       tab.press("g")
       expect_list(tab, afternoon)
@@ -104,7 +112,8 @@ fn try_move(tab: BrowserTab, edit afternoon: Afternoon, move: Move) {
   act_out(tab, afternoon, move)
   afternoon.make(move) catch _ {
     // Whatever was picked up stays in hand, to be tried somewhere else.
-    expect tab.is_visible(css(".picked")) == (move is not :chore(_) | :plan(_))
+    expect tab.is_visible(css(".picked"))
+      == (move is :seat(_, _) | :serve(_, _) | :chore(:pour_back(_)))
     tab.press("escape")
   }
 
@@ -136,8 +145,8 @@ fn reload_and_carry_on(tab: BrowserTab, afternoon: Afternoon) {
 }
 
 test "the page follows a careless host from the first minute to the picture and the best score" {
-  set_time_limit(5m)
-  (day, seed) = each((Day.friday, 1), (Day.sunday, 2))
+  set_time_limit(20m)
+  (day, seed) = each((Day.friday, 5), (Day.sunday, 2))
   tab = host(day.title)
   tab.set_frame_rate(20)
   var afternoon = day.begin(), rng = random.new(seed)

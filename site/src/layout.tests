@@ -3,7 +3,10 @@ import test_tabs { BoundingBox, BrowserTab, css, role, wait }
 import ./rules/days { Day }
 import ./rules/diary { Hosted }
 import ./rules/guest { all_seats }
-import ./steps { hosted_by_advice, last_toast, listed, open_list, open_on, seat, step }
+import ./rules/neighbors { Neighbor }
+import ./steps {
+  condition_of, hosted_by_advice, last_toast, listed, open_list, open_on, seat, step, tray,
+}
 
 with test_tabs
 
@@ -130,14 +133,11 @@ fn make_news(tab: BrowserTab) {
 }
 
 fn expect_all_in_view(tab: BrowserTab, width: Int, height: Int) {
-  parts = "{essentials}, .close-up, .pour-away"
+  parts = "{essentials}, .close-up, .ways-to-empty button"
   expect_on_screen(tab, "{parts}, .seat-choice, .toast", width, height)
   expect not tab.overflows_horizontally(css("html, .tag, .condition, .pot button"))
   if tab.is_visible(css(".toast")) { expect_news_covers_nothing(tab) }
-  expect are_apart(boxes(tab, "{essentials}, .close-up"))
-
-  // On a tall screen, "Pour away" stands in front of the advice.
-  if phones.has((width, height)) { expect are_apart(boxes(tab, parts)) }
+  expect are_apart(boxes(tab, parts))
 }
 
 test "news, a choice and a pour all leave everything in view" {
@@ -148,10 +148,48 @@ test "news, a choice and a pour all leave everything in view" {
   expect_all_in_view(tab, width, height)
   for target in ["Move Ndèye", "Glass 1", step("blue"), step("red")] {
     tab.click(target)
-    expect tab.is_visible(css(".seat-choice, .pour-away, .close-up"))
+    expect tab.is_visible(css(".seat-choice, .ways-to-empty, .close-up"))
     expect_all_in_view(tab, width, height)
     if tab.is_visible("Stop in the gold") { wait(2s) }
   }
+}
+
+const five_sizes = phones[..] + [(390, 800), (1280, 800)]
+
+// It's 16:41 on Tuesday, and three glasses have been poured from the blue pot and one from the red.
+fn with_a_full_tray() -> Hosted {
+  var hosted = Hosted(:tuesday, 0)
+  for seat, who in [Neighbor.ousmane, :awa] { hosted.make(:seat(who, all_seats[seat])) }
+  for pot in 0..2 { hosted.make(:chore(:brew(pot))) }
+  for _ in 0..10 { hosted.pass_minute() }
+  for pot in 0..2 { hosted.make(:chore(:sweeten(pot))) }
+  hosted.pass_minute()
+  for pot in [0, 0, 0, 1] { hosted.make(:chore(:pour(pot, :thick))) }
+  hosted
+}
+
+test "both ways to empty a glass show in full, cover no words, and move nothing, advice or none" {
+  set_time_limit(2m)
+  (width, height) = each(five_sizes)
+  tab = open_on(with_a_full_tray(), width: width, height: height)
+  for (number, way) in [(1, "Pour back"), (2, "Pour away"), (4, "Pour back")] {
+    if number == 2 {
+      for target in ["Pause and help", "Your aunt's advice", "Carry on"] { tab.click(target) }
+    }
+
+    places = boxes(tab, ".bench, .glass, .pot")
+    tab.click("Glass {number}")
+    expect boxes(tab, ".bench, .glass, .pot") == places
+    expect_all_in_view(tab, width, height)
+    expect are_apart(boxes(tab, ".ways-to-empty button, .hint, .pot, .courtyard"))
+    expect not tab.overflows_horizontally(css(".ways-to-empty button"))
+    tab.double_click(way)
+    expect tray(tab)[number - 1] == "Rinsing…" and tab.count(css(".picked, .close-up")) == 0
+  }
+
+  expect tray(tab) == ["Rinsing…", "Rinsing…", "First round", "Rinsing…"]
+  expect condition_of(tab, "blue").starts_with("1 glass of first round")
+  expect condition_of(tab, "red").starts_with("3 glasses of first round")
 }
 
 test "on a phone, everything stays in view and can be read, all afternoon" {

@@ -240,9 +240,13 @@ pub fn expect_forecasts(tab: BrowserTab, afternoon: Afternoon, who: Neighbor) {
   }
 }
 
-// With a glass in hand, a bubble is lit only if its guest would take that one.
+// With a glass in hand, a bubble is lit only if its guest would take that one, and "Pour back" is
+// dimmed only if it would be refused.
 pub fn expect_glass_in_hand(tab: BrowserTab, afternoon: Afternoon, glass: GlassIndex) {
   expect tab.name_of(css(".picked")) == "Glass {glass + 1}"
+  expect tab.texts(css(".ways-to-empty button")) == ["Pour back", "Pour away"]
+  expect tab.is_visible(css(".refused"))
+    == (after_move(afternoon, :chore(:pour_back(glass))) is none)
   expect drawn_with(tab, ".ready") == names(
     afternoon.gathering,
     guest => after_move(afternoon, :serve(glass, guest.who)) is not none,

@@ -1,8 +1,8 @@
 .hint {
   grid-area: hint;
-  margin-top: 0.5rem;
+  margin-top: 0.1rem;
   align-self: start;
-  padding: 0.6rem 0.9rem 0.7rem;
+  padding: 0.45rem 0.9rem 0.55rem;
   border-radius: 0.8rem;
   color: var(--paper);
   background: #161b3d;

@@ -31,3 +31,10 @@
 @media (max-width: 780px) and (max-height: 779px), (max-height: 549px) {
   .mat { padding: 0.4rem 0.3rem 0.3rem }
 }
+
+/* With no stove, the ways to empty a glass share the advice's row, which is kept even without it. */
+@media (max-width: 780px) and (min-height: 550px) and (max-height: 779px),
+  (max-width: 629px) and (max-height: 549px) {
+  .mat { grid-template-rows: minmax(3rem, auto) auto auto }
+  .mat:has(:global(.ways-to-empty)) > :global(.hint) { margin-right: 9rem }
+}

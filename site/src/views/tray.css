@@ -18,9 +18,8 @@
   box-shadow: 0 0.25rem 0 #666d84;
 }
 
-.place { position: relative }
-
 .glass {
+  position: relative;
   display: grid;
   justify-items: center;
   gap: calc(var(--glass-height) * 0.23);
@@ -48,20 +47,28 @@ svg { width: auto; height: var(--glass-height); overflow: visible; transition: t
 .caption small { max-width: 6em; color: inherit; opacity: 0.85 }
 .used b { padding: 0.45em 0.9em; border-radius: 0.6rem; color: var(--ink); background: var(--gold) }
 
-/* This is clear of the glass, so that a double click can't land on it. */
-.pour-away {
+/* These cover no words, and no control that the second half of a double click could land on. */
+.ways-to-empty {
   position: absolute;
   z-index: 1;
-  bottom: calc(100% + 0.6rem);
-  left: 50%;
+  inset: auto auto calc(100% + 0.2rem) 50%;
+  display: flex;
+  gap: 0.8rem;
+  height: 1.7rem;
   translate: -50%;
-  white-space: nowrap;
 }
+
+.ways-to-empty button { height: auto; min-height: 0; white-space: nowrap }
+.ways-to-empty .refused { border: 1px dashed; color: #b9bdd3; background: var(--indigo) }
 
 @media (orientation: portrait), (max-width: 780px), (max-height: 549px) {
   .tray { --glass-height: 3.1rem }
   .caption { height: 2.2em }
   .caption small { max-width: none; font-size: 0.68rem; white-space: nowrap }
+
+  /* They stand in front of the stove. */
+  .ways-to-empty { inset: calc(100% + 0.6rem) auto auto 50%; height: 2.8rem }
+  .ways-to-empty button { font-size: 1rem }
 }
 
 @media (max-width: 780px) and (max-height: 779px), (max-height: 549px) {
@@ -76,5 +83,11 @@ svg { width: auto; height: var(--glass-height); overflow: visible; transition: t
   .used b { margin-inline: 1rem; padding: 0 }
   svg { margin-inline: -0.3rem }
   .glass.picked svg { translate: none }
-  .pour-away { top: 100%; bottom: auto; height: 2rem; min-height: 0 }
+}
+
+/* With no stove, they share the advice's row. See mat.css. */
+@media (max-width: 780px) and (min-height: 550px) and (max-height: 779px),
+  (max-width: 629px) and (max-height: 549px) {
+  .ways-to-empty { inset: auto 0 calc(100% + 0.2rem) auto; gap: 0.3rem; height: 2.6rem; translate: none }
+  .ways-to-empty button { width: 4.2rem; padding: 0; line-height: 1; white-space: normal }
 }

@@ -22,11 +22,7 @@ view TrayPlace(index: GlassIndex, glass: Glass) {
     draggable={if glass.tea() is none { "false" } else { "true" }}
     on.dragstart={dragging.start(:glass(index))}
   >
-    if @is_picked {
-      <button class="small pour-away" on.click={hosting.attempt(:chore(:rinse(index)))}>
-        "Pour away"
-      </button>
-    }
+    if @is_picked { <WaysToEmpty index={index} glass={glass}/> }
     <button
       class="plain glass"
       class.used={glass.state is :used}
@@ -39,6 +35,20 @@ view TrayPlace(index: GlassIndex, glass: Glass) {
       <GlassPicture glass={glass}/>
       <span class="caption" id="glass-{index}"><Caption glass={glass}/></span>
     </button>
+  </div>
+}
+
+// If its pot has moved on, "Pour back" is dimmed, but can still be pressed to see why.
+view WaysToEmpty(index: GlassIndex, glass: Glass) {
+  <div class="ways-to-empty">
+    <button
+      class="small"
+      class.refused={glass.source() is none}
+      on.click={hosting.attempt(:chore(:pour_back(index)))}
+    >
+      "Pour back"
+    </button>
+    <button class="small" on.click={hosting.attempt(:chore(:rinse(index)))}>"Pour away"</button>
   </div>
 }
 
