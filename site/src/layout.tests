@@ -237,6 +237,19 @@ test "a kept seat's mark can be read with someone in it, and while another seat 
   expect listed(tab).size == 6
 }
 
+test "while a seat is chosen, each seat's wait shows along with its sitter's bubble" {
+  set_time_limit(2m)
+  (width, height) = each(five_sizes)
+  tab = open_on(with_seats_kept(hosted_by_advice(:sunday, 56, 1)), width: width, height: height)
+  open_list(tab)
+  tab.click(css("#keep-cheikh"))
+  expect tab.texts(css(".forecast b"))
+    == [32, 32, 48, 16, 32, 32, 48, 32].map(minutes => "{minutes} min")
+  expect tab.texts(css(".rounds .wanted")) == ["3", "3", "3", "2", "2", "2", "1", "1"]
+  expect_on_screen(tab, ".forecast, .rounds", width, height)
+  expect are_apart(boxes(tab, ".forecast, .rounds, .kept, .tag"))
+}
+
 test "the longest list scrolls, with its button and the reason for a refusal still in view" {
   set_time_limit(2m)
   (width, height) = each(phones[..] + [(1280, 800)])

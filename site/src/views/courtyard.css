@@ -132,7 +132,7 @@
   inset: -0.6rem 0.15rem -0.25rem;
   display: flex;
   justify-content: center;
-  align-items: start;
+  align-items: end;
   border: 0.15rem dashed var(--paper);
   border-radius: 0.9rem;
   background: #fff2;
@@ -142,11 +142,12 @@
 .seat-choice:hover { background: #fff5 }
 .seat-choice.sociable { border: 0.2rem solid var(--gold) }
 
+/* This lies across anyone who's in the seat, below their bubble and above a kept seat's mark. */
 .forecast {
   display: grid;
   justify-items: center;
   min-width: 80%;
-  margin-top: 0.2rem;
+  margin-bottom: 5.6rem;
   padding: 0.2rem;
   border-radius: 0.6rem;
   background: var(--paper);
@@ -173,6 +174,7 @@
   .seat { height: calc(var(--figure-width) * 1.7 + 6.1rem) }
   .conversation { font-size: 0.9rem }
   .seat-choice { inset-block: 0.1rem -0.1rem }
+  .forecast { margin-bottom: 5.4rem }
 }
 
 @media (max-width: 780px) and (max-height: 779px), (max-height: 549px) {
@@ -189,6 +191,7 @@
   .seat { height: calc(var(--figure-width) * 1.7 + 5.7rem) }
   .serve { width: 100% }
   .kept { bottom: 3.35rem; padding: 0 0.25em; font-size: 1rem }
+  .forecast { margin-bottom: 4.65rem; padding-block: 0.1rem }
 }
 
 @media (min-width: 630px) and (max-height: 549px) {
