@@ -137,7 +137,10 @@ fn expect_all_in_view(tab: BrowserTab, width: Int, height: Int) {
   expect_on_screen(tab, "{parts}, .seat-choice, .toast", width, height)
   expect not tab.overflows_horizontally(css("html, .tag, .condition, .pot button"))
   if tab.is_visible(css(".toast")) { expect_news_covers_nothing(tab) }
-  expect are_apart(boxes(tab, parts))
+
+  // On a laptop, a pour's close-up stands in front of its own pot's words.
+  own_words = ".pot:has(.close-up) .condition"
+  expect are_apart(boxes(tab, if width >= 1280 { ":is({parts}):not({own_words})" } else { parts }))
 }
 
 test "news, a choice and a pour all leave everything in view" {
@@ -248,6 +251,20 @@ test "while a seat is chosen, each seat's wait shows along with its sitter's bub
   expect tab.texts(css(".rounds .wanted")) == ["3", "3", "3", "2", "2", "2", "1", "1"]
   expect_on_screen(tab, ".forecast, .rounds", width, height)
   expect are_apart(boxes(tab, ".forecast, .rounds, .kept, .tag"))
+}
+
+test "on a laptop, a pour's close-up has one scale and a tall picture, and keeps to the mat" {
+  set_time_limit(2m)
+  tab = open_on(with_seats_kept(hosted_by_advice(:sunday, 56, 1)))
+  color = each("red", "blue")
+  tab.click(step(color))
+  expect tab.texts(step(color)) == ["Stop in the gold"]
+  expect tab.is_visible(css(".picture [stroke='#f5ad00']"))
+  expect not tab.is_visible(css(".flat-scale"))
+  (picture, close_up) = (tab.bounding_box(css(".picture")), tab.bounding_box(css(".close-up")))
+  expect 200.0 <= picture.height <= close_up.height and picture.width >= 0.9 * close_up.width
+  expect not boxes(tab, ".courtyard, .mat button").any(box => box.overlaps(close_up))
+  expect_all_in_view(tab, 1280, 800)
 }
 
 test "the longest list scrolls, with its button and the reason for a refusal still in view" {

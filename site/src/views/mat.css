@@ -15,7 +15,7 @@
 .hearth { grid-area: hearth }
 .mat > :global([inert]) { opacity: 0.5 }
 
-/* The close-up of a pour is fixed to this, and not to the window. */
+/* On a phone, the close-up of a pour is fixed to this, and not to the window. */
 .pots {
   display: grid;
   grid-template-columns: repeat(3, minmax(0, 1fr));

@@ -1,31 +1,48 @@
-/* This is fixed to the row of pots, and stands in front of the stove, clear of everyone's tags. */
 .close-up {
-  position: fixed;
   z-index: 3;
-  inset: auto 0 calc(100% + 0.4rem);
   display: flex;
   align-items: center;
-  gap: 0 1rem;
-  max-width: 34rem;
-  height: 8.4rem;
-  margin-inline: auto;
-  padding-left: 1rem;
   overflow: clip;
   border-radius: 1rem;
   background: var(--paper);
-  box-shadow: 0 0.3rem 1.5rem #0007;
   text-align: center;
   pointer-events: none;
-  animation: appear 0.12s;
 }
 
-.close-up.perfect { box-shadow: 0 0 0 0.3rem var(--gold), 0 0 2rem var(--gold) }
-.picture { order: 1; flex: none; width: auto; height: 100% }
-.flat-scale { flex: 1; min-width: 0; height: 2.6rem }
-b { width: 6.5rem }
+.picture { flex: none; width: auto; height: 100% }
 
+/* This stands on its own pot's button, and reaches up to the hem of the mat. */
+@media (orientation: landscape) and (min-width: 781px) and (min-height: 550px) {
+  .close-up {
+    position: absolute;
+    grid-area: step;
+    inset: auto auto calc(100% + 0.15rem) -0.1rem;
+    height: 13.8rem;
+    padding-left: 0.5rem;
+    outline: 0.15rem solid var(--faint-ink);
+    outline-offset: -0.15rem;
+  }
+
+  .close-up.perfect { outline: 0.35rem solid var(--gold); outline-offset: -0.35rem }
+  .flat-scale { display: none }
+  b { position: absolute; inset: auto 0.5rem 0.4rem auto; width: 3rem; line-height: 1.05 }
+}
+
+/* This is fixed to the row of pots, and stands in front of the stove, clear of everyone's tags. */
 @media (orientation: portrait), (max-width: 780px), (max-height: 549px) {
-  .close-up { bottom: calc(100% + 0.2rem); gap: 0; height: 4.8rem }
+  .close-up {
+    position: fixed;
+    inset: auto 0 calc(100% + 0.2rem);
+    height: 4.8rem;
+    padding-left: 1rem;
+    box-shadow: 0 0.3rem 1.5rem #0007;
+    animation: appear 0.12s;
+  }
+
+  .close-up.perfect { box-shadow: 0 0 0 0.3rem var(--gold), 0 0 2rem var(--gold) }
+  .picture { order: 1 }
+  .flat-scale { flex: 1; min-width: 0; height: 2.6rem }
+  b { width: 6.5rem }
 }
 
 /* A short screen has no room for the picture, so the scale lies across the pots' names. */
