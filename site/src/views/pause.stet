@@ -107,6 +107,10 @@ view AboutTea() {
       <b>"Rinse"</b>
       " each glass when it comes back."
     </p>
+    <p>
+      <b>"Pour back"</b>
+      " is offered when you press a full glass. The tea returns to its pot without its foam, unless that pot has had a new brew or new leaves."
+    </p>
   </section>
 }
 

@@ -92,3 +92,14 @@ test "the instructions give the game's own numbers" {
     expect tab.has_text(css(".help"), words)
   }
 }
+
+test "the instructions explain pouring a glass back, and when it's too late" {
+  tab = host("A quiet Tuesday")
+  tab.click("Pause and help")
+  for words in [
+    "Pour back is offered when you press a full glass.",
+    "unless that pot has had a new brew or new leaves.",
+  ] {
+    expect tab.has_text(css(".help"), words)
+  }
+}
