@@ -1,7 +1,8 @@
 // All that the host has to work with: three pots, two burners and four glasses.
 import json { Json }
 import ./glass { Glass, is_hygienic_step }
-import ./laws/glasses { glasses_from, is_like_the_rest }
+import ./laws/glasses { glasses_from, is_glass_a_minute_later, is_like_the_rest }
+import ./laws/leaves { is_pot_a_minute_later }
 import ./pot { Burner, Pot }
 import ./refusal { Refusal }
 import ./tea { Foam, Round, Tea }
@@ -155,4 +156,6 @@ pub fn TeaSet.pass_minute(edit self) {
 
   for edit pot in @pots { pot.pass_minute() }
   for edit glass in @glasses { glass.pass_minute() }
+  prove every i, pot in old @pots { is_pot_a_minute_later(pot, @pots[i]) }
+  prove every i, glass in old @glasses { is_glass_a_minute_later(glass, @glasses[i]) }
 }
