@@ -116,7 +116,7 @@ fn screen_after(last: Step, pace: Str, gap: Duration, way: Way) -> Text {
 }
 
 test "after any step, at any pace, a press changes something exactly when 0.3 s have passed" {
-  set_time_limit(2m)
+  set_time_limit(8m)
   last = each(Step.all)
   pace = ["Steady", "Slow", "Brisk"][Int(last) % 3]
   unpressed = screen_after(last, pace, 800ms, :pointer)

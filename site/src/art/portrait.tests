@@ -13,6 +13,7 @@ fn expect_nobody_wears_the_pirogue(tab: BrowserTab) {
 }
 
 test "the pirogue isn't on the head of Sunday's middle guest" {
+  set_time_limit(2m)
   tab = host("Wrestling Sunday")
   expect tab.is_visible(css(pirogue))
   wait(7m)
