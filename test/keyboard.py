@@ -3,16 +3,10 @@
 
 A page test has only an American keyboard, and draws a frame after each step.
 """
-import functools
-import http.server
 import json
-import os
-import shutil
-import signal
-import subprocess
 import sys
-import tempfile
-import threading
+
+from chromium import open_site
 
 HELPERS = """
 const texts = selector => [...document.querySelectorAll(selector)].map(it => it.textContent.trim())
@@ -73,82 +67,14 @@ for pot in range(3):
         CASES.append(brews(pot, key=typed[pot], code=f"Digit{pot + 1}", shiftKey=has_shift))
 
 
-class QuietHandler(http.server.SimpleHTTPRequestHandler):
-    def log_message(self, *_):
-        pass
-
-
-class Chromium:
-    """Speaks the DevTools protocol, which Chromium reads from file 3 and writes to file 4."""
-
-    def __init__(self, program, profile):
-        flags = ["--headless", "--remote-debugging-pipe", f"--user-data-dir={profile}"]
-        if os.geteuid() == 0:
-            flags.append("--no-sandbox")  # Chromium won't start as root otherwise.
-        self.process = subprocess.Popen(
-            ["sh", "-c", 'exec "$@" 3<&0 4>&1 >/dev/null 2>&1', "sh", program, *flags],
-            stdin=subprocess.PIPE,
-            stdout=subprocess.PIPE,
-        )
-
-    def send(self, method, session=None, **params):
-        message = {"id": 1, "method": method, "params": params}
-        if session:
-            message["sessionId"] = session
-        self.process.stdin.write(json.dumps(message).encode() + b"\0")
-        self.process.stdin.flush()
-
-    def wait_for(self, is_wanted):
-        while True:
-            text = b""
-            while (byte := self.process.stdout.read(1)) != b"\0":
-                text += byte or sys.exit("Chromium has gone")
-            if is_wanted(message := json.loads(text)):
-                return message
-
-    def call(self, method, session=None, **params):
-        self.send(method, session, **params)
-        reply = self.wait_for(lambda message: "id" in message)
-        return reply["result"] if "result" in reply else sys.exit(f"{method}: {reply}")
-
-    def play(self, url, steps):
-        """Runs the steps in a tab with its own empty storage."""
-        context = self.call("Target.createBrowserContext")
-        tab = self.call("Target.createTarget", url="about:blank", **context)
-        session = self.call("Target.attachToTarget", flatten=True, **tab)["sessionId"]
-        self.call("Page.enable", session)
-        self.send("Page.navigate", session, url=url)
-        self.wait_for(lambda message: message.get("method") == "Page.loadEventFired")
-        script = f"(async () => {{ {HELPERS} {steps} }})()"
-        answer = self.call(
-            "Runtime.evaluate", session, expression=script, awaitPromise=True, returnByValue=True
-        )
-        self.call("Target.disposeBrowserContext", **context)
-        return answer["result"].get("value") or answer
-
-    def close(self):
-        self.send("Browser.close")
-        self.process.wait()
-
-
 def main():
-    names = [os.environ.get("CHROME_PATH", "chromium"), "chromium-browser", "google-chrome"]
-    program = next(filter(shutil.which, names), None) or sys.exit("This test needs Chromium.")
-    signal.signal(signal.SIGALRM, lambda *_: sys.exit("The page never got there."))
-    signal.alarm(120)
-    files = functools.partial(QuietHandler, directory=os.environ["SITE"])
-    server = http.server.ThreadingHTTPServer(("127.0.0.1", 0), files)
-    threading.Thread(target=server.serve_forever, daemon=True).start()
     failures = []
-    with tempfile.TemporaryDirectory(ignore_cleanup_errors=True) as profile:
-        browser = Chromium(program, profile)
-        try:
-            for title, steps, expected in CASES:
-                found = browser.play(f"http://127.0.0.1:{server.server_port}/", steps)
-                if found != expected:
-                    failures.append(f"{title}: expected {expected}, but found {found}")
-        finally:
-            browser.close()
+    with open_site() as (browser, url):
+        for title, steps, expected in CASES:
+            with browser.open_tab(url) as tab:
+                found = tab.run(HELPERS + steps)
+            if found != expected:
+                failures.append(f"{title}: expected {expected}, but found {found}")
     sys.exit("\n".join(failures) or None)
 
 
