@@ -1,5 +1,5 @@
 #!/usr/bin/env python3
-"""Plays the built page on a display that's scaled to 150%, where its size needn't be whole pixels.
+"""Plays the built page on scaled displays, where its size needn't be a whole number of pixels.
 
 A page test's window is always a whole number of them. So is a headless one's, unless its borders
 happen to suit, and so the page goes in a frame, which can be given any size.
@@ -8,8 +8,6 @@ import json
 import sys
 
 from chromium import open_site
-
-SCALE = 1.5
 
 # It's 16:40 on Tuesday, and the blue pot has just boiled.
 BREW = {"move": {"chore": {"brew": 0}}}
@@ -59,6 +57,42 @@ return [
 ]
 """
 
+# Tries every size that's within a pixel of a length in any of the page's media queries. An empty
+# page answers the queries, since the game would be slow to lay out so often.
+SIZES_WITH_A_LAYOUT_OF_THEIR_OWN = """
+const queriesIn = it => [it.media?.mediaText || [], [...(it.cssRules ?? [])].map(queriesIn)]
+const queries = [...new Set([...page().styleSheets].map(queriesIn).flat(Infinity))]
+const edges = [...queries.join().matchAll(/([\\d.]+)(px|r?em)/g)]
+  .map(([, number, unit]) => Math.round(unit == "px" ? number : 16 * number))
+if (edges.length == 0) throw "no media queries were found"
+const thirds = [-2, -1, 1, 2]
+const lengths = new Set([1280, ...edges.flatMap(edge => thirds.map(it => (3 * edge + it) / 3))])
+
+const empty = document.body.appendChild(document.createElement("iframe"))
+const answers = queries.map(query => empty.contentWindow.matchMedia(query))
+const layout = (width, height) => {
+  empty.style = `position: fixed; border: 0; width: ${width}px; height: ${height}px`
+  empty.getBoundingClientRect()
+  return answers.map(answer => answer.matches).join()
+}
+const around = length => [Math.floor(length), Math.ceil(length)]
+return [...lengths].flatMap(width => [...lengths].map(height => [width, height])).filter(
+  ([width, height]) => !around(width)
+    .flatMap(wholeWidth => around(height).map(wholeHeight => layout(wholeWidth, wholeHeight)))
+    .includes(layout(width, height))
+)
+"""
+
+TOPS_OF_THE_HELP = """
+const tops = []
+for (const chapter of all("[role=tab]")) {
+  chapter.click()
+  await settle()
+  tops.push(find("dialog").offsetTop)
+}
+return tops
+"""
+
 
 def run(tab, steps):
     return tab.run(HELPERS + steps)
@@ -70,9 +104,9 @@ def click(tab, box):
         tab.call("Input.dispatchMouseEvent", type=kind, x=x, y=y, button="left", clickCount=1)
 
 
-def faults_in_a_pour(tab, real_width, real_height):
+def faults_in_a_pour(tab, width, height):
     """Clicks "Hold to pour", and the same spot 1.1 seconds later."""
-    run(tab, f"await resize({real_width / SCALE}, {real_height / SCALE}); {SWEETEN}")
+    run(tab, f"await resize({width}, {height}); {SWEETEN}")
     before = run(tab, LOOK)
     click(tab, before[0][0])
     run(tab, 'await until(() => find(".close-up")); await settle(); await sleep(400)')
@@ -89,18 +123,43 @@ def faults_in_a_pour(tab, real_width, real_height):
         yield f"glass 1 says {caption}"
 
 
-CASES = [(faults_in_a_pour, 1920, real_height) for real_height in [821, 824, 827]]
+def faults_between_layouts(tab):
+    """Every size has the same styles as one of the whole sizes around it."""
+    if sizes := run(tab, SIZES_WITH_A_LAYOUT_OF_THEIR_OWN):
+        width, height = sizes[0]
+        yield f"{len(sizes)} sizes have a layout of their own, such as {width:.1f} by {height:.1f}"
+
+
+def faults_in_the_help(tab, width, height):
+    """The page's code chooses whether the help has tabs, and its styles have to agree."""
+    tops = run(tab, f"await resize({width}, {height}); {TOPS_OF_THE_HELP}")
+    if len(set(tops)) > 1:
+        yield f"its tabs moved with the chapter: {tops}"
+
+
+# The cases for each scale of display. At 300%, a page can be any whole size, or any third between.
+CASES = {
+    1.5: [
+        *[(faults_in_a_pour, 1280, real_height / 1.5) for real_height in [821, 824, 827]],
+        (faults_in_a_pour, 1171 / 1.5, 600),
+        (faults_in_the_help, 900, 824 / 1.5),
+        (faults_in_the_help, 1171 / 1.5, 600),
+    ],
+    3: [(faults_between_layouts,)],
+}
 
 
 def main():
     failures = []
-    flags = [f"--force-device-scale-factor={SCALE}", "--window-size=1400,1100"]
-    with open_site(*flags) as (browser, url):
-        for find_faults, *size in CASES:
-            # The server's page for a missing file serves to hold the frame.
-            with browser.open_tab(f"{url}missing") as tab:
-                run(tab, OPEN_THE_PAGE)
-                failures += [f"{find_faults.__name__}{size}: {it}" for it in find_faults(tab, *size)]
+    for scale, cases in CASES.items():
+        flags = [f"--force-device-scale-factor={scale}", "--window-size=1300,800"]
+        with open_site(*flags) as (browser, url):
+            for find_faults, *size in cases:
+                # The server's page for a missing file serves to hold the frame.
+                with browser.open_tab(f"{url}missing") as tab:
+                    run(tab, OPEN_THE_PAGE)
+                    title = f"{find_faults.__name__} {[round(length, 1) for length in size]}"
+                    failures += [f"{title}: {fault}" for fault in find_faults(tab, *size)]
     sys.exit("\n".join(failures) or None)
 
 
