@@ -43,12 +43,13 @@ main:not(.playing) .toast { display: none }
   .raised-arm { animation: sip 3.4s ease-in-out infinite }
 }
 
-@media (orientation: portrait), (max-width: 780px) {
+/* A scaled display has sizes between whole pixels, so layouts meet at one length, as < and >=. */
+@media (orientation: portrait), (width < 781px) {
   /* On a phone the benches are stacked, and the game is laid out on 30 by 68 rem. */
   :root { font-size: clamp(10.5px, min(3.33vw, 1.47svh), 24px) }
 }
 
-@media (orientation: portrait), (max-width: 780px), (max-height: 549px) {
+@media (orientation: portrait), (width < 781px), (height < 550px) {
   /* There's room for only the newest toast, between the top bar and the gate. */
   .toasts { --toasts-inset: 4.8rem 0.3rem auto 0.3rem }
   .toast { flex: 1; height: 2.8rem; padding-block: 0; font-size: 1rem; line-height: 1.15 }
@@ -56,12 +57,12 @@ main:not(.playing) .toast { display: none }
 }
 
 /* On a short screen the drawings give way to the words, and the game is laid out on 30 by 53 rem. */
-@media (max-width: 780px) and (max-height: 779px), (max-height: 549px) {
+@media (width < 781px) and (height < 780px), (height < 550px) {
   :root:has(.game) { font-size: clamp(10.5px, min(3.334vw, 1.875svh), 24px) }
 }
 
 /* Held sideways, the courtyard goes beside the mat, on 60 by 32 rem. */
-@media (min-width: 630px) and (max-height: 549px) {
+@media (width >= 630px) and (height < 550px) {
   :root:has(.game) { font-size: clamp(10.5px, min(1.66vw, 3.125svh), 24px) }
   .game { display: grid; grid-template: "courtyard bar" "courtyard mat" 1fr / 1fr 30rem }
   .toasts { --toasts-inset: 0.3rem 30.3rem auto 0.3rem }

@@ -39,7 +39,7 @@ li > svg { width: 2rem }
 .keys { row-gap: 0; font-size: 0.9rem }
 
 /* The tabs mustn't move as the chapter changes. */
-@media (max-width: 780px), (max-height: 549px) {
+@media (width < 781px), (height < 550px) {
   .pause { margin-top: 0.6rem; padding: 1rem }
 }
 

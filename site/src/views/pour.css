@@ -12,7 +12,7 @@
 .picture { flex: none; width: auto; height: 100% }
 
 /* This stands on its own pot's button, and reaches up to the hem of the mat. */
-@media (orientation: landscape) and (min-width: 781px) and (min-height: 550px) {
+@media (orientation: landscape) and (width >= 781px) and (height >= 550px) {
   .close-up {
     position: absolute;
     grid-area: step;
@@ -29,7 +29,7 @@
 }
 
 /* This is fixed to the row of pots, and stands in front of the stove, clear of everyone's tags. */
-@media (orientation: portrait), (max-width: 780px), (max-height: 549px) {
+@media (orientation: portrait), (width < 781px), (height < 550px) {
   .close-up {
     position: fixed;
     inset: auto 0 calc(100% + 0.2rem);
@@ -46,7 +46,7 @@
 }
 
 /* A short screen has no room for the picture, so the scale lies across the pots' names. */
-@media (max-width: 780px) and (max-height: 779px), (max-height: 549px) {
+@media (width < 781px) and (height < 780px), (height < 550px) {
   .close-up {
     inset: 0 0 auto;
     height: 1.75rem;

@@ -17,10 +17,10 @@
 @keyframes glow { to { opacity: 0.45 } }
 
 /* A short screen has room for this only when it's held sideways. */
-@media (max-width: 780px) and (max-height: 779px), (max-height: 549px) {
+@media (width < 781px) and (height < 780px), (height < 550px) {
   .stove { display: none }
 }
 
-@media (min-width: 630px) and (max-height: 549px) {
+@media (width >= 630px) and (height < 550px) {
   .stove { display: block }
 }
