@@ -34,3 +34,36 @@ test "hosting it again does nothing half a second after the end, and works after
   tab.tap("Host it again")
   expect tab.texts(css("h1")) == ["A quiet Tuesday"] and time(tab) == "16:30"
 }
+
+type Means = mouse | finger | enter | space
+
+fn press(tab: BrowserTab, label: Str, means: Means) {
+  match means {
+    :mouse => tab.click(label)
+    :finger => tab.tap(label)
+    :enter | :space => tab.press_in(label, means.name)
+  }
+}
+
+test "for a second after the end, no button loses the picture or what's kept, however it's pressed" {
+  set_time_limit(2m)
+  (width, height) = each((844, 390), (360, 640), (1280, 800))
+  tab = in_its_last_minute(width, height)
+  wait(2s)
+  (picture, kept) = (tab.screen(), tab.stored(:local, "afternoon"))
+  expect shows_the_picture(tab)
+  for delay in [0s, 500ms, 450ms] {
+    wait(delay)
+    for label in tab.texts(css(".ending header button")) {
+      for means in Means.all {
+        press(tab, label, means)
+        expect tab.stored(:local, "afternoon") == kept and tab.screen() == picture
+      }
+    }
+  }
+
+  // Those presses haven't lengthened the wait.
+  wait(100ms)
+  tab.click("Choose another day")
+  expect tab.is_visible("Three Glasses Each")
+}
