@@ -39,6 +39,9 @@ tested claim @hand.is_in(@afternoon)
 // How much of the current minute had gone by when the clock last stopped.
 var part_minute = 0s
 
+// For a second after the end, a press was probably meant for the game, and mustn't lose the picture.
+var has_just_ended = false
+
 pub live afternoon = @hosted.afternoon
 pub live gathering = @afternoon.gathering
 pub live tea_set = @afternoon.tea_set
@@ -91,8 +94,16 @@ fn pass_minute() {
   if not @afternoon.is_over() {
     for news in news_between(before, @afternoon) { announce(news) }
   } else if @day is some(day) {
+    @has_just_ended = true
     saved.record(day, @score)
   }
+}
+
+task guard_the_picture {
+  run while @has_just_ended
+
+  await sleep(1s)
+  @has_just_ended = false
 }
 
 task pause_when_hidden {
@@ -110,6 +121,9 @@ pub fn begin_afresh(chosen: Day) { begin(chosen, Random.below(1_000_000)) }
 pub fn begin_again() { begin(@hosted.diary.day, @hosted.diary.seed) }
 
 pub fn begin(chosen: Day, seed: Int) {
+  claim if old @has_just_ended { identical(@hosted, old @hosted) and saved.keep_diary never called }
+
+  if @has_just_ended { return }
   @day = chosen
   @hosted = Hosted(chosen, seed)
   @hand = :empty
@@ -119,6 +133,9 @@ pub fn begin(chosen: Day, seed: Int) {
 }
 
 pub fn leave() {
+  claim if old @has_just_ended { @day == old @day and saved.forget_diary never called }
+
+  if @has_just_ended { return }
   @day = none
   @is_paused = false
   saved.forget_diary()
