@@ -127,6 +127,19 @@ pub fn hosted_by_advice(day: Day, minutes: Int, moves_a_minute: Int) -> Hosted {
   hosted
 }
 
+// It's 16:57 on Tuesday, and Awa and Fatou will both give up at 16:58.
+pub fn before_two_give_up() -> Hosted {
+  var hosted = Hosted(:tuesday, 0)
+  hosted.make(:seat(:ousmane, 0))
+  hosted.make(:seat(:awa, 1))
+  for minute in 30..57 {
+    if minute == 38 { hosted.make(:seat(:awa, 7)) }
+    hosted.pass_minute()
+  }
+
+  hosted
+}
+
 // Opens the page on this afternoon, as if it had been kept, with the sound off. A screen that's
 // smaller than a laptop's is a touch screen.
 pub fn open_on(hosted: Hosted, width: Int = 1280, height: Int = 800) -> BrowserTab {
