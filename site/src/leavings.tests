@@ -1,7 +1,10 @@
 // Each guest who gives up is named in the news for two seconds, whatever else there is to tell.
+import random
 import test_tabs { BrowserTab, css, wait }
-import ./rules/afternoon { Move }
+import ./rules/advice { advise }
+import ./rules/afternoon { Afternoon, Move }
 import ./rules/diary { Hosted }
+import ./rules/neighbors { Neighbor }
 import ./steps { before_two_give_up, hosted_by_advice, last_toast, open_on, step, time }
 
 with test_tabs
@@ -11,9 +14,9 @@ const glance = 250ms
 // The news at each glance at the screen.
 fn watch(tab: BrowserTab, length: Duration) -> List<Text> {
   var seen = List<Text>()
-  for _ in 0..length / glance {
+  for i in 0..=length / glance {
+    if i > 0 { wait(glance) }
     seen.push(tab.texts(css(".toast")).join(" "))
-    wait(glance)
   }
 
   seen
@@ -64,4 +67,65 @@ test "three refusals each show at once, and don't wipe out a leaving" {
   }
 
   expect time_shown(watch(tab, 7s), "Awa couldn't wait") >= 2s
+}
+
+// The first hour of a random day, by three of the aunt's moves in five minutes. Seats are kept for
+// the next three to come, and the tray is emptied, so that serving anyone is refused.
+fn after_an_hour(seed: Int) -> Hosted {
+  var hosted = Hosted(:any_day, seed)
+  for minute in 0..60 {
+    if minute % 5 < 3 and advise(hosted.afternoon) is some(move) { hosted.make(move) }
+    hosted.pass_minute()
+  }
+
+  for i, next in hosted.afternoon.to_come()[..3] { hosted.make(:plan(:keep_seat(next.who, 2 * i))) }
+  for glass in 0..4 {
+    if hosted.afternoon.tea_set.glasses[glass].tea() is not none {
+      hosted.make(:chore(:rinse(glass)))
+    }
+  }
+
+  hosted
+}
+
+fn who_will_give_up(afternoon: Afternoon, minutes: Int) -> List<Neighbor> {
+  var later = afternoon
+  for _ in 0..minutes { later.pass_minute() }
+  later.gathering.guests
+    .filter(guest => not guest.is_here() and guest.drunk.size < 3)
+    .map(guest => guest.who)
+    .filter(who => afternoon.gathering.guest(who)?.is_here() else true)
+}
+
+test "on random days, amid other news and refusals, everyone who gives up is named for two seconds" {
+  set_time_limit(3m)
+  seed = each(0..6)
+  var rng = random.new(seed), seen = List<Text>()
+  hosted = after_an_hour(seed)
+  tab = open_on(hosted)
+  (width, height) = [(360, 640), (844, 390), (1280, 800)][seed % 3]
+  tab.resize(width, height)
+  for target in ["Pause and help", "Brisk", "Carry on"] { tab.click(target) }
+
+  // At this pace, 40 minutes take 52 seconds.
+  var watched = 0s
+  while watched < 52s {
+    if tab.texts(css(".bench .name")).first() is some(name) {
+      for _ in 0..rng.below(4) {
+        tab.click("Serve {name}")
+        expect last_toast(tab).starts_with("{name} is due")
+          or last_toast(tab) == "They've had their three glasses."
+      }
+    }
+
+    // No time passes between two spells of watching, so an empty glance keeps them apart.
+    spell = (1 + rng.below(30)) * glance
+    seen += watch(tab, spell) + [""]
+    watched += spell
+  }
+
+  seen += watch(tab, 20s)
+  leavers = who_will_give_up(hosted.afternoon, 40)
+  expect leavers.size >= 2
+  expect leavers.filter(who => time_shown(seen, "{who.label} couldn't wait") < 2s) == []
 }
