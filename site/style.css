@@ -26,7 +26,7 @@ html, main { color: var(--ink); background: var(--indigo) }
 .game { display: flex; flex-direction: column; min-height: 100dvh; user-select: none }
 
 /* Toasts go in the sky, and never take a click that was meant for the courtyard. */
-.toasts { --toasts-inset: 3.4rem 0.6rem auto 0.6rem; width: auto; pointer-events: none }
+.toasts { inset: 3.4rem 0.6rem auto 0.6rem; width: auto; pointer-events: none }
 .toasts:popover-open { display: flex; flex-direction: row-reverse; align-items: start; gap: 0.6rem }
 .toast { flex: 0 1 25rem; margin: 0; pointer-events: none }
 .toast button { pointer-events: auto }
@@ -50,10 +50,10 @@ main:not(.playing) .toast { display: none }
 }
 
 @media (orientation: portrait), (width < 781px), (height < 550px) {
-  /* There's room for only the newest toast, between the top bar and the gate. */
-  .toasts { --toasts-inset: 4.8rem 0.3rem auto 0.3rem }
+  /* There's room for only one toast, between the top bar and the gate. */
+  .toasts { inset: 4.8rem 0.3rem auto 0.3rem }
   .toast { flex: 1; height: 2.8rem; padding-block: 0; font-size: 1rem; line-height: 1.15 }
-  .toast ~ .toast { display: none }
+  .toast:not(.foremost) { display: none }
 }
 
 /* On a short screen the drawings give way to the words, and the game is laid out on 30 by 53 rem. */
@@ -65,5 +65,5 @@ main:not(.playing) .toast { display: none }
 @media (width >= 630px) and (height < 550px) {
   :root:has(.game) { font-size: clamp(10.5px, min(1.66vw, 3.125svh), 24px) }
   .game { display: grid; grid-template: "courtyard bar" "courtyard mat" 1fr / 1fr 30rem }
-  .toasts { --toasts-inset: 0.3rem 30.3rem auto 0.3rem }
+  .toasts { inset: 0.3rem 30.3rem auto 0.3rem }
 }

@@ -1,19 +1,39 @@
 // Tells the host what has just happened, in words and in a few notes.
-import widgets/toasts
 import ./rules/afternoon { Move }
 import ./rules/neighbors { Neighbor }
 import ./rules/news { News }
+import ./rules/noticeboard { Noticeboard, beat }
 import ./sound { Note }
+
+pub var board = Noticeboard()
+pub live foremost = @board.foremost()?.id
+
+// This starts again whenever another notice comes to the front, so only whole beats count as shown.
+task keep_time {
+  run while @foremost is not none
+  restart on @foremost
+
+  loop {
+    await sleep(beat)
+    @board.pass_beat()
+  }
+}
+
+// Answers the host's press, at once.
+pub fn reply(words: Str) { @board.post(words, :reply) }
+
+pub fn close(id: Int) { @board.close(id) }
 
 pub fn announce(news: News) {
   sound.pluck(tune_for(news))
   match news {
     :gave_up(who, round) =>
-      toasts.show("{who.label} couldn't wait for a {round.name} round, and has left.")
+      @board.post("{who.label} couldn't wait for a {round.name} round, and has left.", :news)
     :befriended(pair) =>
-      toasts.show("{pair.names()} have made friends over {pair.topic.label}.", kind: :success)
-    :went_cold => toasts.show("Some tea has gone cold.")
-    :came_for_kept_seats(seated, at_gate) => toasts.show(words_for_kept_seats(seated, at_gate))
+      @board.post("{pair.names()} have made friends over {pair.topic.label}.", :good_news)
+    :went_cold => @board.post("Some tea has gone cold.", :news)
+    :came_for_kept_seats(seated, at_gate) =>
+      @board.post(words_for_kept_seats(seated, at_gate), :news)
     // These two are plain to see.
     :arrived(_) | :boiled => {}
   }

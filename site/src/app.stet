@@ -1,5 +1,4 @@
 // Three Glasses Each, a game about hosting an afternoon's attaya in a Dakar courtyard.
-import widgets/toasts
 import widgets/tooltips
 import ./dragging
 import ./hosting
@@ -10,6 +9,7 @@ import ./views/courtyard { Courtyard }
 import ./views/ending { Ending }
 import ./views/guest_list { GuestList }
 import ./views/mat { Mat }
+import ./views/notices { Notices }
 import ./views/pause { PauseDialog }
 import ./views/top_bar { TopBar }
 import ./views/welcome { Welcome }
@@ -49,7 +49,7 @@ view Page() {
     } else {
       <Welcome/>
     }
-    <toasts.ToastList/>
+    <Notices/>
     <tooltips.Tooltips/>
   </main>
 }

@@ -1,6 +1,5 @@
 // The afternoon that's being hosted, the clock that drives it, and what's in the host's hand.
-import widgets/toasts
-import ./announcing { acknowledge, announce }
+import ./announcing { acknowledge, announce, reply }
 import ./rules/afternoon { Afternoon, Move }
 import ./rules/days { Day }
 import ./rules/diary { Hosted }
@@ -39,7 +38,7 @@ tested claim @hand.is_in(@afternoon)
 // How much of the current minute had gone by when the clock last stopped.
 var part_minute = 0s
 
-// For a second after the end, a press was probably meant for the game, and mustn't lose the picture.
+// For a second after the end, a press may be meant for the game, so it mustn't lose the picture.
 var has_just_ended = false
 
 pub live afternoon = @hosted.afternoon
@@ -121,7 +120,9 @@ pub fn begin_afresh(chosen: Day) { begin(chosen, Random.below(1_000_000)) }
 pub fn begin_again() { begin(@hosted.diary.day, @hosted.diary.seed) }
 
 pub fn begin(chosen: Day, seed: Int) {
-  claim if old @has_just_ended { identical(@hosted, old @hosted) and saved.keep_diary never called }
+  claim if old @has_just_ended {
+    identical(@hosted, old @hosted) and saved.keep_diary never called
+  }
 
   if @has_just_ended { return }
   @day = chosen
@@ -164,7 +165,7 @@ pub fn attempt(move: Move) -> ignorable Bool {
 
   if @is_paused or (@is_planning and move is not :plan(_)) { return false }
   @hosted.make(move) catch refusal {
-    toasts.show(refusal.message)
+    reply(refusal.message)
     return false
   }
 
@@ -203,10 +204,10 @@ pub fn serve(guest: Guest) {
   // With a newcomer in hand, a click on this guest was meant for their seat.
   if @hand is :guest(_) and guest.seat() is some(seat) { return choose_seat(seat) }
   if @hand is :glass(held) { return attempt(:serve(held, guest.who)) }
-  round = guest.next_round() else return toasts.show(Refusal.had_all_three.message)
+  round = guest.next_round() else return reply(Refusal.had_all_three.message)
   if @tea_set.glass_of(round) is some(glass) {
     attempt(:serve(glass, guest.who))
   } else {
-    toasts.show("{guest.who.label} is due a {round.name} round, and there's none on the tray.")
+    reply("{guest.who.label} is due a {round.name} round, and there's none on the tray.")
   }
 }

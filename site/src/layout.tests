@@ -5,7 +5,8 @@ import ./rules/diary { Hosted }
 import ./rules/guest { all_seats }
 import ./rules/neighbors { Neighbor }
 import ./steps {
-  condition_of, hosted_by_advice, last_toast, listed, open_list, open_on, seat, step, tray,
+  before_two_give_up, condition_of, hosted_by_advice, last_toast, listed, open_list, open_on, seat,
+  step, tray,
 }
 
 with test_tabs
@@ -21,6 +22,13 @@ test "with four at the gate on a laptop, their tags are as large as a seated gue
 
 fn boxes(tab: BrowserTab, selector: Str) -> List<BoundingBox> {
   if tab.is_visible(css(selector)) { tab.bounding_boxes(css(selector)) } else { [] }
+}
+
+fn is_within(inner: BoundingBox, outer: BoundingBox) -> Bool {
+  outer.x <= inner.x
+    and inner.x + inner.width <= outer.x + outer.width
+    and outer.y <= inner.y
+    and inner.y + inner.height <= outer.y + outer.height
 }
 
 fn are_apart(boxes: [BoundingBox]) -> Bool {
@@ -83,6 +91,18 @@ test "on a phone, four guests at the gate show along with the pots and the news"
   expect tab.texts(css(".patience")) == ["7 min", "3 min", "4 min", "18 min"]
   expect_on_screen(tab, "{essentials}, .toast", width, height)
   expect_news_covers_nothing(tab)
+}
+
+test "two guests who give up together can each be read of in full, and their news covers nothing" {
+  set_time_limit(2m)
+  (width, height) = each((360, 640), (1280, 800))
+  tab = open_on(before_two_give_up(), width: width, height: height)
+  for name in ["Awa", "Fatou"] {
+    wait(2500ms)
+    words = css(".toast span", text: "{name} couldn't wait for a first round, and has left.")
+    expect is_within(tab.bounding_box(words), tab.bounding_box(css(".toast.foremost")))
+    expect_all_in_view(tab, width, height)
+  }
 }
 
 // Nobody is seated, and Pape and Aïda have been asked to come sooner. It's 15:47.

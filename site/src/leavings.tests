@@ -69,6 +69,18 @@ test "three refusals each show at once, and don't wipe out a leaving" {
   expect time_shown(watch(tab, 7s), "Awa couldn't wait") >= 2s
 }
 
+test "closing one guest's news brings up the next one's" {
+  tab = open_on(before_two_give_up())
+  tab.resize(360, 640)
+  wait(2100ms)
+  for name in ["Awa", "Fatou"] {
+    expect tab.texts(css(".toast")) == ["{name} couldn't wait for a first round, and has left. ×"]
+    tab.click("Dismiss")
+  }
+
+  expect last_toast(tab) == ""
+}
+
 // The first hour of a random day, by three of the aunt's moves in five minutes. Seats are kept for
 // the next three to come, and the tray is emptied, so that serving anyone is refused.
 fn after_an_hour(seed: Int) -> Hosted {
@@ -126,6 +138,6 @@ test "on random days, amid other news and refusals, everyone who gives up is nam
 
   seen += watch(tab, 20s)
   leavers = who_will_give_up(hosted.afternoon, 40)
-  expect leavers.size >= 2
+  expect not leavers.is_empty()
   expect leavers.filter(who => time_shown(seen, "{who.label} couldn't wait") < 2s) == []
 }

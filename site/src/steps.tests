@@ -38,7 +38,7 @@ pub fn patience(tab: BrowserTab, name: Str) -> Text {
   tab.texts(css("[data-guest={name}] .patience")).join("")
 }
 
-// The words of the newest toast, without its close button.
+// The words of the newest toast that shows, without its close button.
 pub fn last_toast(tab: BrowserTab) -> Text {
   (tab.texts(css(".toast")).first() else "").replace(" ×", "")
 }

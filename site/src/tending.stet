@@ -1,6 +1,6 @@
 // Each pot has one main control, which does whatever that pot needs next. For a pour it's held
 // down, while the host's hand rises. No tea leaves the pot until the pour is over.
-import widgets/toasts
+import ./announcing { reply }
 import ./hosting
 import ./rules/pouring { foam_from, full_reach, splash_from }
 import ./rules/refusal { Refusal }
@@ -83,7 +83,7 @@ pub fn turn_to_list() {
 fn start_pour(index: PotIndex, grip: Grip?) -> Bool {
   if @pour is not none or hosting.is_planning { return false }
   if hosting.tea_set.clean_glass() is none {
-    toasts.show(Refusal.no_clean_glass.message)
+    reply(Refusal.no_clean_glass.message)
     return false
   }
 
@@ -103,7 +103,7 @@ fn finish_pour() {
   // can't start a brew. It's then refused.
   has_tea = hosting.tea_set.pots[finished.pot].glasses_left() > 0
   if has_tea and finished.height >= splash_from {
-    toasts.show("Too high! It splashed, and the foam was lost.")
+    reply("Too high! It splashed, and the foam was lost.")
   }
 
   hosting.attempt(:chore(:pour(finished.pot, foam_from(finished.height))))

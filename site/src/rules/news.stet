@@ -20,7 +20,7 @@ pub fn news_between(before: Afternoon, after: Afternoon) -> List<News> {
     + news_of_kept_seats(before, after)
 }
 
-// A phone shows only the newest news, so this is all one piece, and is told last.
+// A phone shows one piece of news at a time, so this is all one piece.
 fn news_of_kept_seats(before: Afternoon, after: Afternoon) -> List<News> {
   came = before.expected
     .filter(latecomer => latecomer.kept_seat is not none)
