@@ -124,6 +124,9 @@ pub fn begin(chosen: Day, seed: Int) {
     identical(@hosted, old @hosted) and saved.keep_diary never called
   }
 
+  // A new afternoon has no news, whether shown or waiting.
+  claim if not old @has_just_ended { announcing.board.notices.is_empty() }
+
   if @has_just_ended { return }
   @day = chosen
   @hosted = Hosted(chosen, seed)
