@@ -24,6 +24,8 @@ pub fn reply(words: Str) { @board.post(words, :reply) }
 
 pub fn close(id: Int) { @board.close(id) }
 
+pub fn clear() { @board = Noticeboard() }
+
 pub fn announce(news: News) {
   sound.pluck(tune_for(news))
   match news {

@@ -133,6 +133,7 @@ pub fn begin(chosen: Day, seed: Int) {
   @hand = :empty
   @planning = :closed
   @part_minute = 0s
+  announcing.clear()
   saved.keep_diary(@hosted.diary)
 }
 
