@@ -9,7 +9,7 @@ import ./rules/glass { Glass }
 import ./rules/guest { Guest, all_seats }
 import ./rules/neighbors { Neighbor }
 import ./rules/pot { Burner, Pot }
-import ./rules/tea { Round }
+import ./rules/tea { Round, Tea }
 import ./rules/tea_set { GlassIndex, TeaSet }
 
 pub fn expect_screen(tab: BrowserTab, afternoon: Afternoon) {
@@ -195,9 +195,9 @@ fn expect_stove(tab: BrowserTab, set: TeaSet) {
 fn look_of(glass: Glass) -> (Text, Text) {
   match glass.state {
     :clean => ("Clean", ".idle svg > :nth-child(2):last-child")
-    :full(tea, _) => (
-      "{tea.round.label} {tea.foam.label}, hot {tea.hot_for} min",
-      ":not(.idle) .tea[fill='{tea_color(tea.round)}']",
+    :full(Tea { round, is_stewed, foam, hot_for }, _) => (
+      "{round.label} {if is_stewed { "stewed " } else { "" }}{foam.label}, hot {hot_for} min",
+      ":not(.idle) .tea[fill='{tea_color(round)}']",
     )
     :with_guest(_) => ("With a guest", ".idle [stroke-dasharray]")
     :used => ("Rinse", ".used [fill='#6b3a1a']")

@@ -5,6 +5,7 @@ import ./rules/advice { advise }
 import ./rules/days { Day }
 import ./rules/diary { Hosted }
 import ./rules/neighbors { Neighbor }
+import ./rules/tea { Foam, Round }
 
 pub fn host(day: Str, browser: Str = "tab") -> BrowserTab {
   tab = open_tab("/", browser: browser)
@@ -137,6 +138,21 @@ pub fn before_two_give_up() -> Hosted {
     hosted.pass_minute()
   }
 
+  hosted
+}
+
+// On Sunday, the blue pot is left this long after this round boils, and is then poured dry into
+// three glasses, with no foam, thin foam and thick.
+pub fn with_glasses_of(round: Round, minutes_left_on: Int) -> Hosted {
+  var hosted = Hosted(:sunday, 0)
+  for brewed in Round.all[..round.number] {
+    hosted.make(:chore(:brew(0)))
+    for _ in 0..brewed.brew_minutes + minutes_left_on { hosted.pass_minute() }
+    hosted.make(:chore(:sweeten(0)))
+    if brewed != round { hosted.make(:chore(:tip_out(0))) }
+  }
+
+  for foam in Foam.all { hosted.make(:chore(:pour(0, foam))) }
   hosted
 }
 

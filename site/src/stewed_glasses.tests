@@ -1,6 +1,9 @@
 // A glass on the tray says whether its tea is stewed.
 import test_tabs { BrowserTab, css }
-import ./steps { host_tuesday, patience, pour_from, step, sweeten, wait_until }
+import ./rules/tea { Round }
+import ./steps {
+  host_tuesday, open_on, patience, pour_from, step, sweeten, wait_until, with_glasses_of,
+}
 
 with test_tabs
 
@@ -36,4 +39,13 @@ test "the glasses from a stewed pot say so once it's dry, and after a reload, an
   expect descriptions(tab) == ["First round thick foam, hot 21 min", stewed, stewed, stewed]
   expect minutes_added_by(tab, "Glass 1", "Ousmane") == 20
   expect minutes_added_by(tab, "Glass 2", "Awa") == 12
+}
+
+test "every kind of tea says all that decides what it earns, and \"stewed\" only if it is" {
+  round = each(Round.all)
+  (minutes_left_on, stewing) = each((7, ""), (8, "stewed "))
+  tab = open_on(with_glasses_of(round, minutes_left_on))
+  expect descriptions(tab)
+    == ["no", "thin", "thick"].map(foam => "{round.label} {stewing}{foam} foam, hot 25 min")
+      + ["Clean"]
 }
