@@ -6,7 +6,7 @@ import ./rules/guest { all_seats }
 import ./rules/neighbors { Neighbor }
 import ./steps {
   before_two_give_up, condition_of, hosted_by_advice, last_toast, listed, open_list, open_on, seat,
-  step, tray,
+  step, tray, with_glasses_of,
 }
 
 with test_tabs
@@ -213,6 +213,44 @@ test "both ways to empty a glass show in full, cover no words, and move nothing,
   expect tray(tab) == ["Rinsing…", "Rinsing…", "First round", "Rinsing…"]
   expect condition_of(tab, "blue").starts_with("1 glass of first round")
   expect condition_of(tab, "red").starts_with("3 glasses of first round")
+}
+
+// It's 16:48 on Tuesday. Glass 1 is from the blue pot, and the rest from the red, which has stewed.
+fn with_three_stewed_glasses() -> Hosted {
+  var hosted = Hosted(:tuesday, 0)
+  for seat, who in [Neighbor.ousmane, :awa] { hosted.make(:seat(who, all_seats[seat])) }
+  for pot in 0..2 { hosted.make(:chore(:brew(pot))) }
+  for _ in 0..17 { hosted.pass_minute() }
+  hosted.make(:chore(:sweeten(0)))
+  hosted.pass_minute()
+  hosted.make(:chore(:sweeten(1)))
+  for pot in [0, 1, 1, 1] { hosted.make(:chore(:pour(pot, :thick))) }
+  hosted
+}
+
+test "a stewed glass's words show in full in no more room, and the word goes back with the tea" {
+  set_time_limit(2m)
+  (width, height) = each(five_sizes)
+
+  // The second round has the longest name.
+  (hosted, pot) = each((with_three_stewed_glasses(), "red"), (with_glasses_of(:second, 8), "blue"))
+  tab = open_on(hosted, width: width, height: height)
+  tab.click("Glass 2")
+  expect_all_in_view(tab, width, height)
+  expect not tab.overflows_horizontally(css(".caption :is(b, small, .stewed)"))
+  mat = tab.bounding_box(css(".mat"))
+  expect boxes(tab, ".caption :is(b, small, .stewed)").all(words => is_within(words, mat))
+  for words in [".caption small", ".stewed"] {
+    expect are_apart(boxes(tab, "{words}, .caption b, .ways-to-empty button, .hint, .pot"))
+  }
+
+  expect tab.count(css(".stewed")) == 3
+  heights = boxes(tab, ".glass").map(glass => glass.height)
+  expect heights.min() == heights.max()
+  tab.click("Pour back")
+  expect tab.texts(css("#glass-1")) == ["Rinsing…"] and tab.count(css(".stewed")) == 2
+  expect condition_of(tab, pot).starts_with("1 glass of stewed")
+  expect_all_in_view(tab, width, height)
 }
 
 test "on a phone, everything stays in view and can be read, all afternoon" {

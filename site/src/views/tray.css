@@ -35,6 +35,7 @@ svg { width: auto; height: var(--glass-height); overflow: visible; transition: t
 .glass.picked svg { translate: 0 -0.6rem; filter: drop-shadow(0 0 0.4rem var(--gold)) }
 
 .caption {
+  position: relative;
   display: grid;
   align-content: start;
   justify-items: center;
@@ -44,7 +45,23 @@ svg { width: auto; height: var(--glass-height); overflow: visible; transition: t
   text-align: center;
 }
 
-.caption small { max-width: 6em; color: inherit; opacity: 0.85 }
+.caption small { max-width: 6em; color: color-mix(in srgb, currentcolor 85%, transparent) }
+
+/* This lies on the tray's rim, so that a stewed glass takes no more room than a good one. */
+.stewed {
+  position: absolute;
+  bottom: 100%;
+  left: 50%;
+  padding-inline: 0.45em;
+  border-radius: 0.6em;
+  color: var(--alarm);
+  background: var(--paper);
+  font-size: 0.9rem;
+  font-weight: bold;
+  line-height: 1.1;
+  translate: -50%;
+}
+
 .used b { padding: 0.45em 0.9em; border-radius: 0.6rem; color: var(--ink); background: var(--gold) }
 
 /* These cover no words, and no control that the second half of a double click could land on. */
@@ -83,6 +100,10 @@ svg { width: auto; height: var(--glass-height); overflow: visible; transition: t
   .used b { margin-inline: 1rem; padding: 0 }
   svg { margin-inline: -0.3rem }
   .glass.picked svg { translate: none }
+
+  /* A third line just fits beside the glass. */
+  .caption small:has(.stewed) { margin-block: -0.05rem -0.2rem; line-height: 1 }
+  .stewed { all: unset; display: block; color: #ffb3a1; font-weight: bold }
 }
 
 /* With no stove, they share the advice's row. See mat.css. */

@@ -69,7 +69,10 @@ view Caption(glass: Glass) {
     :clean => <b>"Clean"</b>
     :full(tea, _) => {
       <b>"{tea.round.label} "</b>
-      <small>"{tea.foam.label}, hot {tea.hot_for} min"</small>
+      <small>
+        if tea.is_stewed { <span class="stewed">"stewed "</span> }
+        "{tea.foam.label}, hot {tea.hot_for} min"
+      </small>
     }
     :with_guest(_) => <b>"With a guest"</b>
     :used => <b>"Rinse"</b>
