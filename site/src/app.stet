@@ -1,5 +1,6 @@
 // Three Glasses Each, a game about hosting an afternoon's attaya in a Dakar courtyard.
 import widgets/tooltips
+import ./announcing
 import ./dragging
 import ./hosting
 import ./keys
@@ -19,6 +20,9 @@ import ./views/welcome { Welcome }
 claim never uses Afternoon.new except [hosting.begin, hosting.placeholder, hosting.bring_back]
 claim never uses Afternoon.make except [hosting.attempt, hosting.bring_back]
 claim never uses Afternoon.pass_minute except [hosting.pass_minute, hosting.bring_back]
+
+// Only a new afternoon sweeps away the news that's waiting for its turn.
+claim never uses announcing.clear except [hosting.begin]
 
 // Every note goes through the switch for the sound.
 claim never uses sound.play except [sound.ring]

@@ -2,6 +2,7 @@
 import ./afternoon { Afternoon }
 import ./bonds { Pair }
 import ./gathering { Gathering }
+import ./guest { Guest }
 import ./neighbors { Neighbor }
 import ./tea { Round }
 import ./tea_set { TeaSet }
@@ -15,9 +16,22 @@ pub type News =
   | came_for_kept_seats(seated: List<Neighbor>, at_gate: List<Neighbor>)
 
 pub fn news_between(before: Afternoon, after: Afternoon) -> List<News> {
+  // Nobody who was here leaves short of their three glasses without it being news.
+  claim every guest in after.gathering.guests {
+    if has_given_up(before.gathering, guest) {
+      any round: Round { result.has(:gave_up(guest.who, round)) }
+    }
+  }
+
   news_of_guests(before.gathering, after.gathering)
     + news_of_tea(before.tea_set, after.tea_set)
     + news_of_kept_seats(before, after)
+}
+
+spec fn has_given_up(before: Gathering, guest: Guest) -> Bool {
+  guest.place is :gone
+    and guest.drunk.size < 3
+    and any earlier in before.guests { earlier.who == guest.who and earlier.place is not :gone }
 }
 
 // A phone shows one piece of news at a time, so this is all one piece.
