@@ -342,6 +342,19 @@ test "the longest list scrolls, with its button and the reason for a refusal sti
   expect not tab.overflows_horizontally(css("html, dialog, .latecomers"))
 }
 
+// The list is either cards, which have no headings, or a table whose columns are under theirs.
+fn expect_times_under_their_heading(tab: BrowserTab) {
+  heading = boxes(tab, "thead th:nth-child(2)").first_where(box => box.height > 10.0) else return
+  expect boxes(tab, ".time").all(time => heading.x <= time.x < heading.x + heading.width)
+}
+
+test "on a small phone that's held sideways, the list's times are under their heading" {
+  tab = open_on(Hosted(:tuesday, 0), width: 640, height: 360)
+  open_list(tab)
+  expect tab.is_visible("Comes at")
+  expect_times_under_their_heading(tab)
+}
+
 test "news covers none of the controls of the pause or the closing picture" {
   set_time_limit(2m)
   (width, height) = each(phones[..] + [(1280, 800)])
