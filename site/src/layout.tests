@@ -355,6 +355,17 @@ test "on a small phone that's held sideways, the list's times are under their he
   expect_times_under_their_heading(tab)
 }
 
+test "at any width, the list is cards, or its times are under their heading" {
+  set_time_limit(2m)
+  tab = open_on(Hosted(:tuesday, 0))
+  open_list(tab)
+  height = each(390, 600, 800)
+  for width in 360..=800 by 20 {
+    tab.resize(width, height)
+    expect_times_under_their_heading(tab)
+  }
+}
+
 test "news covers none of the controls of the pause or the closing picture" {
   set_time_limit(2m)
   (width, height) = each(phones[..] + [(1280, 800)])
