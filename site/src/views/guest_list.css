@@ -37,32 +37,35 @@ p { margin: 0; line-height: 1.3 }
   /* The buttons mustn't move under a finger when this goes from two lines to one. */
   .note { min-height: 2.6em }
 
-  /* Each guest's card has three lines: when they come, their topics, and the buttons. */
-  .latecomers :global(tbody tr) { align-items: center; gap: 0.3rem 0.7rem }
+  /* The table makes cards only below about 49rem, and a scroll bar can take up to two of those. */
+  @container (width < 47rem) {
+    /* Each guest's card has three lines: when they come, their topics, and the buttons. */
+    .latecomers :global(tbody tr) { align-items: center; gap: 0.3rem 0.7rem }
 
-  .latecomers :global(tbody td) {
-    display: flex;
-    flex: none;
-    align-items: center;
-    gap: 0.3em;
-    width: auto;
-    margin: 0;
-    padding: 0;
-    font-size: 1rem;
+    .latecomers :global(tbody td) {
+      display: flex;
+      flex: none;
+      align-items: center;
+      gap: 0.3em;
+      width: auto;
+      margin: 0;
+      padding: 0;
+      font-size: 1rem;
+    }
+
+    .latecomers :global(tbody tr::before), .latecomers :global(tbody tr::after) { content: none }
+
+    .latecomers :global(tbody td::before) {
+      position: static;
+      width: auto;
+      margin: 0;
+      font-size: 0.9rem;
+    }
+
+    .latecomers :global(td:first-child) { flex: 1 }
+    .latecomers :global(td.topics-cell) { order: 1; width: 100% }
+    .latecomers :global(td.seat-cell) { order: 2; margin-right: auto }
+    .latecomers :global(td:last-child) { order: 3 }
+    .latecomers :global(td:is(.topics-cell, .seat-cell)::before) { content: none }
   }
-
-  .latecomers :global(tbody tr::before), .latecomers :global(tbody tr::after) { content: none }
-
-  .latecomers :global(tbody td::before) {
-    position: static;
-    width: auto;
-    margin: 0;
-    font-size: 0.9rem;
-  }
-
-  .latecomers :global(td:first-child) { flex: 1 }
-  .latecomers :global(td.topics-cell) { order: 1; width: 100% }
-  .latecomers :global(td.seat-cell) { order: 2; margin-right: auto }
-  .latecomers :global(td:last-child) { order: 3 }
-  .latecomers :global(td:is(.topics-cell, .seat-cell)::before) { content: none }
 }
