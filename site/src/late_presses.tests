@@ -1,6 +1,8 @@
 // A press that was meant for the game can land on the closing picture, which has just replaced it.
 import test_tabs { BrowserTab, css, wait }
-import ./steps { hosted_by_advice, open_on, time }
+import ./rules/afternoon { Move }
+import ./rules/diary { Hosted }
+import ./steps { hosted_by_advice, open_on, patience, time }
 
 with test_tabs
 
@@ -33,6 +35,53 @@ test "hosting it again does nothing half a second after the end, and works after
   wait(700ms)
   tab.tap("Host it again")
   expect tab.texts(css("h1")) == ["A quiet Tuesday"] and time(tab) == "16:30"
+}
+
+test "half a second after the end, the picture can be saved, though it can't be hosted again" {
+  tab = in_its_last_minute(1280, 800)
+  expect time(tab) == "17:45"
+  wait(2s + 500ms)
+  tab.click("Save the picture")
+  expect tab.downloads().size == 1 and tab.downloads()[0].text().contains("0 of 6 stayed")
+  tab.click("Host it again")
+  expect shows_the_picture(tab)
+}
+
+// Ousmane is asked to come later, and is the only one to be seated. He has two rounds with thick
+// foam, at 17:56 and 18:04. It's now 18:58, and his third is on the tray.
+fn before_a_last_glass_at_sunset() -> Hosted {
+  var hosted = Hosted(:sunday, 0)
+  hosted.make(:plan(:send_word(:ousmane, :later)))
+  for glass, (brewed, served) in [(46, 56), (56, 64), (111, 118)] {
+    while hosted.afternoon.now < 17 * 60 + brewed { hosted.pass_minute() }
+    hosted.make(:chore(:brew(0)))
+    while hosted.afternoon.now < 17 * 60 + served { hosted.pass_minute() }
+    for move in [Move.chore(:sweeten(0)), :chore(:pour(0, :thick)), :chore(:tip_out(0))] {
+      hosted.make(move)
+    }
+
+    if glass == 0 { hosted.make(:seat(:ousmane, 0)) }
+    if glass < 2 { hosted.make(:serve(glass, :ousmane)) }
+  }
+
+  hosted
+}
+
+test "a guest who's still sipping at sunset has had all three, and the wait follows a sunset too" {
+  tab = open_on(before_a_last_glass_at_sunset())
+  expect time(tab) == "18:58" and patience(tab, "Ousmane") == "2 min"
+  tab.click("Serve Ousmane")
+
+  // This minute runs its course. With no more tea to make, the next takes a quarter of a second.
+  wait(2s + 200ms)
+  expect time(tab) == "18:59" and tab.is_visible(css("[data-guest=Ousmane] .raised-arm"))
+  wait(50ms + 150ms)
+  tab.click("Choose another day")
+  expect tab.name_of(css("#portrait"))
+    == "Wrestling Sunday: 1 of 15 stayed for all three, and 0 friendships began."
+  wait(900ms)
+  tab.click("Choose another day")
+  expect tab.is_visible("Three Glasses Each")
 }
 
 type Means = mouse | finger | enter | space

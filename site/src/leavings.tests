@@ -81,6 +81,46 @@ test "closing one guest's news brings up the next one's" {
   expect last_toast(tab) == ""
 }
 
+const awa_has_left = "Awa couldn't wait for a first round, and has left."
+
+// Nobody has been seated, so Awa has just given up, at 16:54.
+fn as_awa_gives_up() -> BrowserTab {
+  tab = open_on(hosted_by_advice(:tuesday, 23, 0))
+  wait(2s)
+  expect time(tab) == "16:54" and last_toast(tab) == awa_has_left
+  tab
+}
+
+test "closing a refusal brings back the leaving that it interrupted" {
+  tab = open_on(hosted_by_advice(:tuesday, 20, 0), width: 390, height: 664)
+  tab.click(step("blue"))
+  wait(8s)
+  expect time(tab) == "16:54"
+  tab.click(step("blue"))
+  expect tab.texts(css(".toast span")) == ["That pot hasn't boiled yet."]
+  tab.click("Dismiss")
+  expect tab.texts(css(".toast span")) == [awa_has_left]
+}
+
+test "no news shows over the pause or the list, and its time runs on behind them" {
+  (key, way_back) = each(("p", "Carry on"), ("g", "Close the list"))
+  (away, news) = each((1s, awa_has_left), (6s, ""))
+  tab = as_awa_gives_up()
+  tab.press(key)
+  always(() => last_toast(tab) == "", () => wait(away))
+  tab.click(way_back)
+  expect last_toast(tab) == news
+}
+
+test "resting the pointer on a piece of news doesn't hold it" {
+  tab = as_awa_gives_up()
+  tab.hover("Dismiss")
+  wait(4900ms)
+  expect last_toast(tab) == awa_has_left
+  wait(200ms)
+  expect last_toast(tab) == ""
+}
+
 // The first hour of a random day, by three of the aunt's moves in five minutes. Seats are kept for
 // the next three to come, and the tray is emptied, so that serving anyone is refused.
 fn after_an_hour(seed: Int) -> Hosted {

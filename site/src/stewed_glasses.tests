@@ -41,6 +41,25 @@ test "the glasses from a stewed pot say so once it's dry, and after a reload, an
   expect minutes_added_by(tab, "Glass 2", "Awa") == 12
 }
 
+test "a guest who's pressed gets the glass that would go cold first, and the stewed one stays" {
+  tab = host_tuesday()
+  for color in ["blue", "red"] { tab.click(step(color)) }
+  for (color, when) in [("blue", "16:47"), ("red", "16:48")] {
+    wait_until(tab, when)
+    sweeten(tab, color)
+  }
+
+  pour_from(tab, "red")
+  pour_from(tab, "blue", held: 400ms)
+  wait_until(tab, "16:50")
+  stewed = "First round stewed thick foam, hot 23 min"
+  expect descriptions(tab) == [stewed, "First round no foam, hot 22 min", "Clean", "Clean"]
+  expect patience(tab, "Awa") == "28 min"
+  tab.click("Serve Awa")
+  expect patience(tab, "Awa") == "36 min"
+  expect descriptions(tab) == [stewed, "With a guest", "Clean", "Clean"]
+}
+
 test "every kind of tea says all that decides what it earns, and \"stewed\" only if it is" {
   round = each(Round.all)
   (minutes_left_on, stewing) = each((7, ""), (8, "stewed "))
