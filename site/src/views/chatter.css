@@ -28,6 +28,6 @@
   clip-path: polygon(0 0, 100% 0, 50% 100%);
 }
 
-@media (orientation: portrait), (width < 781px), (height < 550px) {
+@media /* stacked */ (orientation: portrait), (width < 781px), (height < 550px) {
   .remark { display: none }
 }

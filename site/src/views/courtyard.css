@@ -49,7 +49,7 @@
 .crowded .newcomer { flex-direction: row; align-items: end; gap: 0 }
 
 /* There's room for two tags side by side, so of three or four, every other goes above its guest. */
-@media (orientation: landscape) and (width >= 781px) and (height >= 550px) {
+@media /* laptop */ (orientation: landscape) and (width >= 781px) and (height >= 550px) {
   .gateway:has(.newcomer:nth-child(3)) .newcomer { flex-basis: 5.9rem }
 
   .gateway:has(.newcomer:nth-child(4):last-child) .newcomer {
@@ -158,7 +158,7 @@
 .sociable .forecast { background: var(--gold) }
 .topics { display: flex; gap: 0.15em; align-items: center; height: 1.5em }
 
-@media (orientation: portrait), (width < 781px), (height < 550px) {
+@media /* stacked */ (orientation: portrait), (width < 781px), (height < 550px) {
   .courtyard {
     --figure-width: 3.8rem;
 
@@ -177,7 +177,7 @@
   .forecast { margin-bottom: 5.4rem }
 }
 
-@media (width < 781px) and (height < 780px), (height < 550px) {
+@media /* short */ (width < 781px) and (height < 780px), (height < 550px) {
   .courtyard {
     --figure-width: 2.7rem;
     grid-template-rows: minmax(9.9rem, 1fr) auto auto;
@@ -194,6 +194,6 @@
   .forecast { margin-bottom: 4.65rem; padding-block: 0.1rem }
 }
 
-@media (width >= 630px) and (height < 550px) {
+@media /* sideways */ (width >= 630px) and (height < 550px) {
   .courtyard { grid-area: courtyard }
 }

@@ -36,6 +36,6 @@ ul { display: grid; grid-template-columns: repeat(auto-fill, minmax(12rem, 1fr))
 li { display: flex; align-items: center; gap: 0.4em; margin: 0; font-size: 0.95rem }
 
 /* On a small picture, the zoom buttons would cover the last few names. */
-@media (orientation: portrait), (width < 781px) {
+@media /* narrow */ (orientation: portrait), (width < 781px) {
   .frame :global(:has(> button)) { top: 0.3rem; bottom: auto }
 }

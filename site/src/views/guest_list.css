@@ -33,7 +33,7 @@ p { margin: 0; line-height: 1.3 }
 .buttons .keeping { color: var(--paper); background: var(--indigo) }
 .buttons .refused { border-style: dashed; color: var(--faint-ink); background: none; opacity: 0.7 }
 
-@media (max-width: 640px) {
+@media /* cards */ (max-width: 640px) {
   /* The buttons mustn't move under a finger when this goes from two lines to one. */
   .note { min-height: 2.6em }
 

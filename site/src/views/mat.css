@@ -23,17 +23,17 @@
   contain: layout;
 }
 
-@media (orientation: portrait), (width < 781px), (height < 550px) {
+@media /* stacked */ (orientation: portrait), (width < 781px), (height < 550px) {
   .mat { grid-template: "hint" "tray" "hearth" / minmax(0, 34rem); gap: 0; padding: 0.4rem }
   .pots { gap: 0.3rem }
 }
 
-@media (width < 781px) and (height < 780px), (height < 550px) {
+@media /* short */ (width < 781px) and (height < 780px), (height < 550px) {
   .mat { padding: 0.4rem 0.3rem 0.3rem }
 }
 
 /* With no stove, the ways to empty a glass share the advice's row, which is kept even without it. */
-@media (width < 781px) and (height >= 550px) and (height < 780px),
+@media /* stoveless */ (width < 781px) and (height >= 550px) and (height < 780px),
   (width < 630px) and (height < 550px) {
   .mat { grid-template-rows: minmax(3rem, auto) auto auto }
   .mat:has(:global(.ways-to-empty)) > :global(.hint) { margin-right: 9rem }

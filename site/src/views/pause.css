@@ -39,7 +39,7 @@ li > svg { width: 2rem }
 .keys { row-gap: 0; font-size: 0.9rem }
 
 /* The tabs mustn't move as the chapter changes. */
-@media (width < 781px), (height < 550px) {
+@media /* small */ (width < 781px), (height < 550px) {
   .pause { margin-top: 0.6rem; padding: 1rem }
 }
 

@@ -1,5 +1,4 @@
 // The dialog that stops the afternoon. It has the instructions and the settings.
-import viewport
 import widgets/dialog
 import widgets/shortcuts
 import widgets/tabs
@@ -7,6 +6,7 @@ import ../art/tea_glass { TeaGlass }
 import ../art/topics { TopicBadge }
 import ../hosting
 import ../keys
+import ../layouts
 import ../rules/bonds { minutes_to_friendship }
 import ../rules/latecomer { errand_minutes, errands_an_afternoon, least_notice, shift_minutes }
 import ../rules/neighbors { Topic }
@@ -54,13 +54,11 @@ table Chapter | title: Str {
   latecomers  | "The latecomers"
 }
 
-// A phone has room for only one chapter at a time.
+// A small screen has room for only one chapter at a time.
 view Help() {
   var chapter = Chapter.tea
 
-  if viewport.width > 780 and viewport.height > 549 {
-    <div class="help"><AboutTea/><AboutGuests/><AboutLatecomers/></div>
-  } else {
+  if layouts.is_small() {
     <tabs.Tabs
       id="help"
       aria-label="Help"
@@ -77,6 +75,8 @@ view Help() {
         :latecomers => <AboutLatecomers/>
       }
     </tabs.Panel>
+  } else {
+    <div class="help"><AboutTea/><AboutGuests/><AboutLatecomers/></div>
   }
 }
 

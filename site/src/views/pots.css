@@ -61,7 +61,7 @@ h2 {
 .other-steps { display: grid; grid-area: others }
 .other-steps button { height: auto; min-height: 1.5rem; padding: 0 0.3rem; font-size: 0.8rem }
 
-@media (orientation: portrait), (width < 781px), (height < 550px) {
+@media /* stacked */ (orientation: portrait), (width < 781px), (height < 550px) {
   .pot {
     grid-template: "name" "condition" 1fr "step" "others" / minmax(0, 1fr);
     padding: 0.7rem 0.4rem 0.1rem;
@@ -73,7 +73,7 @@ h2 {
   .other-steps button { min-height: 2rem; padding: 0 0.1rem }
 }
 
-@media (width < 781px) and (height < 780px), (height < 550px) {
+@media /* short */ (width < 781px) and (height < 780px), (height < 550px) {
   .pot { gap: 0.1rem; padding: 0.6rem 0.3rem 0 }
   .condition { font-size: 0.92rem }
   .step { min-height: 2.8rem; font-size: 1rem }

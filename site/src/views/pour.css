@@ -12,7 +12,7 @@
 .picture { flex: none; width: auto; height: 100% }
 
 /* This stands on its own pot's button, and reaches up to the hem of the mat. */
-@media (orientation: landscape) and (width >= 781px) and (height >= 550px) {
+@media /* laptop */ (orientation: landscape) and (width >= 781px) and (height >= 550px) {
   .close-up {
     position: absolute;
     grid-area: step;
@@ -29,7 +29,7 @@
 }
 
 /* This is fixed to the row of pots, and stands in front of the stove, clear of everyone's tags. */
-@media (orientation: portrait), (width < 781px), (height < 550px) {
+@media /* stacked */ (orientation: portrait), (width < 781px), (height < 550px) {
   .close-up {
     position: fixed;
     inset: auto 0 calc(100% + 0.2rem);
@@ -46,7 +46,7 @@
 }
 
 /* A short screen has no room for the picture, so the scale lies across the pots' names. */
-@media (width < 781px) and (height < 780px), (height < 550px) {
+@media /* short */ (width < 781px) and (height < 780px), (height < 550px) {
   .close-up {
     inset: 0 0 auto;
     height: 1.75rem;

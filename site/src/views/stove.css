@@ -17,10 +17,10 @@
 @keyframes glow { to { opacity: 0.45 } }
 
 /* A short screen has room for this only when it's held sideways. */
-@media (width < 781px) and (height < 780px), (height < 550px) {
+@media /* short */ (width < 781px) and (height < 780px), (height < 550px) {
   .stove { display: none }
 }
 
-@media (width >= 630px) and (height < 550px) {
+@media /* sideways */ (width >= 630px) and (height < 550px) {
   .stove { display: block }
 }

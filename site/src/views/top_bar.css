@@ -17,7 +17,7 @@ header > p { min-width: 0 }
 .tally { display: flex; gap: 1.2rem; margin: 0; padding: 0 }
 .controls { display: flex; gap: 0.4rem }
 
-@media (orientation: portrait), (width < 781px), (height < 550px) {
+@media /* stacked */ (orientation: portrait), (width < 781px), (height < 550px) {
   header { flex-wrap: wrap; gap: 0 0.8rem; padding: 0 0.6rem 0.15rem }
   h1 { margin-right: auto; font-size: 1.25rem }
   .aside { display: none }
@@ -37,6 +37,6 @@ header > p { min-width: 0 }
   li { line-height: 1.15 }
 }
 
-@media (width >= 630px) and (height < 550px) {
+@media /* sideways */ (width >= 630px) and (height < 550px) {
   .wide-only { display: none }
 }

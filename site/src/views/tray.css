@@ -78,7 +78,7 @@ svg { width: auto; height: var(--glass-height); overflow: visible; transition: t
 .ways-to-empty button { height: auto; min-height: 0; white-space: nowrap }
 .ways-to-empty .refused { border: 1px dashed; color: #b9bdd3; background: var(--indigo) }
 
-@media (orientation: portrait), (width < 781px), (height < 550px) {
+@media /* stacked */ (orientation: portrait), (width < 781px), (height < 550px) {
   .tray { --glass-height: 3.1rem }
   .caption { height: 2.2em }
   .caption small { max-width: none; font-size: 0.68rem; white-space: nowrap }
@@ -88,7 +88,7 @@ svg { width: auto; height: var(--glass-height); overflow: visible; transition: t
   .ways-to-empty button { font-size: 1rem }
 }
 
-@media (width < 781px) and (height < 780px), (height < 550px) {
+@media /* short */ (width < 781px) and (height < 780px), (height < 550px) {
   .tray { --glass-height: 2.4rem; padding: 0 0 0.3rem }
   .tray::before { content: none }
 
@@ -107,7 +107,7 @@ svg { width: auto; height: var(--glass-height); overflow: visible; transition: t
 }
 
 /* With no stove, they share the advice's row. See mat.css. */
-@media (width < 781px) and (height >= 550px) and (height < 780px),
+@media /* stoveless */ (width < 781px) and (height >= 550px) and (height < 780px),
   (width < 630px) and (height < 550px) {
   .ways-to-empty { inset: auto 0 calc(100% + 0.2rem) auto; gap: 0.3rem; height: 2.6rem; translate: none }
   .ways-to-empty button { width: 4.2rem; padding: 0; line-height: 1; white-space: normal }

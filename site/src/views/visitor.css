@@ -72,11 +72,11 @@
 
 @keyframes beckon { to { translate: 0 -0.25em } }
 
-@media (orientation: portrait), (width < 781px), (height < 550px) {
+@media /* stacked */ (orientation: portrait), (width < 781px), (height < 550px) {
   .rounds { font-size: 0.72rem }
 }
 
-@media (width < 781px) and (height < 780px), (height < 550px) {
+@media /* short */ (width < 781px) and (height < 780px), (height < 550px) {
   .tag { gap: 0.05em 0; width: 7.2rem; padding: 0.15em 0.3em 0.25em; font-size: 1rem }
   .topics { font-size: 0.85em }
   .gauge { height: 0.2em }

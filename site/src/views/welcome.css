@@ -38,7 +38,7 @@ hgroup p { margin: 0; color: inherit; font-size: 1.1rem }
 .day:hover, .day:focus-visible { outline: 0.2rem solid var(--gold); outline-offset: 0.2rem }
 .best { color: inherit; font-size: 0.9rem; font-weight: bold; opacity: 0.8 }
 
-@media (orientation: portrait), (width < 781px) {
+@media /* narrow */ (orientation: portrait), (width < 781px) {
   .cover { height: 18rem }
   .invitation { padding: 1.5rem 1.2rem }
   hgroup { grid-template-columns: 1fr }
