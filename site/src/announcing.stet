@@ -2,40 +2,45 @@
 import ./rules/afternoon { Move }
 import ./rules/neighbors { Neighbor }
 import ./rules/news { News }
-import ./rules/noticeboard { Noticeboard, beat }
+import ./rules/news_queue { NewsQueue, beat }
 import ./sound { Note }
 
-pub var board = Noticeboard()
-pub live foremost = @board.foremost()?.id
+pub var queue = NewsQueue()
+pub live foremost = @queue.foremost()?.id
 
-// This starts again whenever another notice comes to the front, so only whole beats count as shown.
+// This starts again whenever another piece comes to the front, so only whole beats count as shown.
 task keep_time {
   run while @foremost is not none
   restart on @foremost
 
   loop {
     await sleep(beat)
-    @board.pass_beat()
+    @queue.pass_beat()
   }
 }
 
-// Answers the host's press, at once.
-pub fn reply(words: Str) { @board.post(words, :reply) }
+// Says at once why the host's press did nothing.
+pub fn refuse(words: Str) { @queue.post(words, :refusal) }
 
-pub fn close(id: Int) { @board.close(id) }
+// The glass is filled, but the host has to hear of this as promptly as of a refusal.
+pub fn warn_of_splash() {
+  @queue.post("Too high! It splashed, and the foam was lost.", :refusal)
+}
 
-pub fn clear() { @board = Noticeboard() }
+pub fn close(id: Int) { @queue.close(id) }
+
+pub fn clear() { @queue = NewsQueue() }
 
 pub fn announce(news: News) {
   sound.pluck(tune_for(news))
   match news {
     :gave_up(who, round) =>
-      @board.post("{who.label} couldn't wait for a {round.name} round, and has left.", :news)
+      @queue.post("{who.label} couldn't wait for a {round.name} round, and has left.", :ordinary)
     :befriended(pair) =>
-      @board.post("{pair.names()} have made friends over {pair.topic.label}.", :good_news)
-    :went_cold => @board.post("Some tea has gone cold.", :news)
+      @queue.post("{pair.names()} have made friends over {pair.topic.label}.", :good)
+    :went_cold => @queue.post("Some tea has gone cold.", :ordinary)
     :came_for_kept_seats(seated, at_gate) =>
-      @board.post(words_for_kept_seats(seated, at_gate), :news)
+      @queue.post(words_for_kept_seats(seated, at_gate), :ordinary)
     // These two are plain to see.
     :arrived(_) | :boiled => {}
   }

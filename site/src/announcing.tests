@@ -1,18 +1,18 @@
 import test_tabs { css }
-import ./steps { host_until_tea_is_ready, last_toast, pour_from, seat, wait_until }
+import ./steps { host_until_tea_is_ready, latest_news, pour_from, seat, wait_until }
 
 with test_tabs
 
 test "a guest leaving, a friendship and cold tea are each announced once, as they happen" {
   tab = host_until_tea_is_ready()
   wait_until(tab, "16:57")
-  expect tab.count(css(".toast")) == 0
+  expect tab.count(css(".piece")) == 0
   wait_until(tab, "16:59")
-  expect tab.texts(css(".toast")) == ["Fatou couldn't wait for a first round, and has left. ×"]
+  expect tab.texts(css(".piece")) == ["Fatou couldn't wait for a first round, and has left. ×"]
   wait_until(tab, "17:01")
-  expect tab.texts(css(".toast")) == ["Awa and Ousmane have made friends over the sea. ×"]
+  expect tab.texts(css(".piece")) == ["Awa and Ousmane have made friends over the sea. ×"]
   wait_until(tab, "17:05")
-  expect tab.texts(css(".toast")) == ["Some tea has gone cold. ×"]
+  expect tab.texts(css(".piece")) == ["Some tea has gone cold. ×"]
 }
 
 test "a guest who leaves halfway is said to have missed their next round" {
@@ -23,7 +23,7 @@ test "a guest who leaves halfway is said to have missed their next round" {
 
   // She came at 16:36 with 22 minutes to spare, sipped for 5, and earned 10.
   wait_until(tab, "17:13")
-  expect last_toast(tab) == "Fatou couldn't wait for a second round, and has left."
+  expect latest_news(tab) == "Fatou couldn't wait for a second round, and has left."
 }
 
 test "guests who come for their seats in the same minute share one piece of news" {

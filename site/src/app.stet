@@ -10,7 +10,7 @@ import ./views/courtyard { Courtyard }
 import ./views/ending { Ending }
 import ./views/guest_list { GuestList }
 import ./views/mat { Mat }
-import ./views/notices { Notices }
+import ./views/news_strip { NewsStrip }
 import ./views/pause { PauseDialog }
 import ./views/top_bar { TopBar }
 import ./views/welcome { Welcome }
@@ -53,7 +53,7 @@ view Page() {
     } else {
       <Welcome/>
     }
-    <Notices/>
+    <NewsStrip/>
     <tooltips.Tooltips/>
   </main>
 }

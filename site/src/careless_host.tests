@@ -140,7 +140,7 @@ fn spend_a_minute(tab: BrowserTab, edit afternoon: Afternoon, edit rng: random.R
 fn reload_and_carry_on(tab: BrowserTab, afternoon: Afternoon) {
   tab.reload()
   wait(3s)
-  expect time(tab) == clock_time(afternoon.now) and tab.count(css(".toast")) == 0
+  expect time(tab) == clock_time(afternoon.now) and tab.count(css(".piece")) == 0
   tab.click("Carry on")
 }
 

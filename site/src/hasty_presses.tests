@@ -26,7 +26,7 @@ test "a double click on Sweeten pours nothing" {
   tab = host_until_blue_boils()
   tap_after(tab, [0s, 150ms])
   wait(2s)
-  expect condition_of(tab, "blue").starts_with("3 glasses") and tab.count(css(".toast")) == 0
+  expect condition_of(tab, "blue").starts_with("3 glasses") and tab.count(css(".piece")) == 0
   expect tray(tab) == ["Clean", "Clean", "Clean", "Clean"]
 }
 

@@ -1,5 +1,5 @@
 // The afternoon that's being hosted, the clock that drives it, and what's in the host's hand.
-import ./announcing { acknowledge, announce, reply }
+import ./announcing { acknowledge, announce, refuse }
 import ./rules/afternoon { Afternoon, Move }
 import ./rules/days { Day }
 import ./rules/diary { Hosted }
@@ -125,7 +125,7 @@ pub fn begin(chosen: Day, seed: Int) {
   }
 
   // A new afternoon has no news, whether shown or waiting.
-  claim if not old @has_just_ended { announcing.board.notices.is_empty() }
+  claim if not old @has_just_ended { announcing.queue.pieces.is_empty() }
 
   if @has_just_ended { return }
   @day = chosen
@@ -169,7 +169,7 @@ pub fn attempt(move: Move) -> ignorable Bool {
 
   if @is_paused or (@is_planning and move is not :plan(_)) { return false }
   @hosted.make(move) catch refusal {
-    reply(refusal.message)
+    refuse(refusal.message)
     return false
   }
 
@@ -208,10 +208,10 @@ pub fn serve(guest: Guest) {
   // With a newcomer in hand, a click on this guest was meant for their seat.
   if @hand is :guest(_) and guest.seat() is some(seat) { return choose_seat(seat) }
   if @hand is :glass(held) { return attempt(:serve(held, guest.who)) }
-  round = guest.next_round() else return reply(Refusal.had_all_three.message)
+  round = guest.next_round() else return refuse(Refusal.had_all_three.message)
   if @tea_set.glass_of(round) is some(glass) {
     attempt(:serve(glass, guest.who))
   } else {
-    reply("{guest.who.label} is due a {round.name} round, and there's none on the tray.")
+    refuse("{guest.who.label} is due a {round.name} round, and there's none on the tray.")
   }
 }

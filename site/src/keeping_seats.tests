@@ -3,7 +3,7 @@ import ./rules/afternoon { Move }
 import ./rules/diary { Hosted }
 import ./steps {
   close_list, condition_of, host_tuesday, host_until_tea_is_ready, keep_seat, kept_seats,
-  last_toast, listed, open_list, open_on, patience, sitter, step, time, wait_until,
+  latest_news, listed, open_list, open_on, patience, sitter, step, time, wait_until,
 }
 
 with test_tabs
@@ -26,7 +26,7 @@ test "a guest takes the seat that was kept, and waits there as long as it showed
   wait_until(tab, "16:36")
   expect [1, 2, 3].map(number => sitter(tab, number))
     == ["Ousmane 62 min", "Awa 63 min", "Fatou 44 min"]
-  expect last_toast(tab) == "Fatou is in the seat you kept." and kept_seats(tab) == []
+  expect latest_news(tab) == "Fatou is in the seat you kept." and kept_seats(tab) == []
   friends = css("[aria-label='Awa and Fatou are friends']")
   wait_until(tab, "17:05")
   expect not tab.is_visible(friends)
@@ -48,7 +48,7 @@ test "a seat stays kept with someone in it, and its guest then waits at the gate
 
   wait_until(tab, "16:36")
   expect sitter(tab, 3).starts_with("Awa") and at_the_gate(tab) == ["Fatou", "22 min"]
-  expect last_toast(tab) == "Fatou's seat was taken, so Fatou is at the gate."
+  expect latest_news(tab) == "Fatou's seat was taken, so Fatou is at the gate."
   expect kept_seats(tab) == ["5 For Ibou"]
 }
 
@@ -98,7 +98,7 @@ test "a seat that's given up is no longer kept" {
   expect kept_seats(tab) == ["4 For Ibou"] and tab.is_focused("Keep a seat for Fatou")
   close_list(tab)
   wait_until(tab, "16:36")
-  expect at_the_gate(tab) == ["Fatou", "22 min"] and last_toast(tab) == ""
+  expect at_the_gate(tab) == ["Fatou", "22 min"] and latest_news(tab) == ""
 }
 
 test "while a seat is being chosen, no other move can be made, and the way out is by the list" {

@@ -39,7 +39,7 @@ test "the keys do nothing once the afternoon is over" {
   tab = host("A quiet Tuesday")
   wait(4m)
   for key in ["1", "p"] { tab.press(key) }
-  expect tab.count(css(".toast")) == 0
+  expect tab.count(css(".piece")) == 0
   tab.click("Host it again")
   wait(3s)
   expect time(tab) == "16:31"

@@ -5,7 +5,7 @@ import ./rules/diary { Hosted }
 import ./rules/guest { all_seats }
 import ./rules/neighbors { Neighbor }
 import ./steps {
-  before_two_give_up, condition_of, hosted_by_advice, last_toast, listed, open_list, open_on, seat,
+  before_two_give_up, condition_of, hosted_by_advice, latest_news, listed, open_list, open_on, seat,
   step, tray, with_glasses_of,
 }
 
@@ -65,12 +65,12 @@ fn expect_on_screen(tab: BrowserTab, selector: Str, width: Int, height: Int) {
 }
 
 fn expect_news_clear_of(tab: BrowserTab, selector: Str) {
-  under = tab.bounding_boxes(css(":is({selector}):not(.toast *)"))
-  for news in boxes(tab, ".toast") { expect under.filter(box => box.overlaps(news)) == [] }
+  under = tab.bounding_boxes(css(":is({selector}):not(.piece *)"))
+  for news in boxes(tab, ".piece") { expect under.filter(box => box.overlaps(news)) == [] }
 }
 
 fn expect_news_covers_nothing(tab: BrowserTab) {
-  expect tab.is_visible(css(".toast"))
+  expect tab.is_visible(css(".piece"))
   expect_news_clear_of(tab, "{essentials}, .game button")
 }
 
@@ -79,7 +79,7 @@ test "on a phone, full benches and a guest at the gate show along with the pots 
   tab = open_on(hosted_by_advice(:sunday, 56, 1), width: width, height: height)
   for target in ["Seat Yacine", "Serve Pape", "Seat Yacine"] { tab.click(target) }
   expect tab.count(css(".bench .tag")) == 8 and tab.count(css(".rounds")) == 8
-  expect_on_screen(tab, "{essentials}, .toast", width, height)
+  expect_on_screen(tab, "{essentials}, .piece", width, height)
   expect_news_covers_nothing(tab)
 }
 
@@ -89,7 +89,7 @@ test "on a phone, four guests at the gate show along with the pots and the news"
   for color in ["blue", "red", "green"] { tab.click(step(color)) }
   expect tab.texts(css(".name")) == ["Lamine", "Ndèye", "Coumba", "Modou"]
   expect tab.texts(css(".patience")) == ["7 min", "3 min", "4 min", "18 min"]
-  expect_on_screen(tab, "{essentials}, .toast", width, height)
+  expect_on_screen(tab, "{essentials}, .piece", width, height)
   expect_news_covers_nothing(tab)
 }
 
@@ -99,8 +99,8 @@ test "two guests who give up together can each be read of in full, and their new
   tab = open_on(before_two_give_up(), width: width, height: height)
   for name in ["Awa", "Fatou"] {
     wait(2500ms)
-    words = css(".toast span", text: "{name} couldn't wait for a first round, and has left.")
-    expect is_within(tab.bounding_box(words), tab.bounding_box(css(".toast.foremost")))
+    words = css(".piece span", text: "{name} couldn't wait for a first round, and has left.")
+    expect is_within(tab.bounding_box(words), tab.bounding_box(css(".piece.foremost")))
     expect_all_in_view(tab, width, height)
   }
 }
@@ -149,14 +149,14 @@ test "six at the gate show at full size along with all the rest, and each can be
 fn make_news(tab: BrowserTab) {
   for name in ["Pape", "Aïda"] { tab.click("Serve {name}") }
   for target in ["Seat Yacine", "Serve Pape"] { tab.click(target) }
-  expect last_toast(tab).starts_with("That seat is taken.")
+  expect latest_news(tab).starts_with("That seat is taken.")
 }
 
 fn expect_all_in_view(tab: BrowserTab, width: Int, height: Int) {
   parts = "{essentials}, .close-up, .ways-to-empty button"
-  expect_on_screen(tab, "{parts}, .seat-choice, .toast", width, height)
+  expect_on_screen(tab, "{parts}, .seat-choice, .piece", width, height)
   expect not tab.overflows_horizontally(css("html, .tag, .condition, .pot button"))
-  if tab.is_visible(css(".toast")) { expect_news_covers_nothing(tab) }
+  if tab.is_visible(css(".piece")) { expect_news_covers_nothing(tab) }
 
   // On a laptop, a pour's close-up stands in front of its own pot's words.
   own_words = ".pot:has(.close-up) .condition"
@@ -373,7 +373,7 @@ test "news covers none of the controls of the pause or the closing picture" {
   // Lamine gives up at 17:44, and the afternoon ends when Binta does, two minutes later.
   tab = open_on(hosted_by_advice(:tuesday, 73, 0), width: width, height: height)
   wait(2500ms)
-  expect last_toast(tab).starts_with("Lamine couldn't wait")
+  expect latest_news(tab).starts_with("Lamine couldn't wait")
   tab.click("Pause and help")
   expect_news_clear_of(tab, "dialog button, dialog label")
   tab.press("escape")

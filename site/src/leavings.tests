@@ -5,7 +5,7 @@ import ./rules/advice { advise }
 import ./rules/afternoon { Afternoon, Move }
 import ./rules/diary { Hosted }
 import ./rules/neighbors { Neighbor }
-import ./steps { before_two_give_up, hosted_by_advice, last_toast, open_on, step, time }
+import ./steps { before_two_give_up, hosted_by_advice, latest_news, open_on, step, time }
 
 with test_tabs
 
@@ -16,7 +16,7 @@ fn watch(tab: BrowserTab, length: Duration) -> List<Text> {
   var seen = List<Text>()
   for i in 0..=length / glance {
     if i > 0 { wait(glance) }
-    seen.push(tab.texts(css(".toast")).join(" "))
+    seen.push(tab.texts(css(".piece")).join(" "))
   }
 
   seen
@@ -62,7 +62,7 @@ test "three refusals each show at once, and don't wipe out a leaving" {
   expect time(tab) == "16:54"
   for _ in 0..3 {
     tab.click(step("blue"))
-    expect last_toast(tab) == "That pot hasn't boiled yet."
+    expect latest_news(tab) == "That pot hasn't boiled yet."
     wait(200ms)
   }
 
@@ -74,11 +74,11 @@ test "closing one guest's news brings up the next one's" {
   tab.resize(360, 640)
   wait(2100ms)
   for name in ["Awa", "Fatou"] {
-    expect tab.texts(css(".toast")) == ["{name} couldn't wait for a first round, and has left. ×"]
+    expect tab.texts(css(".piece")) == ["{name} couldn't wait for a first round, and has left. ×"]
     tab.click("Dismiss")
   }
 
-  expect last_toast(tab) == ""
+  expect latest_news(tab) == ""
 }
 
 const awa_has_left = "Awa couldn't wait for a first round, and has left."
@@ -87,7 +87,7 @@ const awa_has_left = "Awa couldn't wait for a first round, and has left."
 fn as_awa_gives_up() -> BrowserTab {
   tab = open_on(hosted_by_advice(:tuesday, 23, 0))
   wait(2s)
-  expect time(tab) == "16:54" and last_toast(tab) == awa_has_left
+  expect time(tab) == "16:54" and latest_news(tab) == awa_has_left
   tab
 }
 
@@ -97,9 +97,9 @@ test "closing a refusal brings back the leaving that it interrupted" {
   wait(8s)
   expect time(tab) == "16:54"
   tab.click(step("blue"))
-  expect tab.texts(css(".toast span")) == ["That pot hasn't boiled yet."]
+  expect tab.texts(css(".piece span")) == ["That pot hasn't boiled yet."]
   tab.click("Dismiss")
-  expect tab.texts(css(".toast span")) == [awa_has_left]
+  expect tab.texts(css(".piece span")) == [awa_has_left]
 }
 
 test "no news shows over the pause or the list, and its time runs on behind them" {
@@ -107,18 +107,18 @@ test "no news shows over the pause or the list, and its time runs on behind them
   (away, news) = each((1s, awa_has_left), (6s, ""))
   tab = as_awa_gives_up()
   tab.press(key)
-  always(() => last_toast(tab) == "", () => wait(away))
+  always(() => latest_news(tab) == "", () => wait(away))
   tab.click(way_back)
-  expect last_toast(tab) == news
+  expect latest_news(tab) == news
 }
 
 test "resting the pointer on a piece of news doesn't hold it" {
   tab = as_awa_gives_up()
   tab.hover("Dismiss")
   wait(4900ms)
-  expect last_toast(tab) == awa_has_left
+  expect latest_news(tab) == awa_has_left
   wait(200ms)
-  expect last_toast(tab) == ""
+  expect latest_news(tab) == ""
 }
 
 // The first hour of a random day, by three of the aunt's moves in five minutes. Seats are kept for
@@ -165,8 +165,8 @@ test "on random days, amid other news and refusals, everyone who gives up is nam
     if tab.texts(css(".bench .name")).first() is some(name) {
       for _ in 0..rng.below(4) {
         tab.click("Serve {name}")
-        expect last_toast(tab).starts_with("{name} is due")
-          or last_toast(tab) == "They've had their three glasses."
+        expect latest_news(tab).starts_with("{name} is due")
+          or latest_news(tab) == "They've had their three glasses."
       }
     }
 

@@ -1,7 +1,7 @@
 // Pouring a glass back, through the page's own controls.
 import test_tabs { BrowserTab, css, in_row, role, wait }
 import ./steps {
-  condition_of, host_tuesday, last_toast, patience, pour_from, step, sweeten, time, tray,
+  condition_of, host_tuesday, latest_news, patience, pour_from, step, sweeten, time, tray,
   wait_until,
 }
 
@@ -139,7 +139,7 @@ test "once its pot has moved on, a glass stays in hand, and the host is told why
   tab.click("Glass 2")
   expect tab.texts(css(".refused")) == ["Pour back"]
   tab.click("Pour back")
-  expect last_toast(tab)
+  expect latest_news(tab)
     == "That tea can't go back. Its pot has since been brewed again, or given new leaves."
   expect condition_of(tab, "blue") == before and tab.name_of(css(".picked")) == "Glass 2"
   tab.click("Serve Awa")

@@ -135,7 +135,7 @@ test "once storage is full, play goes on in silence, and a reload can't take any
   tab.set_storage_full(true)
   seat(tab, "Awa", 1)
   wait_until(tab, "16:36")
-  expect tab.count(css(".toast")) == 0 and tab.count(role(:alert)) == 0
+  expect tab.count(css(".piece")) == 0 and tab.count(role(:alert)) == 0
   tab.reload()
   expect is_first_screen(tab)
 }

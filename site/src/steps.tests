@@ -39,9 +39,9 @@ pub fn patience(tab: BrowserTab, name: Str) -> Text {
   tab.texts(css("[data-guest={name}] .patience")).join("")
 }
 
-// The words of the newest toast that shows, without its close button.
-pub fn last_toast(tab: BrowserTab) -> Text {
-  (tab.texts(css(".toast")).first() else "").replace(" ×", "")
+// The words of the newest piece of news that shows, without its close button.
+pub fn latest_news(tab: BrowserTab) -> Text {
+  (tab.texts(css(".piece")).first() else "").replace(" ×", "")
 }
 
 // A pot's main button.

@@ -1,6 +1,6 @@
 // Each pot has one main control, which does whatever that pot needs next. For a pour it's held
 // down, while the host's hand rises. No tea leaves the pot until the pour is over.
-import ./announcing { reply }
+import ./announcing { refuse, warn_of_splash }
 import ./hosting
 import ./rules/pouring { foam_from, full_reach, splash_from }
 import ./rules/refusal { Refusal }
@@ -83,7 +83,7 @@ pub fn turn_to_list() {
 fn start_pour(index: PotIndex, grip: Grip?) -> Bool {
   if @pour is not none or hosting.is_planning { return false }
   if hosting.tea_set.clean_glass() is none {
-    reply(Refusal.no_clean_glass.message)
+    refuse(Refusal.no_clean_glass.message)
     return false
   }
 
@@ -102,10 +102,7 @@ fn finish_pour() {
   // A pour runs on if its tea goes cold or is tipped out, so that the tap that's meant to stop it
   // can't start a brew. It's then refused.
   has_tea = hosting.tea_set.pots[finished.pot].glasses_left() > 0
-  if has_tea and finished.height >= splash_from {
-    reply("Too high! It splashed, and the foam was lost.")
-  }
-
+  if has_tea and finished.height >= splash_from { warn_of_splash() }
   hosting.attempt(:chore(:pour(finished.pot, foam_from(finished.height))))
 }
 

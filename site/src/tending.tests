@@ -1,6 +1,6 @@
 import test_tabs { BrowserTab, css, in_row, wait }
 import ./steps {
-  condition_of, host_until_tea_is_ready, last_toast, patience, pour_from, step, sweeten, tray,
+  condition_of, host_until_tea_is_ready, latest_news, patience, pour_from, step, sweeten, tray,
   wait_until,
 }
 
@@ -30,7 +30,7 @@ test "thick foam earns ten minutes, which Awa's one conversation doubles" {
 test "holding on too long splashes, and pours just one glass" {
   tab = host_until_tea_is_ready()
   pour_from(tab, "blue", held: 4s)
-  expect last_toast(tab).starts_with("Too high!") and tab.has_text(css(".tray small"), "no foam")
+  expect latest_news(tab).starts_with("Too high!") and tab.has_text(css(".tray small"), "no foam")
   expect tray(tab) == ["First round", "Clean", "Clean", "Clean"]
 }
 
@@ -126,7 +126,7 @@ test "the arrow is in the gold exactly when letting go gives thick foam" {
   expect tab.texts(css(".close-up")) == [caption]
   tab.click("Stop in the gold")
   expect tab.texts(css(".tray small")) == ["{foam}, hot 25 min"]
-  expect last_toast(tab).starts_with("Too high!") == (caption == "too high!")
+  expect latest_news(tab).starts_with("Too high!") == (caption == "too high!")
 }
 
 test "on a phone, the scale lies flat, and its arrow runs from left to right through the gold" {
@@ -166,7 +166,7 @@ test "a pot that's tipped out in the middle of a pour doesn't go on to splash" {
   tab.click(step("blue"))
   tab.click(in_row("Blue pot", "Tip out"))
   wait(2s)
-  expect tab.texts(css(".toast")) == ["That pot has no sweetened tea in it. ×"]
+  expect tab.texts(css(".piece")) == ["That pot has no sweetened tea in it. ×"]
 }
 
 type Mishap = nothing | tipped_out | gone_cold | guest_picked_up

@@ -1,6 +1,6 @@
 import test_tabs { css, wait }
 import ../steps {
-  host, host_until_tea_is_ready, last_toast, patience, pour_from, seat, time, wait_until,
+  host, host_until_tea_is_ready, latest_news, patience, pour_from, seat, time, wait_until,
 }
 
 with test_tabs
@@ -14,7 +14,7 @@ test "each seat's forecast comes true, and a taken seat isn't offered to a newco
     == ["24 min", "24 min", "48 min", "24 min", "24 min", "24 min", "24 min"]
   expect tab.name_of(css(".forecast .topic")) == "the sea"
   tab.click("Serve Ousmane")
-  expect last_toast(tab).starts_with("That seat is taken.")
+  expect latest_news(tab).starts_with("That seat is taken.")
   tab.click("Seat 3")
   expect patience(tab, "Awa") == "48 min" and patience(tab, "Ousmane") == "68 min"
   expect tab.name_of(css("[data-seat='3'] .conversation .topic")) == "the sea"

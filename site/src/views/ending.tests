@@ -1,6 +1,7 @@
 import test_tabs { BrowserTab, css, in_row, wait }
 import ../steps {
-  host, host_until_tea_is_ready, last_toast, pour_from, seat, step, sweeten, time, tray, wait_until,
+  host, host_until_tea_is_ready, latest_news, pour_from, seat, step, sweeten, time, tray,
+  wait_until,
 }
 
 with test_tabs
@@ -33,9 +34,9 @@ fn host_three_guests() -> BrowserTab {
   expect tab.is_visible("2 of 6 had all three")
   expect tab.count(css("#rounds-awa .had")) == 3 and tab.count(css("#rounds-fatou .had")) == 2
   tab.click("Serve Awa")
-  expect last_toast(tab) == "They've had their three glasses."
+  expect latest_news(tab) == "They've had their three glasses."
   tab.click("Serve Fatou")
-  expect last_toast(tab) == "Fatou is due a third round, and there's none on the tray."
+  expect latest_news(tab) == "Fatou is due a third round, and there's none on the tray."
   always(() => not tab.has_text(css("body"), "Awa couldn't wait"), () => wait(4m))
   tab
 }

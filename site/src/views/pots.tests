@@ -1,6 +1,6 @@
 import test_tabs { css, in_row, wait }
 import ../steps {
-  condition_of, host, host_until_tea_is_ready, last_toast, step, sweeten, wait_until,
+  condition_of, host, host_until_tea_is_ready, latest_news, step, sweeten, wait_until,
 }
 
 with test_tabs
@@ -11,7 +11,7 @@ test "a pot's card counts down to the boil, to stewing, and to going cold" {
   wait_until(tab, "16:37")
   expect condition_of(tab, "blue") == "The first round boils in 3 min."
   tab.click(step("blue"))
-  expect last_toast(tab) == "That pot hasn't boiled yet."
+  expect latest_news(tab) == "That pot hasn't boiled yet."
   wait_until(tab, "16:47")
   expect condition_of(tab, "blue") == "The first round has boiled, and stews in 1 min."
   wait_until(tab, "16:48")
@@ -26,7 +26,7 @@ test "a pot's card counts down to the boil, to stewing, and to going cold" {
 test "two pots go on the burners, and the third stays on the mat" {
   tab = host("A quiet Tuesday")
   for color in ["green", "blue", "red"] { tab.click(step(color)) }
-  expect last_toast(tab).starts_with("Both burners are taken.")
+  expect latest_news(tab).starts_with("Both burners are taken.")
   expect tab.texts(css(".step")) == ["Brewing…", "Brew first round", "Brewing…"]
   for (color, place) in [("green", "260px 84px"), ("blue", "520px 84px"), ("red", "390px 136px")] {
     expect (tab.attribute(css(".teapot-{color}"), "style") else "").contains(place)

@@ -1,6 +1,6 @@
 import test_tabs { css, in_row }
 import ../steps {
-  condition_of, host_until_tea_is_ready, last_toast, pour_from, step, sweeten, tray, wait_until,
+  condition_of, host_until_tea_is_ready, latest_news, pour_from, step, sweeten, tray, wait_until,
 }
 
 with test_tabs
@@ -18,7 +18,7 @@ test "a glass goes to a guest, comes back used, and is filled only after a rinse
   wait_until(tab, "16:49")
   expect tab.texts(css(".wanted")) == ["1", "2"]
   pour_from(tab, "red")
-  expect last_toast(tab).starts_with("There's no clean glass.") and tray(tab)[0] == "Rinse"
+  expect latest_news(tab).starts_with("There's no clean glass.") and tray(tab)[0] == "Rinse"
   expect condition_of(tab, "red").starts_with("2 glasses")
 
   wait_until(tab, "16:51")
@@ -37,14 +37,14 @@ test "a second round is refused by someone who hasn't had a first, and can be po
   sweeten(tab, "blue")
   pour_from(tab, "blue")
   tab.click("Serve Awa")
-  expect last_toast(tab) == "Awa is due a first round, and there's none on the tray."
+  expect latest_news(tab) == "Awa is due a first round, and there's none on the tray."
 
   // The glass in hand is the one that's offered, though there's now a right one on the tray.
   pour_from(tab, "red")
   tab.click("Glass 1")
   expect tab.count(css(".rounds.ready")) == 0
   tab.click("Serve Awa")
-  expect last_toast(tab).starts_with("That isn't their next round.")
+  expect latest_news(tab).starts_with("That isn't their next round.")
   expect tab.name_of(css("#rounds-awa")) == "Has had 0 of 3"
   tab.click("Pour away")
   expect tray(tab) == ["Rinsing…", "First round", "Clean", "Clean"]
