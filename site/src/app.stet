@@ -17,7 +17,7 @@ import ./views/welcome { Welcome }
 
 // An afternoon is begun, played and timed in one place each, whatever handler is added later. All
 // three are done again to bring it back after a reload.
-claim never uses Afternoon.new except [hosting.begin, hosting.placeholder, hosting.bring_back]
+claim never uses Afternoon.new except [hosting.begin, hosting.bring_back]
 claim never uses Afternoon.make except [hosting.attempt, hosting.bring_back]
 claim never uses Afternoon.pass_minute except [hosting.pass_minute, hosting.bring_back]
 

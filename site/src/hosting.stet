@@ -14,7 +14,8 @@ import ./saved
 pub type Hand = empty | guest(Neighbor) | glass(GlassIndex)
 
 // A guest is there until they go home, and a glass for as long as it has tea in it.
-fn Hand.is_in(self, current: Afternoon) -> Bool {
+fn Hand.is_in(self, hosted: Hosted?) -> Bool {
+  current = hosted?.afternoon else return self is :empty
   match self {
     :empty => true
     :guest(who) => current.gathering.guests.any(guest => guest.who == who and guest.is_here())
@@ -26,14 +27,13 @@ fn Hand.is_in(self, current: Afternoon) -> Bool {
 pub type Planning = closed | reading | choosing_seat(Neighbor)
 
 // This is none on the first screen.
-pub var day: Day? = none
-var hosted = placeholder()
+pub var hosted: Hosted? = none
 pub var hand = Hand.empty
 pub var planning = Planning.closed
 pub var is_paused = false
 
 // The clock waits for whatever is in hand, so that has to be something that's still there.
-tested claim @hand.is_in(@afternoon)
+tested claim @hand.is_in(@hosted)
 
 // How much of the current minute had gone by when the clock last stopped.
 var part_minute = 0s
@@ -41,23 +41,23 @@ var part_minute = 0s
 // For a second after the end, a press may be meant for the game, so it mustn't lose the picture.
 var has_just_ended = false
 
-pub live afternoon = @hosted.afternoon
+pub live day = @hosted?.diary.day
+
+// The first screen mustn't read these.
+pub live afternoon = @hosted?.afternoon else panic("no afternoon is being hosted")
 pub live gathering = @afternoon.gathering
 pub live tea_set = @afternoon.tea_set
 pub live score = score_of(@gathering)
-pub live is_under_way = @day is not none and not @afternoon.is_over()
+
+pub live is_under_way = @hosted is not none and not @afternoon.is_over()
 pub live is_planning = @planning is not :closed
 
 // Time stands still while something is picked up, so it can't leave or go cold in the host's hand.
 pub live is_ticking = @is_under_way and not @is_paused and not @is_planning and @hand is :empty
 
-// This stands in until a day is chosen, and is never shown.
-fn placeholder() -> Hosted { Hosted(:tuesday, 0) }
-
 // This runs once, before the page is first drawn.
 task bring_back {
-  @hosted = saved.diary()?.relive() else return
-  @day = @hosted.diary.day
+  @hosted = saved.diary()?.relive()
   @is_paused = @is_under_way
 }
 
@@ -88,8 +88,9 @@ fn pass_minute() {
 
   if @is_paused or @is_planning { return }
   before = @afternoon
-  @hosted.pass_minute()
-  saved.keep_diary(@hosted.diary)
+  edit current = @hosted else panic("the clock runs only in an afternoon")
+  current.pass_minute()
+  saved.keep_diary(current.diary)
   if not @afternoon.is_over() {
     for news in news_between(before, @afternoon) { announce(news) }
   } else if @day is some(day) {
@@ -117,7 +118,9 @@ task pause_when_hidden {
 pub fn begin_afresh(chosen: Day) { begin(chosen, Random.below(1_000_000)) }
 
 // The same guests come, at their original times.
-pub fn begin_again() { begin(@hosted.diary.day, @hosted.diary.seed) }
+pub fn begin_again() {
+  if @hosted is some(last) { begin(last.diary.day, last.diary.seed) }
+}
 
 pub fn begin(chosen: Day, seed: Int) {
   claim if old @has_just_ended {
@@ -128,20 +131,23 @@ pub fn begin(chosen: Day, seed: Int) {
   claim if not old @has_just_ended { announcing.queue.pieces.is_empty() }
 
   if @has_just_ended { return }
-  @day = chosen
-  @hosted = Hosted(chosen, seed)
+  fresh = Hosted(chosen, seed)
+  saved.keep_diary(fresh.diary)
+  @hosted = fresh
   @hand = :empty
   @planning = :closed
   @part_minute = 0s
   announcing.clear()
-  saved.keep_diary(@hosted.diary)
 }
 
 pub fn leave() {
-  claim if old @has_just_ended { @day == old @day and saved.forget_diary never called }
+  claim if old @has_just_ended {
+    identical(@hosted, old @hosted) and saved.forget_diary never called
+  }
 
   if @has_just_ended { return }
-  @day = none
+  @hosted = none
+  @hand = :empty
   @is_paused = false
   saved.forget_diary()
 }
@@ -168,12 +174,13 @@ pub fn attempt(move: Move) -> ignorable Bool {
   claim after Hosted.make returned _ { saved.keep_diary called }
 
   if @is_paused or (@is_planning and move is not :plan(_)) { return false }
-  @hosted.make(move) catch refusal {
+  edit current = @hosted else panic("the first screen has no moves")
+  current.make(move) catch refusal {
     refuse(refusal.message)
     return false
   }
 
-  saved.keep_diary(@hosted.diary)
+  saved.keep_diary(current.diary)
   acknowledge(move)
   @hand = :empty
   true
@@ -181,11 +188,11 @@ pub fn attempt(move: Move) -> ignorable Bool {
 
 // Picking up what's already in hand puts it down.
 pub fn pick_up(thing: Hand) {
-  claim @hand == old @hand or @hand.is_in(@hosted.afternoon)
+  claim @hand == old @hand or @hand.is_in(@hosted)
   claim if old @planning is not :closed { @hand == old @hand }
 
   // A drag gets here a frame after it begins, and a minute may have ended in between.
-  if @is_planning or not thing.is_in(@hosted.afternoon) { return }
+  if @is_planning or not thing.is_in(@hosted) { return }
   @hand = if @hand == thing { :empty } else { thing }
 }
 

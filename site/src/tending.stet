@@ -34,7 +34,7 @@ pub fn press(index: PotIndex, grip: Grip?) { press_at(Clock.monotonic(), index, 
 fn press_at(now: MonotonicTime, index: PotIndex, grip: Grip?) {
   // A hasty press changes nothing, says nothing, and doesn't lengthen the wait.
   claim if now - old @last_steps[index] < 300ms {
-    identical(hosting.afternoon, old hosting.afternoon)
+    identical(hosting.hosted, old hosting.hosted)
       and hosting.hand == old hosting.hand
       and @pour == old @pour
       and @last_steps == old @last_steps
