@@ -4,6 +4,8 @@ import ./announcing
 import ./dragging
 import ./hosting
 import ./keys
+import ./pausing
+import ./planning
 import ./rules/afternoon { Afternoon }
 import ./sound
 import ./views/courtyard { Courtyard }
@@ -31,7 +33,7 @@ view Page() {
   <main
     class="light"
     class.playing={
-      hosting.is_under_way and not hosting.is_paused and hosting.planning is not :reading
+      hosting.is_under_way and not pausing.is_paused and planning.stage is not :reading
     }
     on.dragend={dragging.end()}
     on.keydown={keys.key_down(event)}
@@ -45,9 +47,9 @@ view Page() {
         <Courtyard/>
         <Mat/>
       </div>
-      if hosting.is_paused {
+      if pausing.is_paused {
         <PauseDialog/>
-      } else if hosting.planning is :reading {
+      } else if planning.stage is :reading {
         <GuestList/>
       }
     } else {

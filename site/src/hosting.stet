@@ -1,5 +1,8 @@
 // The afternoon that's being hosted, the clock that drives it, and what's in the host's hand.
 import ./announcing { acknowledge, announce, refuse }
+import ./pausing
+import ./picture_guard
+import ./planning
 import ./rules/afternoon { Afternoon, Move }
 import ./rules/days { Day }
 import ./rules/diary { Hosted }
@@ -23,23 +26,15 @@ fn Hand.is_in(self, hosted: Hosted?) -> Bool {
   }
 }
 
-// The list of who's still to come. It stands aside while a seat is chosen, but is still open.
-pub type Planning = closed | reading | choosing_seat(Neighbor)
-
 // This is none on the first screen.
 pub var hosted: Hosted? = none
 pub var hand = Hand.empty
-pub var planning = Planning.closed
-pub var is_paused = false
 
 // The clock waits for whatever is in hand, so that has to be something that's still there.
 tested claim @hand.is_in(@hosted)
 
 // How much of the current minute had gone by when the clock last stopped.
 var part_minute = 0s
-
-// For a second after the end, a press may be meant for the game, so it mustn't lose the picture.
-var has_just_ended = false
 
 pub live day = @hosted?.diary.day
 
@@ -50,15 +45,15 @@ pub live tea_set = @afternoon.tea_set
 pub live score = score_of(@gathering)
 
 pub live is_under_way = @hosted is not none and not @afternoon.is_over()
-pub live is_planning = @planning is not :closed
 
 // Time stands still while something is picked up, so it can't leave or go cold in the host's hand.
-pub live is_ticking = @is_under_way and not @is_paused and not @is_planning and @hand is :empty
+pub live is_ticking =
+  @is_under_way and not pausing.is_paused and not planning.is_open and @hand is :empty
 
 // This runs once, before the page is first drawn.
 task bring_back {
   @hosted = saved.diary()?.relive()
-  @is_paused = @is_under_way
+  if @is_under_way { pausing.pause() }
 }
 
 task run_clock {
@@ -82,11 +77,11 @@ fn wait_out_the_minute() {
 }
 
 fn pass_minute() {
-  spec is_stopped = old @is_paused or old @planning is not :closed
+  spec is_stopped = old pausing.is_paused or old planning.stage is not :closed
   claim if is_stopped { identical(@hosted, old @hosted) }
   claim if not is_stopped { saved.keep_diary called }
 
-  if @is_paused or @is_planning { return }
+  if pausing.is_paused or planning.is_open { return }
   before = @afternoon
   edit current = @hosted else panic("the clock runs only in an afternoon")
   current.pass_minute()
@@ -94,24 +89,8 @@ fn pass_minute() {
   if not @afternoon.is_over() {
     for news in news_between(before, @afternoon) { announce(news) }
   } else if @day is some(day) {
-    @has_just_ended = true
+    picture_guard.start()
     saved.record(day, @score)
-  }
-}
-
-task guard_the_picture {
-  run while @has_just_ended
-
-  await sleep(1s)
-  @has_just_ended = false
-}
-
-task pause_when_hidden {
-  run while @is_under_way
-
-  loop {
-    await Window.wait_for(["visibilitychange"])
-    if not Window.is_visible() { pause() }
   }
 }
 
@@ -123,57 +102,45 @@ pub fn begin_again() {
 }
 
 pub fn begin(chosen: Day, seed: Int) {
-  claim if old @has_just_ended {
+  claim if old picture_guard.is_on {
     identical(@hosted, old @hosted) and saved.keep_diary never called
   }
 
   // A new afternoon has no news, whether shown or waiting.
-  claim if not old @has_just_ended { announcing.queue.pieces.is_empty() }
+  claim if not old picture_guard.is_on { announcing.queue.pieces.is_empty() }
 
-  if @has_just_ended { return }
+  if picture_guard.is_on { return }
   fresh = Hosted(chosen, seed)
   saved.keep_diary(fresh.diary)
   @hosted = fresh
   @hand = :empty
-  @planning = :closed
+  planning.close_list()
   @part_minute = 0s
   announcing.clear()
 }
 
 pub fn leave() {
-  claim if old @has_just_ended {
+  claim if old picture_guard.is_on {
     identical(@hosted, old @hosted) and saved.forget_diary never called
   }
 
-  if @has_just_ended { return }
+  if picture_guard.is_on { return }
   @hosted = none
   @hand = :empty
-  @is_paused = false
+  pausing.resume()
   saved.forget_diary()
 }
-
-pub fn pause() { @is_paused = true }
-
-pub fn resume() { @is_paused = false }
-
-pub fn show_list() {
-  @hand = :empty
-  @planning = :reading
-}
-
-pub fn choose_guest(who: Neighbor) { @planning = :choosing_seat(who) }
-
-pub fn close_list() { @planning = :closed }
 
 // Makes a move, empties the hand and returns true, or else says why it can't be made. A paused game
 // takes none, and an open list takes only its own.
 pub fn attempt(move: Move) -> ignorable Bool {
-  spec is_held_up = old @is_paused or (old @planning is not :closed and move is not :plan(_))
+  spec is_held_up =
+    old pausing.is_paused or (old planning.stage is not :closed and move is not :plan(_))
   claim Afternoon.make.calls.size == if is_held_up { 0 } else { 1 }
   claim before Afternoon.make(_, made) { made == move }
   claim after Hosted.make returned _ { saved.keep_diary called }
 
-  if @is_paused or (@is_planning and move is not :plan(_)) { return false }
+  if pausing.is_paused or (planning.is_open and move is not :plan(_)) { return false }
   edit current = @hosted else panic("the first screen has no moves")
   current.make(move) catch refusal {
     refuse(refusal.message)
@@ -189,10 +156,10 @@ pub fn attempt(move: Move) -> ignorable Bool {
 // Picking up what's already in hand puts it down.
 pub fn pick_up(thing: Hand) {
   claim @hand == old @hand or @hand.is_in(@hosted)
-  claim if old @planning is not :closed { @hand == old @hand }
+  claim if old planning.stage is not :closed { @hand == old @hand }
 
   // A drag gets here a frame after it begins, and a minute may have ended in between.
-  if @is_planning or not thing.is_in(@hosted) { return }
+  if planning.is_open or not thing.is_in(@hosted) { return }
   @hand = if @hand == thing { :empty } else { thing }
 }
 

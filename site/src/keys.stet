@@ -1,6 +1,8 @@
 // The keyboard's shortcuts. A pot's key is held and let go, just as its button is.
 import widgets/shortcuts { Command }
 import ./hosting
+import ./pausing
+import ./planning
 import ./rules/tea_set { PotIndex }
 import ./tending
 
@@ -25,17 +27,17 @@ fn by_position(event: KeyEvent) -> KeyEvent {
 }
 
 pub fn key_down(event: KeyEvent) {
-  if event.repeat or not hosting.is_under_way or hosting.is_paused { return }
+  if event.repeat or not hosting.is_under_way or pausing.is_paused { return }
   shortcut = @listener.press(by_position(event), @commands) else return
   match shortcut {
     :tend(pot) => tending.press(pot, :key(event.code))
     :rinse => if hosting.tea_set.used_glass() is some(glass) { hosting.choose_glass(glass) }
-    :list => tending.turn_to_list()
-    :pause => hosting.pause()
-    :put_down => match hosting.planning {
+    :list => planning.open_list()
+    :pause => pausing.pause()
+    :put_down => match planning.stage {
       :closed => hosting.put_down()
-      :reading => hosting.close_list()
-      :choosing_seat(_) => hosting.show_list()
+      :reading => planning.close_list()
+      :choosing_seat(_) => planning.open_list()
     }
   }
 }

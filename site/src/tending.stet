@@ -2,6 +2,8 @@
 // down, while the host's hand rises. No tea leaves the pot until the pour is over.
 import ./announcing { refuse, warn_of_splash }
 import ./hosting
+import ./pausing
+import ./planning
 import ./rules/pouring { foam_from, full_reach, splash_from }
 import ./rules/refusal { Refusal }
 import ./rules/tea_set { PotIndex, pot_count }
@@ -72,16 +74,10 @@ pub fn lose(grip: Grip) {
   if @pour?.held_by == grip { cancel_pour() }
 }
 
-fn cancel_pour() { @pour = none }
-
-// The host puts the pot down to look at the list, so no tea leaves it.
-pub fn turn_to_list() {
-  cancel_pour()
-  hosting.show_list()
-}
+pub fn cancel_pour() { @pour = none }
 
 fn start_pour(index: PotIndex, grip: Grip?) -> Bool {
-  if @pour is not none or hosting.is_planning { return false }
+  if @pour is not none or planning.is_open { return false }
   if hosting.tea_set.clean_glass() is none {
     refuse(Refusal.no_clean_glass.message)
     return false
@@ -94,7 +90,7 @@ fn start_pour(index: PotIndex, grip: Grip?) -> Bool {
 }
 
 fn finish_pour() {
-  claim if old hosting.is_paused { hosting.attempt never called }
+  claim if old pausing.is_paused { hosting.attempt never called }
 
   finished = @pour.take() else return
   if not hosting.is_ticking { return }

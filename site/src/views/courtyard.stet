@@ -4,6 +4,7 @@ import ../art/scenery { Scenery }
 import ../art/topics { TopicBadge }
 import ../dragging
 import ../hosting
+import ../planning
 import ../rules/afternoon { sunset }
 import ../rules/bonds { Pair, minutes_to_friendship }
 import ../rules/gathering { seats_per_bench }
@@ -34,7 +35,7 @@ view Gateway() {
     class.crowded={@guests.size > 4}
     role="group"
     aria-label="At the gate"
-    inert={hosting.is_planning}
+    inert={planning.is_open}
   >
     for guest in @guests key guest.who {
       <div
@@ -68,7 +69,7 @@ view Bench(label: Str, seats: [Seat]) {
           <b class="kept">"For {who.label}"</b>
         }
         if hosting.hand is :guest(who) { <SeatChoice who={who} seat={seat}/> }
-        if hosting.planning is :choosing_seat(who) { <SeatToKeep who={who} seat={seat}/> }
+        if planning.stage is :choosing_seat(who) { <SeatToKeep who={who} seat={seat}/> }
       </div>
     }
   </div>
@@ -77,7 +78,7 @@ view Bench(label: Str, seats: [Seat]) {
 view Sitter(guest: Guest) {
   <div
     class="sitter"
-    inert={hosting.is_planning}
+    inert={planning.is_open}
     draggable="true"
     on.dragstart={dragging.start(:guest(guest.who))}
     data-guest={guest.who.label}
@@ -146,7 +147,7 @@ view SeatChoice(who: Neighbor, seat: Seat) {
 view SeatToKeep(who: Neighbor, seat: Seat) {
   fn choose() {
     hosting.attempt(:plan(:keep_seat(who, seat)))
-    hosting.show_list()
+    planning.open_list()
     Window.focus("keep-{who.name}")
   }
 

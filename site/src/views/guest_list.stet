@@ -3,6 +3,7 @@ import extra/data_table
 import widgets/dialog
 import ../art/topics { TopicBadge }
 import ../hosting
+import ../planning
 import ../rules/afternoon { clock_time }
 import ../rules/latecomer { Latecomer, Shift, shift_minutes }
 import ../rules/neighbors { Neighbor }
@@ -21,11 +22,11 @@ pub view GuestList() {
     class="guest-list"
     role="dialog"
     aria-label="Still to come"
-    on.close={hosting.close_list()}
+    on.close={planning.close_list()}
   >
     <header>
       <h2>"Still to come at {clock_time(hosting.afternoon.now)}"</h2>
-      <button class="primary" autofocus on.click={hosting.close_list()}>"Close the list"</button>
+      <button class="primary" autofocus on.click={planning.close_list()}>"Close the list"</button>
     </header>
     <div role="status">
       <p class="nephew">{nephew_in_words()}</p>
@@ -105,7 +106,7 @@ view SeatControls(latecomer: Latecomer) {
       id="keep-{@who.name}"
       class="small"
       class.keeping={latecomer.kept_seat is not none}
-      on.click={hosting.choose_guest(@who)}
+      on.click={planning.choose_seat_for(@who)}
     >
       if latecomer.kept_seat is some(seat) { "Seat {seat + 1} kept" } else { "Keep a seat" }
       <span class="sr-only">" for {@who.label}"</span>

@@ -1,6 +1,7 @@
 // The advice, put into words.
 import ../art/kitchen { enamel_of }
 import ../hosting
+import ../planning
 import ../rules/advice { advise }
 import ../rules/afternoon { Move }
 import ../rules/guest { Seat, all_seats }
@@ -18,7 +19,7 @@ pub view Hint() {
 pub view SeatPrompt(who: Neighbor) {
   <aside class="hint prompt">
     <p>"Choose a seat to keep for {who.label}. Gold means someone to talk to."</p>
-    <button class="small" autofocus on.click={hosting.show_list()}>"Back to the list"</button>
+    <button class="small" autofocus on.click={planning.open_list()}>"Back to the list"</button>
   </aside>
 }
 

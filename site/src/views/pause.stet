@@ -7,6 +7,7 @@ import ../art/topics { TopicBadge }
 import ../hosting
 import ../keys
 import ../layouts
+import ../pausing
 import ../rules/bonds { minutes_to_friendship }
 import ../rules/latecomer { errand_minutes, errands_an_afternoon, least_notice, shift_minutes }
 import ../rules/neighbors { Topic }
@@ -15,10 +16,10 @@ import ../rules/tea { Foam, Round, hot_minutes, stewing_penalty }
 import ../saved { Pace }
 
 pub view PauseDialog() {
-  <dialog.Dialog class="pause" aria-label="Paused" on.close={hosting.resume()}>
+  <dialog.Dialog class="pause" aria-label="Paused" on.close={pausing.resume()}>
     <header>
       <h2>"The afternoon can wait"</h2>
-      <button class="primary" autofocus on.click={hosting.resume()}>"Carry on"</button>
+      <button class="primary" autofocus on.click={pausing.resume()}>"Carry on"</button>
     </header>
     <Settings/>
     <Help/>

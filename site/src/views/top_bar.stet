@@ -1,10 +1,11 @@
 // The clock and the score so far.
 import icons { Icon }
 import ../hosting
+import ../pausing
+import ../planning
 import ../rules/afternoon { clock_time, sunset }
 import ../rules/days { Day }
 import ../saved
-import ../tending
 
 pub view TopBar(day: Day) {
   live score = hosting.score
@@ -16,7 +17,7 @@ pub view TopBar(day: Day) {
       <b role="timer">{clock_time(hosting.afternoon.now)}</b>
       <span class="aside">"sunset at {clock_time(sunset)}"</span>
     </p>
-    <button class="small to-come" aria-haspopup="dialog" on.click={tending.turn_to_list()}>
+    <button class="small to-come" aria-haspopup="dialog" on.click={planning.open_list()}>
       <Icon name={icons.footprints}/>{who_is_next()}
     </button>
     <ul class="tally">
@@ -33,7 +34,7 @@ pub view TopBar(day: Day) {
       >
         <Icon name={if saved.has_sound { icons.volume_2 } else { icons.volume_x }}/>
       </button>
-      <button class="small" aria-label="Pause and help" on.click={hosting.pause()}>
+      <button class="small" aria-label="Pause and help" on.click={pausing.pause()}>
         <Icon name={icons.pause}/><span class="wide-only">"Pause and help"</span>
       </button>
     </div>

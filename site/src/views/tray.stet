@@ -2,11 +2,12 @@
 import ../art/tea_glass { Basin, Dregs, MissingGlass, TeaGlass }
 import ../dragging
 import ../hosting
+import ../planning
 import ../rules/glass { Glass }
 import ../rules/tea_set { GlassIndex }
 
 pub view Tray() {
-  <div class="tray" role="group" aria-label="The tray" inert={hosting.is_planning}>
+  <div class="tray" role="group" aria-label="The tray" inert={planning.is_open}>
     for index, glass in hosting.tea_set.glasses key index {
       <TrayPlace index={index} glass={glass}/>
     }
