@@ -1,10 +1,12 @@
 // Three Glasses Each, a game about hosting an afternoon's attaya in a Dakar courtyard.
 import widgets/tooltips
 import ./announcing
+import ./clock
 import ./dragging
 import ./hosting
 import ./keys
 import ./pausing
+import ./picture_guard
 import ./planning
 import ./rules/afternoon { Afternoon }
 import ./sound
@@ -22,6 +24,13 @@ import ./views/welcome { Welcome }
 claim never uses Afternoon.new except [hosting.begin, hosting.bring_back]
 claim never uses Afternoon.make except [hosting.attempt, hosting.bring_back]
 claim never uses Afternoon.pass_minute except [hosting.pass_minute, hosting.bring_back]
+
+// Only the clock passes a minute, and only a new afternoon sets it back.
+claim never uses hosting.pass_minute except [clock.keep_time]
+claim never uses clock.reset except [hosting.begin]
+
+// Only an afternoon's end makes the picture's buttons wait.
+claim never uses picture_guard.start except [hosting.pass_minute]
 
 // Only a new afternoon sweeps away the news that's waiting for its turn.
 claim never uses announcing.clear except [hosting.begin]

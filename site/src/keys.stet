@@ -1,8 +1,10 @@
 // The keyboard's shortcuts. A pot's key is held and let go, just as its button is.
 import widgets/shortcuts { Command }
+import ./hand
 import ./hosting
 import ./pausing
 import ./planning
+import ./presses
 import ./rules/tea_set { PotIndex }
 import ./tending
 
@@ -31,11 +33,11 @@ pub fn key_down(event: KeyEvent) {
   shortcut = @listener.press(by_position(event), @commands) else return
   match shortcut {
     :tend(pot) => tending.press(pot, :key(event.code))
-    :rinse => if hosting.tea_set.used_glass() is some(glass) { hosting.choose_glass(glass) }
+    :rinse => if hosting.tea_set.used_glass() is some(glass) { presses.press_glass(glass) }
     :list => planning.open_list()
     :pause => pausing.pause()
     :put_down => match planning.stage {
-      :closed => hosting.put_down()
+      :closed => hand.put_down()
       :reading => planning.close_list()
       :choosing_seat(_) => planning.open_list()
     }

@@ -1,5 +1,5 @@
 // The list of who's still to come. It stands aside while a seat is chosen, but is still open.
-import ./hosting
+import ./hand
 import ./rules/neighbors { Neighbor }
 import ./tending
 
@@ -13,7 +13,7 @@ pub live is_open = @stage is not :closed
 // This is also the way back from choosing a seat.
 pub fn open_list() {
   tending.cancel_pour()
-  hosting.put_down()
+  hand.put_down()
   @stage = :reading
 }
 

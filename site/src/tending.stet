@@ -1,6 +1,8 @@
 // Each pot has one main control, which does whatever that pot needs next. For a pour it's held
 // down, while the host's hand rises. No tea leaves the pot until the pour is over.
 import ./announcing { refuse, warn_of_splash }
+import ./clock
+import ./hand
 import ./hosting
 import ./pausing
 import ./planning
@@ -37,7 +39,7 @@ fn press_at(now: MonotonicTime, index: PotIndex, grip: Grip?) {
   // A hasty press changes nothing, says nothing, and doesn't lengthen the wait.
   claim if now - old @last_steps[index] < 300ms {
     identical(hosting.hosted, old hosting.hosted)
-      and hosting.hand == old hosting.hand
+      and hand.held == old hand.held
       and @pour == old @pour
       and @last_steps == old @last_steps
       and take_step never called
@@ -83,7 +85,7 @@ fn start_pour(index: PotIndex, grip: Grip?) -> Bool {
     return false
   }
 
-  hosting.put_down()
+  hand.put_down()
   @pour = Pour { pot: index, held_by: grip }
   raise_hand()
   true
@@ -93,7 +95,7 @@ fn finish_pour() {
   claim if old pausing.is_paused { hosting.attempt never called }
 
   finished = @pour.take() else return
-  if not hosting.is_ticking { return }
+  if not clock.is_ticking { return }
 
   // A pour runs on if its tea goes cold or is tipped out, so that the tap that's meant to stop it
   // can't start a brew. It's then refused.
@@ -108,7 +110,7 @@ action raise_hand() {
   started = await Window.next_frame()
   while @pour is not none {
     elapsed = await Window.next_frame() - started
-    if not hosting.is_ticking { return cancel_pour() }
+    if not clock.is_ticking { return cancel_pour() }
     height = (F64(full_reach) * elapsed / F64(saved.pace.pour.ms())).to_int_clamped(0, full_reach)
     raise_to(height)
   }

@@ -1,4 +1,5 @@
 // Scraps of conversation that the host overhears. They change nothing in the game.
+import ../hand
 import ../hosting
 import ../rules/guest { Seat, all_seats }
 import ../rules/neighbors { Topic }
@@ -16,7 +17,7 @@ fn seat_to_overhear(number: Int) -> Seat? {
 }
 
 pub view Chatter(seat: Seat, topic: Topic) {
-  if @overheard_seat == seat and hosting.hand is :empty {
+  if @overheard_seat == seat and hand.held is :empty {
     lines = remarks_on(topic)
     <q key={@turn} class="remark">{lines[@turn % lines.size]}</q>
   }

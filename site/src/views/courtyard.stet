@@ -3,8 +3,10 @@ import icons { Icon }
 import ../art/scenery { Scenery }
 import ../art/topics { TopicBadge }
 import ../dragging
+import ../hand
 import ../hosting
 import ../planning
+import ../presses
 import ../rules/afternoon { sunset }
 import ../rules/bonds { Pair, minutes_to_friendship }
 import ../rules/gathering { seats_per_bench }
@@ -45,7 +47,7 @@ view Gateway() {
         data-guest={guest.who.label}
       >
         // The tag's button does the same for someone on a keyboard.
-        <div class="handle" role="presentation" on.click={hosting.pick_up(:guest(guest.who))}>
+        <div class="handle" role="presentation" on.click={hand.pick_up(:guest(guest.who))}>
           <Figure guest={guest}/>
         </div>
         <NameTag guest={guest}/>
@@ -68,7 +70,7 @@ view Bench(label: Str, seats: [Seat]) {
         if hosting.afternoon.kept_for(seat) is some(who) {
           <b class="kept">"For {who.label}"</b>
         }
-        if hosting.hand is :guest(who) { <SeatChoice who={who} seat={seat}/> }
+        if hand.held is :guest(who) { <SeatChoice who={who} seat={seat}/> }
         if planning.stage is :choosing_seat(who) { <SeatToKeep who={who} seat={seat}/> }
       </div>
     }
@@ -87,9 +89,9 @@ view Sitter(guest: Guest) {
       class="plain serve"
       aria-label="Serve {guest.who.label}"
       aria-describedby="rounds-{guest.who.name}"
-      on.click={hosting.serve(guest)}
+      on.click={presses.press_guest(guest)}
       on.dragover.prevent={}
-      on.drop={if hosting.hand is not :empty { hosting.serve(guest) }}
+      on.drop={if hand.held is not :empty { presses.press_guest(guest) }}
     >
       <Rounds guest={guest}/>
       <Figure guest={guest}/>
@@ -126,7 +128,7 @@ view SeatChoice(who: Neighbor, seat: Seat) {
   live imagined = hosting.gathering.if_seated(who, seat)
 
   fn choose() {
-    hosting.choose_seat(seat)
+    presses.press_seat(seat)
     Window.focus("tag-{who.name}")
   }
 

@@ -1,5 +1,6 @@
 // The advice, put into words.
 import ../art/kitchen { enamel_of }
+import ../hand
 import ../hosting
 import ../planning
 import ../rules/advice { advise }
@@ -24,7 +25,7 @@ pub view SeatPrompt(who: Neighbor) {
 }
 
 fn words() -> Text {
-  match hosting.hand {
+  match hand.held {
     :guest(who) if all_seats.all(seat => hosting.gathering.if_seated(who, seat) is none) =>
       "Every seat is taken until someone has had all three. Press {who.label} again to carry on."
     :guest(who) =>

@@ -1,5 +1,6 @@
 // The clock and the score so far.
 import icons { Icon }
+import ../clock
 import ../hosting
 import ../pausing
 import ../planning
@@ -13,7 +14,7 @@ pub view TopBar(day: Day) {
   <header>
     <h1>{day.title}</h1>
     <p>
-      <Icon name={if hosting.is_ticking { icons.sun } else { icons.pause }}/>
+      <Icon name={if clock.is_ticking { icons.sun } else { icons.pause }}/>
       <b role="timer">{clock_time(hosting.afternoon.now)}</b>
       <span class="aside">"sunset at {clock_time(sunset)}"</span>
     </p>

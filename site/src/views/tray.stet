@@ -1,8 +1,10 @@
 // The tray of four glasses. A full one can be picked up, and a used one rinsed.
 import ../art/tea_glass { Basin, Dregs, MissingGlass, TeaGlass }
 import ../dragging
+import ../hand
 import ../hosting
 import ../planning
+import ../presses
 import ../rules/glass { Glass }
 import ../rules/tea_set { GlassIndex }
 
@@ -15,7 +17,7 @@ pub view Tray() {
 }
 
 view TrayPlace(index: GlassIndex, glass: Glass) {
-  live is_picked = hosting.hand == :glass(index)
+  live is_picked = hand.held == :glass(index)
   live is_idle = glass.state is not :used | :full(_, _)
 
   <div
@@ -31,7 +33,7 @@ view TrayPlace(index: GlassIndex, glass: Glass) {
       class.idle={@is_idle}
       aria-label="Glass {index + 1}"
       aria-describedby="glass-{index}"
-      on.click={hosting.choose_glass(index)}
+      on.click={presses.press_glass(index)}
     >
       <GlassPicture glass={glass}/>
       <span class="caption" id="glass-{index}"><Caption glass={glass}/></span>

@@ -4,6 +4,7 @@ import ../art/head { Mood }
 import ../art/person { Person }
 import ../art/tea_glass { TeaGlass }
 import ../art/topics { TopicBadge }
+import ../hand
 import ../hosting
 import ../rules/guest { Guest }
 import ../rules/tea { Round }
@@ -49,7 +50,7 @@ pub view NameTag(guest: Guest) {
   live minutes = max(hosting.gathering.patience(guest), 1)
   live verb = if guest.place is :gate { "Seat" } else { "Move" }
 
-  <div class="tag" class.restless={is_restless(guest)} class.picked={hosting.hand == :guest(@who)}>
+  <div class="tag" class.restless={is_restless(guest)} class.picked={hand.held == :guest(@who)}>
     <b class="name">{@who.label} <Icon name={icons.arrow_left_right}/></b>
     <span class="topics">
       <TopicBadge topic={@who.topic}/><TopicBadge topic={@who.other_topic}/>
@@ -61,7 +62,7 @@ pub view NameTag(guest: Guest) {
       class="plain"
       aria-label="{@verb} {@who.label}"
       data-tip="{@who.label} {@who.trade}, and loves {@who.topic.label} and {@who.other_topic.label}."
-      on.click={hosting.pick_up(:guest(@who))}
+      on.click={hand.pick_up(:guest(@who))}
     ></button>
   </div>
 }
@@ -70,7 +71,7 @@ pub view NameTag(guest: Guest) {
 // be served.
 pub view Rounds(guest: Guest) {
   live next = if guest.is_sipping() { none } else { guest.next_round() }
-  live can_serve = @next is some(round) and match hosting.hand {
+  live can_serve = @next is some(round) and match hand.held {
     :glass(held) => hosting.tea_set.glasses[held].tea()?.round == round
     else => hosting.tea_set.glass_of(round) is not none
   }
