@@ -2,12 +2,12 @@
 import json { Json }
 import ./bonds { Pair }
 import ./gate { first_times, open_gate }
-import ./gathering { Gathering, has_waited_a_minute }
+import ./gathering { Gathering }
 import ./guest { Seat }
 import ./latecomer { Latecomer, Nephew, Plan, Shift, errand_minutes, least_notice }
 import ./laws/changes { is_a_minute_later, is_after_move }
-import ./laws/glasses { glassfuls_ready, is_from }
-import ./laws/guests { gives_way }
+import ./laws/glasses { glassfuls_ready, is_from, keeps_hygiene }
+import ./laws/guests { gives_way, has_waited_a_minute }
 import ./laws/latecomers {
   has_begun_with, has_come, has_just_come, have_no_clash, is_soonest_first, is_there_at_the_start,
 }
@@ -15,7 +15,7 @@ import ./laws/leaves { glasses_to_give, glasses_within_reach }
 import ./laws/moves { is_allowed }
 import ./neighbors { Neighbor }
 import ./refusal { Refusal }
-import ./tea_set { Chore, GlassIndex, TeaSet, keeps_hygiene }
+import ./tea_set { Chore, GlassIndex, TeaSet }
 
 // Times are minutes since midnight.
 pub const sunset = 19 * 60

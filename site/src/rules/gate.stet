@@ -1,10 +1,8 @@
 // Who's expected at the gate, and letting them in when they're due.
 import ./afternoon { Arrival }
-import ./gathering { Gathering, would_give_up }
-import ./guest { Place }
+import ./gathering { Gathering }
 import ./latecomer { Latecomer }
-import ./laws/guests { has_only_moved }
-import ./laws/latecomers { has_come, has_just_come, have_no_clash, is_soonest_first }
+import ./laws/latecomers { are_first_times, has_come, has_opened_gate, have_no_clash }
 
 // A neighbor who's given two times comes at the first.
 pub fn first_times(arrivals: [Arrival]) -> List<Latecomer> {
@@ -22,17 +20,6 @@ pub fn first_times(arrivals: [Arrival]) -> List<Latecomer> {
   }
 
   expected
-}
-
-spec fn are_first_times(expected: [Latecomer], arrivals: [Arrival]) -> Bool {
-  expected.all_distinct(latecomer => latecomer.who)
-    and is_soonest_first(expected)
-    and every latecomer in expected {
-      any arrival in arrivals { latecomer == Latecomer { who: arrival.who, at: arrival.at } }
-    }
-    and every arrival in arrivals {
-      any latecomer in expected { latecomer.who == arrival.who and latecomer.at <= arrival.at }
-    }
 }
 
 pub fn open_gate(edit gathering: Gathering, edit expected: List<Latecomer>, now: Int) {
@@ -58,25 +45,4 @@ pub fn open_gate(edit gathering: Gathering, edit expected: List<Latecomer>, now:
 
   // With `retain` here, the prover can't make the sample afternoon that the page's claims need.
   expected = expected.filter(latecomer => latecomer.at > now)
-}
-
-// What has become of the guests, once those of these who are due have come in.
-spec fn has_opened_gate(
-  before: Gathering,
-  expected: [Latecomer],
-  now: Int,
-  after: Gathering,
-) -> Bool {
-  after.guests.size >= before.guests.size
-    and every i, guest in before.guests {
-      is_displaced = any latecomer in expected {
-        latecomer.at <= now and would_give_up(guest, latecomer.kept_seat)
-      }
-
-      has_only_moved(guest, after.guests[i])
-        and after.guests[i].place == if is_displaced { Place.gone } else { guest.place }
-    }
-    and every i in before.guests.size..after.guests.size {
-      has_just_come(after.guests[i], expected, now, after)
-    }
 }

@@ -2,8 +2,8 @@
 import ./bonds { Bonds, Pair }
 import ./guest { Conversations, Guest, Place, Seat, all_seats, seat_count }
 import ./laws/friends { are_talking_at, have_talked_a_minute }
-import ./laws/guests { has_only_moved }
-import ./laws/latecomers { has_come, is_placed }
+import ./laws/guests { company_at, has_only_moved, has_waited_a_minute }
+import ./laws/latecomers { has_come, is_placed, would_give_up }
 import ./neighbors { Neighbor, Topic, common_topic }
 import ./refusal { Refusal }
 import ./tea { Tea }
@@ -53,21 +53,10 @@ pub fn Gathering.talk_after(self, seat: Int) -> Pair? {
   Pair(a.who, b.who, try common_topic(a.who, b.who))
 }
 
-// Whether someone who shares one of this guest's topics is in this seat, on the same bench.
-spec fn has_company_in(gathering: Gathering, guest: Guest, seat: Int) -> Bool {
-  guest.seat() is some(own) and (own <= 3) == (seat <= 3) and any other in gathering.guests {
-    other.seat() is some(theirs)
-      and theirs == seat
-      and common_topic(guest.who, other.who) is not none
-  }
-}
-
 pub fn Gathering.conversations(self, guest: Guest) -> Conversations {
   claim if guest.seat() is none { result == 0 }
   claim if @guests.has(guest) and guest.seat() is some(own) {
-    result
-      == (if has_company_in(self, guest, own - 1) { 1 } else { 0 })
-        + (if has_company_in(self, guest, own + 1) { 1 } else { 0 })
+    result == company_at(self, guest.who, own)
   }
 
   seat = guest.seat() else return 0
@@ -118,13 +107,6 @@ pub fn Gathering.let_in(edit self, who: Neighbor, kept_seat: Seat?) {
   }
 }
 
-pub spec fn would_give_up(guest: Guest, kept_seat: Seat?) -> Bool {
-  kept_seat is some(seat)
-    and guest.place == :seated(seat)
-    and guest.drunk.size == 3
-    and guest.sipping_for <= 0
-}
-
 pub fn Gathering.serve(edit self, who: Neighbor, tea: Tea) {
   index = @index_of(who)
   @guests[index].drink(tea)
@@ -152,16 +134,6 @@ pub fn Gathering.pass_minute(edit self) {
   @guests = later
 }
 
-pub spec fn has_waited_a_minute(gathering: Gathering, before: Guest, after: Guest) -> Bool {
-  gives_up = not before.is_sipping() and gathering.patience(before) <= 1
-  is_waiting = before.is_here() and not before.is_sipping()
-  company = gathering.conversations(before)
-  (not is_waiting or after.patience(company) == before.patience(company) - 1)
-    and after.who == before.who
-    and after.drunk == before.drunk
-    and after.place == if gives_up { Place.gone } else { before.place }
-}
-
 fn Gathering.a_minute_later(self, guest: Guest) -> Guest {
   var later = guest
   later.pass_minute(@conversations(guest))
@@ -184,12 +156,7 @@ pub fn Gathering.topics_beside(self, who: Neighbor, seat: Seat) -> List<Topic> {
 
 // How long they'd wait there.
 pub fn Gathering.forecast(self, who: Neighbor, seat: Seat) -> Int {
-  spec company = [seat - 1, seat + 1].count(
-    beside => (beside <= 3) == (seat <= 3) and any other in @guests {
-      other.seat() is some(theirs) and theirs == beside and common_topic(who, other.who) is not none
-    }
-  )
-  claim result == who.spare_minutes * (1 + company)
+  claim result == who.spare_minutes * (1 + company_at(self, who, seat))
 
   Guest(who).patience(@topics_beside(who, seat).size)
 }

@@ -1,4 +1,5 @@
 // A tea glass, which goes from the tray to a guest, and through the basin back to the tray.
+import ./laws/glasses { is_hygienic_step }
 import ./refusal { Refusal }
 import ./tea { Round, Tea }
 import ./tea_set { PotIndex }
@@ -25,20 +26,6 @@ pub fn Glass.tea(self) -> Tea? {
 
 pub fn Glass.source(self) -> PotIndex? {
   if @state is :full(_, source) { source } else { none }
-}
-
-// The rule of the glasses, as what one step may do to one of them. Only a clean glass gets new tea,
-// a glass only gets clean by staying in the basin until its rinse is over, and only the host puts
-// it there.
-pub spec fn is_hygienic_step(before: Glass, after: Glass, host_rinses_it: Bool) -> Bool {
-  match after.state {
-    :full(tea, _) => before.state is :clean
-      or (before.state is :full(earlier, _) and (tea == earlier or earlier.cooled() == tea))
-    :clean => before.state is :clean or (before.state is :rinsing(minutes) and minutes <= 1)
-    :rinsing(_) => before.state is :rinsing(_) or host_rinses_it
-    :with_guest(_) => before.state is :full(_, _) | :with_guest(_)
-    :used => before.state is :full(_, _) | :with_guest(_) | :used
-  }
 }
 
 pub fn Glass.fill(edit self, tea: Tea, source: PotIndex) {

@@ -2,7 +2,7 @@
 import ./afternoon { Afternoon }
 import ./bonds { Pair }
 import ./gathering { Gathering }
-import ./guest { Guest }
+import ./laws/guests { has_given_up }
 import ./neighbors { Neighbor }
 import ./tea { Round }
 import ./tea_set { TeaSet }
@@ -26,12 +26,6 @@ pub fn news_between(before: Afternoon, after: Afternoon) -> List<News> {
   news_of_guests(before.gathering, after.gathering)
     + news_of_tea(before.tea_set, after.tea_set)
     + news_of_kept_seats(before, after)
-}
-
-spec fn has_given_up(before: Gathering, guest: Guest) -> Bool {
-  guest.place is :gone
-    and guest.drunk.size < 3
-    and any earlier in before.guests { earlier.who == guest.who and earlier.place is not :gone }
 }
 
 // A phone shows one piece of news at a time, so this is all one piece.

@@ -1,7 +1,7 @@
 // All that the host has to work with: three pots, two burners and four glasses.
 import json { Json }
-import ./glass { Glass, is_hygienic_step }
-import ./laws/glasses { glasses_from, is_glass_a_minute_later, is_like_the_rest }
+import ./glass { Glass }
+import ./laws/glasses { glasses_from, is_glass_a_minute_later, is_like_the_rest, keeps_hygiene }
 import ./laws/leaves { is_pot_a_minute_later }
 import ./pot { Burner, Pot }
 import ./refusal { Refusal }
@@ -69,14 +69,6 @@ pub fn TeaSet.glass_of(self, round: Round) -> GlassIndex? {
   }
 
   found
-}
-
-// `chore` is what the host did in between, if anything.
-pub spec fn keeps_hygiene(before: TeaSet, after: TeaSet, chore: Chore?) -> Bool {
-  every i in 0..glass_count {
-    host_rinses_it = chore == Chore.rinse(i) or chore == Chore.pour_back(i)
-    is_hygienic_step(before.glasses[i], after.glasses[i], host_rinses_it: host_rinses_it)
-  }
 }
 
 pub fn TeaSet.work(edit self, chore: Chore) {

@@ -3,7 +3,7 @@ import ../afternoon { Move }
 import ../glass { Glass, rinsing_minutes, sipping_minutes }
 import ../pot { Pot }
 import ../tea { Tea }
-import ../tea_set { GlassIndex, PotIndex, TeaSet, glass_count, pot_count }
+import ../tea_set { Chore, GlassIndex, PotIndex, TeaSet, glass_count, pot_count }
 import ./leaves { is_a_minute_cooler }
 
 // A pour fills just one glass, with the pot's own tea. That can go back until the pot is brewed
@@ -33,6 +33,27 @@ pub spec fn is_glass_a_minute_later(before: Glass, after: Glass) -> Bool {
     :rinsing(minutes) if minutes > 1 => after.state is :rinsing(left) and left == minutes - 1
     :full(_, _) | :with_guest(_) | :used => after.state is :used
     :rinsing(_) | :clean => after.state is :clean
+  }
+}
+
+// `chore` is what the host did in between, if anything.
+pub spec fn keeps_hygiene(before: TeaSet, after: TeaSet, chore: Chore?) -> Bool {
+  every i in 0..glass_count {
+    host_rinses_it = chore == Chore.rinse(i) or chore == Chore.pour_back(i)
+    is_hygienic_step(before.glasses[i], after.glasses[i], host_rinses_it: host_rinses_it)
+  }
+}
+
+// Only a clean glass gets new tea, a glass only gets clean by staying in the basin until its rinse
+// is over, and only the host puts it there.
+pub spec fn is_hygienic_step(before: Glass, after: Glass, host_rinses_it: Bool) -> Bool {
+  match after.state {
+    :full(tea, _) => before.state is :clean
+      or (before.state is :full(earlier, _) and (tea == earlier or earlier.cooled() == tea))
+    :clean => before.state is :clean or (before.state is :rinsing(minutes) and minutes <= 1)
+    :rinsing(_) => before.state is :rinsing(_) or host_rinses_it
+    :with_guest(_) => before.state is :full(_, _) | :with_guest(_)
+    :used => before.state is :full(_, _) | :with_guest(_) | :used
   }
 }
 

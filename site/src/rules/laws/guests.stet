@@ -55,12 +55,30 @@ pub spec fn is_guest_a_minute_later(afternoon: Afternoon, before: Guest, after: 
   if before.place is :gone { return after == before }
   (gathering, is_sipping) = (afternoon.gathering, before.sipping_for > 0)
   goes_home = (not is_sipping and after.spare <= 0) or gives_way(afternoon, before)
-  company = company_on(gathering, before, -1) + company_on(gathering, before, 1)
+  company = if before.place is :seated(seat) { company_at(gathering, before.who, seat) } else { 0 }
   after.who == before.who
     and after.drunk == before.drunk
     and after.sipping_for == before.sipping_for - (if is_sipping { 1 } else { 0 })
     and after.spare == before.spare - (if is_sipping { 0 } else { sixths / (1 + company) })
     and after.place == if goes_home { Place.gone } else { before.place }
+}
+
+// The same in the minutes that a guest's tag shows, so this calls the game's own `patience`.
+pub spec fn has_waited_a_minute(gathering: Gathering, before: Guest, after: Guest) -> Bool {
+  gives_up = not before.is_sipping() and gathering.patience(before) <= 1
+  is_waiting = before.is_here() and not before.is_sipping()
+  company = gathering.conversations(before)
+  (not is_waiting or after.patience(company) == before.patience(company) - 1)
+    and after.who == before.who
+    and after.drunk == before.drunk
+    and after.place == if gives_up { Place.gone } else { before.place }
+}
+
+// Whether this guest has just gone home short of three glasses.
+pub spec fn has_given_up(before: Gathering, guest: Guest) -> Bool {
+  guest.place is :gone
+    and guest.drunk.size < 3
+    and any earlier in before.guests { earlier.who == guest.who and earlier.place is not :gone }
 }
 
 // Whether this guest will have finished all three in a minute, when someone comes for their seat.
@@ -73,12 +91,18 @@ pub spec fn gives_way(afternoon: Afternoon, guest: Guest) -> Bool {
     }
 }
 
-// `side` is -1 for the guest's left and 1 for their right.
-spec fn company_on(gathering: Gathering, guest: Guest, side: Int) -> Int {
-  has_company = any other in gathering.guests { talks_to(guest, side, other) }
-  if has_company { 1 } else { 0 }
+// On how many sides of this seat there's someone who shares a topic with this neighbor.
+pub spec fn company_at(gathering: Gathering, who: Neighbor, seat: Seat) -> Int {
+  [seat - 1, seat + 1].count(beside => has_company_in(gathering, who, seat, beside))
 }
 
+spec fn has_company_in(gathering: Gathering, who: Neighbor, own: Seat, beside: Int) -> Bool {
+  (own <= 3) == (beside <= 3) and any other in gathering.guests {
+    other.place is :seated(theirs) and theirs == beside and share_a_topic(who, other.who)
+  }
+}
+
+// `side` is -1 for the guest's left and 1 for their right.
 pub spec fn talks_to(guest: Guest, side: Int, other: Guest) -> Bool {
   guest.place is :seated(own)
     and other.place is :seated(theirs)

@@ -1,9 +1,10 @@
 // The rules of those who are still to come, and of their coming.
 import ../afternoon { Afternoon, Arrival, Move }
 import ../gathering { Gathering }
-import ../guest { Guest, Seat, sixths }
+import ../guest { Guest, Place, Seat, sixths }
 import ../latecomer { Latecomer, Nephew, Shift }
 import ../neighbors { Neighbor }
+import ./guests { has_only_moved }
 
 pub spec fn has_come(gathering: Gathering, who: Neighbor) -> Bool {
   any guest in gathering.guests { guest.who == who }
@@ -22,6 +23,18 @@ pub spec fn is_soonest_first(expected: [Latecomer]) -> Bool {
   every later in 0..expected.size {
     every earlier in 0..later { expected[earlier].at <= expected[later].at }
   }
+}
+
+// Everyone is expected once, at the earliest time that they're given.
+pub spec fn are_first_times(expected: [Latecomer], arrivals: [Arrival]) -> Bool {
+  expected.all_distinct(latecomer => latecomer.who)
+    and is_soonest_first(expected)
+    and every latecomer in expected {
+      any arrival in arrivals { latecomer == Latecomer { who: arrival.who, at: arrival.at } }
+    }
+    and every arrival in arrivals {
+      any latecomer in expected { latecomer.who == arrival.who and latecomer.at <= arrival.at }
+    }
 }
 
 // Those who are due have come in, and just the rest are expected, with nothing arranged. For anyone
@@ -49,6 +62,35 @@ pub spec fn has_let_in(afternoon: Afternoon, expected: [Latecomer]) -> Bool {
     and every latecomer in expected {
       has_come(afternoon.gathering, latecomer.who) == (latecomer.at <= afternoon.now)
     }
+}
+
+// What has become of the guests, once those of these who are due have come in.
+pub spec fn has_opened_gate(
+  before: Gathering,
+  expected: [Latecomer],
+  now: Int,
+  after: Gathering,
+) -> Bool {
+  after.guests.size >= before.guests.size
+    and every i, guest in before.guests {
+      is_displaced = any latecomer in expected {
+        latecomer.at <= now and would_give_up(guest, latecomer.kept_seat)
+      }
+
+      has_only_moved(guest, after.guests[i])
+        and after.guests[i].place == if is_displaced { Place.gone } else { guest.place }
+    }
+    and every i in before.guests.size..after.guests.size {
+      has_just_come(after.guests[i], expected, now, after)
+    }
+}
+
+// Whether this guest has finished, and is in the seat that was kept for a newcomer.
+pub spec fn would_give_up(guest: Guest, kept_seat: Seat?) -> Bool {
+  kept_seat is some(seat)
+    and guest.place == :seated(seat)
+    and guest.drunk.size == 3
+    and guest.sipping_for <= 0
 }
 
 pub spec fn has_just_come(
