@@ -6,12 +6,16 @@ import ./gathering { Gathering }
 import ./guest { Seat }
 import ./latecomer { Latecomer, Nephew, Plan, Shift, errand_minutes, least_notice }
 import ./laws/changes { is_a_minute_later, is_after_move }
-import ./laws/glasses { glassfuls_ready, is_from, keeps_hygiene }
+import ./laws/glasses { keeps_hygiene }
 import ./laws/guests { gives_way, has_waited_a_minute }
+import ./laws/harms {
+  changes_no_settled_time, cuts_no_sip_short, displaces_only_the_finished, gains_no_tea_by_waiting,
+  gives_no_tenth_glass, gives_only_what_was_served, stretches_no_leaves, takes_back_no_served_tea,
+  turns_out_nobody_owed_tea,
+}
 import ./laws/latecomers {
   has_begun_with, has_come, has_just_come, have_no_clash, is_soonest_first, is_there_at_the_start,
 }
-import ./laws/leaves { glasses_to_give, glasses_within_reach }
 import ./laws/moves { is_allowed }
 import ./neighbors { Neighbor }
 import ./refusal { Refusal }
@@ -109,77 +113,27 @@ pub fn Afternoon.needs_more_tea(self) -> Bool {
 }
 
 pub fn Afternoon.make(edit self, move: Move) {
-  spec guests_before = old @gathering.guests
-  spec chore_done = if move is :chore(chore) { some(chore) } else { none }
+  // The whole rule: which moves are accepted, and all that one does.
   claim succeeds == (not (old self).is_over() and is_allowed(old self, move))
   claim if fails { identical(self, old self) } else { is_after_move(old self, move, self) }
+
+  // Whatever that rule says, a move does no harm to the tea.
+  spec chore_done = if move is :chore(chore) { some(chore) } else { none }
   claim keeps_hygiene(old @tea_set, @tea_set, chore_done)
   claim move is :chore(_) or identical(@tea_set.pots, old @tea_set.pots)
-  claim @gathering.guests.size == guests_before.size
+  claim stretches_no_leaves(old @tea_set, move, @tea_set, was_refused: fails)
+  claim gives_no_tenth_glass(old @tea_set, move, @tea_set)
+  claim if succeeds { takes_back_no_served_tea(old @tea_set, move, @tea_set) }
+
+  // Nor does it harm the guests, whether they're here or still to come.
+  claim @gathering.guests.size == old @gathering.guests.size
+  claim gives_only_what_was_served(old self, move, self)
+  claim cuts_no_sip_short(old @gathering, @gathering)
+  claim turns_out_nobody_owed_tea(old @gathering, @gathering)
+  claim changes_no_settled_time(old self, self)
 
   // Only the clock ends an afternoon, which is when the page records its score.
   claim @is_over() == (old self).is_over()
-
-  // Short of changing the leaves, no move gets more tea out of them. Each pour uses up a glass, and
-  // only pouring one back returns it.
-  claim every i, pot in old @tea_set.pots {
-    used_up = glasses_to_give(pot) - glasses_to_give(@tea_set.pots[i])
-    match move {
-      :chore(:change_leaves(changed)) if changed == i => true
-      :chore(:pour(poured, _)) if poured == i => fails or used_up == 1
-      :chore(:pour_back(glass)) if is_from((old @tea_set).glasses[glass], i) =>
-        fails or used_up == -1
-      else => used_up >= 0
-    }
-  }
-
-  // No pouring back and forth gets a tenth glass out of a set of leaves, old or new.
-  claim every i in 0..@tea_set.pots.size {
-    within_reach = glasses_within_reach(@tea_set, i)
-    within_reach <= 9
-      and (move == :chore(:change_leaves(i))
-        or within_reach <= glasses_within_reach(old @tea_set, i))
-  }
-
-  // Tea that has been handed to a guest never comes back, since only a new brew adds to what's
-  // ready.
-  claim if succeeds {
-    gained = glassfuls_ready(@tea_set) - glassfuls_ready(old @tea_set)
-    match move {
-      :chore(:sweeten(_)) => gained == 3
-      :chore(:pour(_, _) | :pour_back(_)) => gained == 0
-      :serve(_, _) => gained == -1
-      else => gained <= 0
-    }
-  }
-
-  // Nothing that the host does cuts a sip short, or sends someone home in the middle of one.
-  claim every i, guest in guests_before {
-    if guest.sipping_for > 0 and guest.place is :seated(_) {
-      @gathering.guests[i].sipping_for == guest.sipping_for
-        and @gathering.guests[i].place is :seated(_)
-    }
-  }
-
-  // A guest drinks only what was in the glass that they're handed, and that glass leaves the tray.
-  claim every i, guest in guests_before {
-    @gathering.guests[i].drunk == guest.drunk
-      or (move is :serve(glass, who)
-        and who == guest.who
-        and (old @tea_set).glasses[glass].tea() is some(tea)
-        and @gathering.guests[i].drunk == guest.drunk + [tea.round]
-        and @tea_set.glasses[glass].state is :with_guest(_))
-  }
-
-  // A time that's near, or that has been changed once, can be relied on.
-  claim every i, latecomer in old @expected {
-    if latecomer.was_asked or latecomer.at < @now + 5 { @expected[i].at == latecomer.at }
-  }
-
-  // Nothing that the host does turns out a guest who's still owed tea.
-  claim every i, guest in guests_before {
-    guest.has_had_all_three() or @gathering.guests[i].is_here() == guest.is_here()
-  }
 
   if @is_over() { fail Refusal.afternoon_over }
   match move {
@@ -223,34 +177,25 @@ fn Afternoon.arrange(edit self, plan: Plan) {
 }
 
 pub fn Afternoon.pass_minute(edit self) {
+  // The whole rule: all that a minute does, to those who were here and to those who come in it.
   claim if (old self).is_over() { identical(self, old self) }
   claim if not (old self).is_over() { is_a_minute_later(old self, self) }
-  claim if not (old self).is_over() {
-    keeps_hygiene(old @tea_set, @tea_set, none)
-      and @gathering.guests.size >= old @gathering.guests.size
-      and every i, guest in old @gathering.guests {
-        has_waited_a_minute(old @gathering, guest, @gathering.guests[i])
-          or gives_way(old self, guest)
-      }
-  }
-
   claim every i in old @gathering.guests.size..@gathering.guests.size {
     has_just_come(@gathering.guests[i], old @expected, @now, @gathering)
   }
 
-  // A kept seat never turns out anyone who's owed tea or still sipping.
-  claim every i, guest in old @gathering.guests {
-    later = @gathering.guests[i]
-    has_run_out_of_time = not guest.is_sipping() and (old @gathering).patience(guest) <= 1
-    if not later.has_had_all_three() or later.is_sipping() {
-      later.place == guest.place or has_run_out_of_time
-    }
-  }
+  // Whatever that rule says, a minute does no harm to the tea.
+  claim if not (old self).is_over() { keeps_hygiene(old @tea_set, @tea_set, none) }
+  claim gains_no_tea_by_waiting(old @tea_set, @tea_set)
 
-  // Waiting never gets more tea out of a set of leaves.
-  claim every i, pot in old @tea_set.pots {
-    glasses_to_give(@tea_set.pots[i]) <= glasses_to_give(pot)
-      and glasses_within_reach(@tea_set, i) <= glasses_within_reach(old @tea_set, i)
+  // Nor does it harm the guests, who wait just as long as their tags say.
+  claim displaces_only_the_finished(old @gathering, @gathering)
+  claim if not (old self).is_over() {
+    @gathering.guests.size >= old @gathering.guests.size
+      and every i, guest in old @gathering.guests {
+        has_waited_a_minute(old @gathering, guest, @gathering.guests[i])
+          or gives_way(old self, guest)
+      }
   }
 
   if @is_over() { return }
