@@ -9,6 +9,7 @@ import ./pausing
 import ./picture_guard
 import ./planning
 import ./rules/afternoon { Afternoon }
+import ./rules/tea_set { TeaSet }
 import ./sound
 import ./views/courtyard { Courtyard }
 import ./views/ending { Ending }
@@ -24,6 +25,10 @@ import ./views/welcome { Welcome }
 claim never uses Afternoon.new except [hosting.begin, hosting.bring_back]
 claim never uses Afternoon.make except [hosting.attempt, hosting.bring_back]
 claim never uses Afternoon.pass_minute except [hosting.pass_minute, hosting.bring_back]
+
+// The claims on a move and a minute cover all the work that's done with the tea set.
+claim never uses TeaSet.work except [Afternoon.make]
+claim never uses TeaSet.pass_minute except [Afternoon.pass_minute]
 
 // Only the clock passes a minute, and only a new afternoon sets it back.
 claim never uses hosting.pass_minute except [clock.keep_time]

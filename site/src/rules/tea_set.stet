@@ -1,7 +1,7 @@
 // All that the host has to work with: three pots, two burners and four glasses.
 import json { Json }
 import ./glass { Glass }
-import ./laws/glasses { glasses_from, is_glass_a_minute_later, is_like_the_rest, keeps_hygiene }
+import ./laws/glasses { glasses_from, is_glass_a_minute_later, is_like_the_rest }
 import ./laws/leaves { is_pot_a_minute_later }
 import ./pot { Burner, Pot }
 import ./refusal { Refusal }
@@ -71,40 +71,13 @@ pub fn TeaSet.glass_of(self, round: Round) -> GlassIndex? {
   found
 }
 
+// Its other rules are claimed on `Afternoon.make`, its only caller.
 pub fn TeaSet.work(edit self, chore: Chore) {
-  claim if fails { identical(self, old self) }
-  claim keeps_hygiene(old self, self, chore)
-
-  // Every brew is counted against the leaves, and only fresh leaves start the count again.
-  claim if succeeds {
-    every i in 0..pot_count {
-      @pots[i].rounds_brewed == match chore {
-        :brew(pot) if pot == i => old @pots[i].rounds_brewed + 1
-        :change_leaves(pot) if pot == i => 0
-        else => old @pots[i].rounds_brewed
-      }
-    }
-  }
-
   // A pot never gains tea except from a brew that has boiled, or a glass of its own.
   claim every i in 0..pot_count {
     @pots[i].glasses_left() <= (old @pots[i]).glasses_left()
       or (old @pots[i]).has_boiled()
       or (chore is :pour_back(glass) and (old @glasses)[glass].source() == i)
-  }
-
-  // A pot goes on the coals only for a brew, so no round escapes that count.
-  claim every i in 0..pot_count {
-    @pots[i].burner() is none or (old @pots[i]).burner() is not none or chore == :brew(i)
-  }
-
-  // A glass gets tea only from a pot, which then has a glass less of that same round.
-  claim every i in 0..glass_count {
-    if (old @glasses[i]).tea() is none and @glasses[i].tea() is some(tea) {
-      chore is :pour(pot, _)
-        and tea.round.number == @pots[pot].rounds_brewed
-        and @pots[pot].glasses_left() == (old @pots)[pot].glasses_left() - 1
-    }
   }
 
   match chore {
@@ -136,16 +109,8 @@ pub fn TeaSet.work(edit self, chore: Chore) {
 
 pub fn TeaSet.hand_over(edit self, glass: GlassIndex) { @glasses[glass].hand_over() }
 
+// Its rules are claimed on `Afternoon.pass_minute`, its only caller.
 pub fn TeaSet.pass_minute(edit self) {
-  claim keeps_hygiene(old self, self, none)
-
-  // Time alone never renews a pot's leaves, refills it or puts it on the coals.
-  claim every i, pot in old @pots {
-    @pots[i].rounds_brewed == pot.rounds_brewed
-      and @pots[i].glasses_left() <= pot.glasses_left()
-      and @pots[i].burner() == pot.burner()
-  }
-
   for edit pot in @pots { pot.pass_minute() }
   for edit glass in @glasses { glass.pass_minute() }
   prove every i, pot in old @pots { is_pot_a_minute_later(pot, @pots[i]) }
