@@ -36,7 +36,8 @@ var last_steps = [MonotonicTime.distant_past(); pot_count]
 pub fn press(index: PotIndex, grip: Grip?) { press_at(Clock.monotonic(), index, grip) }
 
 fn press_at(now: MonotonicTime, index: PotIndex, grip: Grip?) {
-  // A hasty press changes nothing, says nothing, and doesn't lengthen the wait.
+  // A hasty press changes nothing, says nothing, and doesn't lengthen the wait. The bare 300ms
+  // checks the constant.
   claim if now - old @last_steps[index] < 300ms {
     identical(hosting.hosted, old hosting.hosted)
       and hand.held == old hand.held

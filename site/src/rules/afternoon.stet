@@ -37,6 +37,7 @@ pub type Afternoon {
   pub readonly tea_set: TeaSet,
   pub readonly gathering: Gathering,
 }
+  // The bare numbers in these claims are meant, as laws/changes.stet explains.
   claim 0 <= @nephew.errands_left <= 3
   // Nobody is expected twice, and no seat is kept for two guests.
   claim have_no_clash(@expected)

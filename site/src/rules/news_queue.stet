@@ -23,7 +23,8 @@ fn Piece.is_waiting(self) -> Bool { @kind != :refusal and @is_fresh() }
 // The oldest is first.
 pub type NewsQueue { pub readonly pieces: List<Piece> = [], next_id: Int = 0 }
   // Unless the host closes it, news stays until it has been foremost for five beats, whatever a
-  // method does, even one that's added later.
+  // method does, even one that's added later. The claims here have bare numbers, so that they
+  // check the constants above.
   claim every pub method except [close] {
     every piece in old @pieces {
       if piece.kind != :refusal and piece.beats < 5 {

@@ -1,5 +1,21 @@
-// All that a move or a minute does to an afternoon. This folder states the rules for the claims,
-// and never runs. It shares no logic with the game, so that one slip can't change both.
+// All that a move or a minute does to an afternoon. Start here, and then read moves.stet for which
+// moves are accepted, and harms.stet for what must never happen.
+//
+// This folder states the rules for the claims, and never runs. It works each rule out for itself,
+// and mustn't be merged with the game's code, or one slip would change both. Only the harms,
+// `has_waited_a_minute` and `is_hygienic_step` borrow any of the game's logic. Those are second
+// opinions, and the two laws in this file don't rest on them.
+//
+// For that reason too, a claim has a bare number where the game has a name, here and elsewhere. A
+// wrong constant then breaks a proof. These numbers are:
+//
+//    3  the rounds in a set of leaves, the glasses in a round, the nephew's errands, the pieces of
+//       news that a laptop shows, and the last seat of the left bench
+//    5  the minutes of notice that an errand needs, and the beats in a piece's turn
+//    9  the glasses in a set of leaves
+//   10  the minutes that an errand takes, and that it moves a guest's time by
+//
+// Where a claim uses the game's own name, such as `sipping_minutes`, that number is only tested.
 import ../afternoon { Afternoon, Move }
 import ./friends { have_talked_a_minute }
 import ./glasses { is_glass_a_minute_later, is_glass_after_move }
