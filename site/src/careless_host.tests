@@ -14,7 +14,7 @@ import ./rules/tea_set { Chore, TeaSet }
 import ./screen {
   expect_ending, expect_forecasts, expect_glass_in_hand, expect_list, expect_screen,
 }
-import ./steps { close_list, host, keep_seat, pour_from, step, time }
+import ./steps { close_list, host, keep_seat, pour_from, time }
 
 with test_tabs
 

@@ -1,6 +1,7 @@
 import test_tabs { BrowserTab, css, role, wait }
 import ./rules/afternoon { Move }
 import ./rules/diary { Hosted }
+import ./rules/positions { make_moves, pass_until, seated_tuesday }
 import ./steps {
   close_list, condition_of, host_tuesday, host_until_tea_is_ready, keep_seat, kept_seats,
   latest_news, listed, open_list, open_on, patience, sitter, step, time, wait_until,
@@ -55,22 +56,16 @@ test "a seat stays kept with someone in it, and its guest then waits at the gate
 // Awa's seat is kept for Binta, and she has two glasses with thick foam. At 17:09 her third is
 // ready.
 fn until_awas_third_glass() -> Hosted {
-  var hosted = Hosted(:tuesday, 0)
-  for move in [Move.seat(:ousmane, 0), :seat(:awa, 1), :plan(:keep_seat(:binta, 1))] {
-    hosted.make(move)
-  }
-
+  var hosted = seated_tuesday()
+  hosted.make(:plan(:keep_seat(:binta, 1)))
   for glass, minutes in [10, 8, 7] {
     hosted.make(:chore(:brew(0)))
     for _ in 0..minutes { hosted.pass_minute() }
-    for move in [Move.chore(:sweeten(0)), :chore(:pour(0, :thick)), :chore(:tip_out(0))] {
-      hosted.make(move)
-    }
-
+    make_moves(edit hosted, [:chore(:sweeten(0)), :chore(:pour(0, :thick)), :chore(:tip_out(0))])
     if glass < 2 { hosted.make(:serve(glass, :awa)) }
   }
 
-  while hosted.afternoon.now < 17 * 60 + 9 { hosted.pass_minute() }
+  pass_until(edit hosted, 17, 9)
   hosted
 }
 

@@ -2,12 +2,11 @@
 import test_tabs { BoundingBox, BrowserTab, css, role, wait }
 import ./rules/days { Day }
 import ./rules/diary { Hosted }
-import ./rules/guest { all_seats }
-import ./rules/neighbors { Neighbor }
-import ./steps {
-  before_two_give_up, condition_of, hosted_by_advice, latest_news, listed, open_list, open_on, seat,
-  step, tray, with_glasses_of,
+import ./rules/positions {
+  before_two_give_up, hosted_by_advice, with_a_full_tray, with_full_benches, with_glasses_of,
+  with_seats_kept, with_six_at_the_gate, with_three_stewed_glasses,
 }
+import ./steps { condition_of, latest_news, listed, open_list, open_on, seat, step, tray }
 
 with test_tabs
 
@@ -76,7 +75,7 @@ fn expect_news_covers_nothing(tab: BrowserTab) {
 
 test "on a phone, full benches and a guest at the gate show along with the pots and the news" {
   (width, height) = each(phones)
-  tab = open_on(hosted_by_advice(:sunday, 56, 1), width: width, height: height)
+  tab = open_on(with_full_benches(), width: width, height: height)
   for target in ["Seat Yacine", "Serve Pape", "Seat Yacine"] { tab.click(target) }
   expect tab.count(css(".bench .tag")) == 8 and tab.count(css(".rounds")) == 8
   expect_on_screen(tab, "{essentials}, .piece", width, height)
@@ -103,18 +102,6 @@ test "two guests who give up together can each be read of in full, and their new
     expect is_within(tab.bounding_box(words), tab.bounding_box(css(".piece.foremost")))
     expect_all_in_view(tab, width, height)
   }
-}
-
-// Nobody is seated, and Pape and Aïda have been asked to come sooner. It's 15:47.
-fn with_six_at_the_gate() -> Hosted {
-  var hosted = Hosted(:sunday, 0)
-  for minute in 30..47 {
-    if minute == 30 { hosted.make(:plan(:send_word(:pape, :sooner))) }
-    if minute == 40 { hosted.make(:plan(:send_word(:aida, :sooner))) }
-    hosted.pass_minute()
-  }
-
-  hosted
 }
 
 test "six at the gate show at full size along with all the rest, and each can be picked up" {
@@ -166,7 +153,7 @@ fn expect_all_in_view(tab: BrowserTab, width: Int, height: Int) {
 test "news, a choice and a pour all leave everything in view" {
   set_time_limit(2m)
   (width, height) = each(phones[..] + [(1280, 800), (390, 800), (820, 1100)])
-  tab = open_on(hosted_by_advice(:sunday, 56, 1), width: width, height: height)
+  tab = open_on(with_full_benches(), width: width, height: height)
   make_news(tab)
   expect_all_in_view(tab, width, height)
   for target in ["Move Ndèye", "Glass 1", step("blue"), step("red")] {
@@ -178,18 +165,6 @@ test "news, a choice and a pour all leave everything in view" {
 }
 
 const five_sizes = phones[..] + [(390, 800), (1280, 800)]
-
-// It's 16:41 on Tuesday, and three glasses have been poured from the blue pot and one from the red.
-fn with_a_full_tray() -> Hosted {
-  var hosted = Hosted(:tuesday, 0)
-  for seat, who in [Neighbor.ousmane, :awa] { hosted.make(:seat(who, all_seats[seat])) }
-  for pot in 0..2 { hosted.make(:chore(:brew(pot))) }
-  for _ in 0..10 { hosted.pass_minute() }
-  for pot in 0..2 { hosted.make(:chore(:sweeten(pot))) }
-  hosted.pass_minute()
-  for pot in [0, 0, 0, 1] { hosted.make(:chore(:pour(pot, :thick))) }
-  hosted
-}
 
 test "both ways to empty a glass show in full, cover no words, and move nothing, advice or none" {
   set_time_limit(2m)
@@ -213,19 +188,6 @@ test "both ways to empty a glass show in full, cover no words, and move nothing,
   expect tray(tab) == ["Rinsing…", "Rinsing…", "First round", "Rinsing…"]
   expect condition_of(tab, "blue").starts_with("1 glass of first round")
   expect condition_of(tab, "red").starts_with("3 glasses of first round")
-}
-
-// It's 16:48 on Tuesday. Glass 1 is from the blue pot, and the rest from the red, which has stewed.
-fn with_three_stewed_glasses() -> Hosted {
-  var hosted = Hosted(:tuesday, 0)
-  for seat, who in [Neighbor.ousmane, :awa] { hosted.make(:seat(who, all_seats[seat])) }
-  for pot in 0..2 { hosted.make(:chore(:brew(pot))) }
-  for _ in 0..17 { hosted.pass_minute() }
-  hosted.make(:chore(:sweeten(0)))
-  hosted.pass_minute()
-  hosted.make(:chore(:sweeten(1)))
-  for pot in [0, 1, 1, 1] { hosted.make(:chore(:pour(pot, :thick))) }
-  hosted
 }
 
 test "a stewed glass's words show in full in no more room, and the word goes back with the tea" {
@@ -266,22 +228,10 @@ test "on a phone, everything stays in view and can be read, all afternoon" {
   }
 }
 
-// Keeps seats for those who come last, as many as there are.
-fn with_seats_kept(take hosted: Hosted) -> Hosted {
-  var planned = hosted
-  for seat, latecomer in planned.afternoon.expected.reversed() {
-    if seat < 8 {
-      planned.make(:plan(:keep_seat(latecomer.who, all_seats[seat])))
-    }
-  }
-
-  planned
-}
-
 test "a kept seat's mark can be read with someone in it, and while another seat is chosen" {
   set_time_limit(2m)
   (width, height) = each(phones[..] + [(1280, 800)])
-  tab = open_on(with_seats_kept(hosted_by_advice(:sunday, 56, 1)), width: width, height: height)
+  tab = open_on(with_seats_kept(with_full_benches()), width: width, height: height)
   make_news(tab)
   expect_all_in_view(tab, width, height)
   marks = boxes(tab, ".kept")
@@ -301,7 +251,7 @@ test "a kept seat's mark can be read with someone in it, and while another seat 
 test "while a seat is chosen, each seat's wait shows along with its sitter's bubble" {
   set_time_limit(2m)
   (width, height) = each(five_sizes)
-  tab = open_on(with_seats_kept(hosted_by_advice(:sunday, 56, 1)), width: width, height: height)
+  tab = open_on(with_seats_kept(with_full_benches()), width: width, height: height)
   open_list(tab)
   tab.click(css("#keep-cheikh"))
   expect tab.texts(css(".forecast b"))
@@ -313,7 +263,7 @@ test "while a seat is chosen, each seat's wait shows along with its sitter's bub
 
 test "on a laptop, a pour's close-up has one scale and a tall picture, and keeps to the mat" {
   set_time_limit(2m)
-  tab = open_on(with_seats_kept(hosted_by_advice(:sunday, 56, 1)))
+  tab = open_on(with_seats_kept(with_full_benches()))
   color = each("red", "blue")
   tab.click(step(color))
   expect tab.texts(step(color)) == ["Stop in the gold"]

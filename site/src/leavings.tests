@@ -1,11 +1,13 @@
 // Each guest who gives up is named in the news for two seconds, whatever else there is to tell.
 import random
 import test_tabs { BrowserTab, css, wait }
-import ./rules/advice { advise }
-import ./rules/afternoon { Afternoon, Move }
+import ./rules/afternoon { Afternoon }
 import ./rules/diary { Hosted }
 import ./rules/neighbors { Neighbor }
-import ./steps { before_two_give_up, hosted_by_advice, latest_news, open_on, step, time }
+import ./rules/positions {
+  before_two_give_up, follow_advice, hosted_by_advice, pass_until, seated_tuesday,
+}
+import ./steps { latest_news, open_on, step, time }
 
 with test_tabs
 
@@ -33,15 +35,11 @@ fn time_shown(seen: [Text], words: Str) -> Duration {
 }
 
 test "a guest who gives up as a kept seat is taken is named, and so is the next to go" {
-  var hosted = Hosted(:tuesday, 0)
-  for move in [Move.seat(:ousmane, 0), :seat(:awa, 1), :plan(:keep_seat(:ibou, 4))] {
-    hosted.make(move)
-  }
-
-  for minute in 30..55 {
-    if minute == 34 { hosted.make(:seat(:awa, 7)) }
-    hosted.pass_minute()
-  }
+  var hosted = seated_tuesday()
+  hosted.make(:plan(:keep_seat(:ibou, 4)))
+  pass_until(edit hosted, 16, 34)
+  hosted.make(:seat(:awa, 7))
+  pass_until(edit hosted, 16, 55)
 
   seen = watch(open_on(hosted, width: 390, height: 664), 12s)
   expect time_shown(seen, "Ibou is in the seat you kept.") >= 2s
@@ -126,8 +124,7 @@ test "resting the pointer on a piece of news doesn't hold it" {
 fn after_an_hour(seed: Int) -> Hosted {
   var hosted = Hosted(:any_day, seed)
   for minute in 0..60 {
-    if minute % 5 < 3 and advise(hosted.afternoon) is some(move) { hosted.make(move) }
-    hosted.pass_minute()
+    follow_advice(edit hosted, 1, if minute % 5 < 3 { 1 } else { 0 })
   }
 
   for i, next in hosted.afternoon.to_come()[..3] { hosted.make(:plan(:keep_seat(next.who, 2 * i))) }

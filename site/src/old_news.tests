@@ -1,6 +1,7 @@
 // The news tells only of the afternoon that's being hosted.
 import test_tabs { BrowserTab, becomes_true, css, wait }
-import ./steps { before_two_give_up, host, latest_news, open_on, time, wait_until }
+import ./rules/positions { before_two_give_up }
+import ./steps { host, latest_news, open_on, time, wait_until }
 
 with test_tabs
 

@@ -1,8 +1,9 @@
 // A press that was meant for the game can land on the closing picture, which has just replaced it.
 import test_tabs { BrowserTab, css, wait }
-import ./rules/afternoon { Move }
 import ./rules/diary { Hosted }
-import ./steps { hosted_by_advice, open_on, patience, time }
+import ./rules/positions { hosted_by_advice, make_moves, pass_until }
+import ./rules/tea { Round }
+import ./steps { open_on, patience, time }
 
 with test_tabs
 
@@ -52,14 +53,11 @@ test "half a second after the end, the picture can be saved, though it can't be 
 fn before_a_last_glass_at_sunset() -> Hosted {
   var hosted = Hosted(:sunday, 0)
   hosted.make(:plan(:send_word(:ousmane, :later)))
-  for glass, (brewed, served) in [(46, 56), (56, 64), (111, 118)] {
-    while hosted.afternoon.now < 17 * 60 + brewed { hosted.pass_minute() }
+  for glass, (hour, minute) in [(17, 56), (18, 4), (18, 58)] {
+    pass_until(edit hosted, hour, minute - Round.all[glass].brew_minutes)
     hosted.make(:chore(:brew(0)))
-    while hosted.afternoon.now < 17 * 60 + served { hosted.pass_minute() }
-    for move in [Move.chore(:sweeten(0)), :chore(:pour(0, :thick)), :chore(:tip_out(0))] {
-      hosted.make(move)
-    }
-
+    pass_until(edit hosted, hour, minute)
+    make_moves(edit hosted, [:chore(:sweeten(0)), :chore(:pour(0, :thick)), :chore(:tip_out(0))])
     if glass == 0 { hosted.make(:seat(:ousmane, 0)) }
     if glass < 2 { hosted.make(:serve(glass, :ousmane)) }
   }

@@ -1,11 +1,9 @@
-// Steps and questions that the page tests share.
+// Steps on the page and questions about it, which the page tests share. Afternoons that are built
+// without a page are in rules/positions.tests.
 import json
 import test_tabs { BrowserTab, css, open_blank_tab, open_tab, role, wait }
-import ./rules/advice { advise }
-import ./rules/days { Day }
 import ./rules/diary { Hosted }
 import ./rules/neighbors { Neighbor }
-import ./rules/tea { Foam, Round }
 
 pub fn host(day: Str, browser: Str = "tab") -> BrowserTab {
   tab = open_tab("/", browser: browser)
@@ -67,11 +65,15 @@ pub fn pour_from(tab: BrowserTab, color: Str, held: Duration = 1150ms) {
 
 pub fn tray(tab: BrowserTab) -> List<Text> { tab.texts(css(".tray b")) }
 
+pub fn seat_ousmane_and_awa(tab: BrowserTab) {
+  seat(tab, "Ousmane", 1)
+  seat(tab, "Awa", 2)
+}
+
 // It's 16:30 on Tuesday, with Ousmane in seat 1 and Awa in seat 2.
 pub fn host_tuesday() -> BrowserTab {
   tab = host("A quiet Tuesday")
-  seat(tab, "Ousmane", 1)
-  seat(tab, "Awa", 2)
+  seat_ousmane_and_awa(tab)
   tab
 }
 
@@ -112,48 +114,6 @@ pub fn host_until_tea_is_ready() -> BrowserTab {
   for color in ["blue", "red"] { tab.click(step(color)) }
   wait(500ms)
   tab
-}
-
-// Hosts the first minutes of a day, with no page, by this many of the aunt's moves a minute.
-pub fn hosted_by_advice(day: Day, minutes: Int, moves_a_minute: Int) -> Hosted {
-  var hosted = Hosted(day, 0)
-  for _ in 0..minutes {
-    for _ in 0..moves_a_minute {
-      if advise(hosted.afternoon) is some(move) { hosted.make(move) }
-    }
-
-    hosted.pass_minute()
-  }
-
-  hosted
-}
-
-// It's 16:57 on Tuesday, and Awa and Fatou will both give up at 16:58.
-pub fn before_two_give_up() -> Hosted {
-  var hosted = Hosted(:tuesday, 0)
-  hosted.make(:seat(:ousmane, 0))
-  hosted.make(:seat(:awa, 1))
-  for minute in 30..57 {
-    if minute == 38 { hosted.make(:seat(:awa, 7)) }
-    hosted.pass_minute()
-  }
-
-  hosted
-}
-
-// On Sunday, the blue pot is left this long after this round boils, and is then poured dry into
-// three glasses, with no foam, thin foam and thick.
-pub fn with_glasses_of(round: Round, minutes_left_on: Int) -> Hosted {
-  var hosted = Hosted(:sunday, 0)
-  for brewed in Round.all[..round.number] {
-    hosted.make(:chore(:brew(0)))
-    for _ in 0..brewed.brew_minutes + minutes_left_on { hosted.pass_minute() }
-    hosted.make(:chore(:sweeten(0)))
-    if brewed != round { hosted.make(:chore(:tip_out(0))) }
-  }
-
-  for foam in Foam.all { hosted.make(:chore(:pour(0, foam))) }
-  hosted
 }
 
 // Opens the page on this afternoon, as if it had been kept, with the sound off. A screen that's

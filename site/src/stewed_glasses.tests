@@ -1,9 +1,8 @@
 // A glass on the tray says whether its tea is stewed.
 import test_tabs { BrowserTab, css }
+import ./rules/positions { with_glasses_of }
 import ./rules/tea { Round }
-import ./steps {
-  host_tuesday, open_on, patience, pour_from, step, sweeten, wait_until, with_glasses_of,
-}
+import ./steps { host_tuesday, open_on, patience, pour_from, step, sweeten, wait_until }
 
 with test_tabs
 

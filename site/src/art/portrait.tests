@@ -1,6 +1,7 @@
 import test_tabs { BrowserTab, css, wait }
 import ../rules/days { Day }
-import ../steps { host, hosted_by_advice, open_on }
+import ../rules/positions { hosted_by_advice }
+import ../steps { host, open_on }
 
 with test_tabs
 

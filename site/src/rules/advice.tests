@@ -1,29 +1,17 @@
 import random
 import ./days { Day }
-
-// Hosts a whole day by the advice. A refused move fails the test.
-fn follow_advice(day: Day, moves_a_minute: Int, seed: Int = 0) -> Gathering {
-  var afternoon = day.begin(seed: seed)
-  while not afternoon.is_over() {
-    for _ in 0..moves_a_minute {
-      if advise(afternoon) is some(move) { afternoon.make(move) }
-    }
-
-    afternoon.pass_minute()
-  }
-
-  afternoon.gathering
-}
+import ./positions { hosted_by_advice }
 
 test "on each of the three set days, everyone can be given all three glasses" {
   // Sunday takes about 180 moves, so it needs quicker hands.
   (day, pace) = each((Day.tuesday, 1), (Day.friday, 1), (Day.sunday, 2))
-  expect follow_advice(day, pace).guests.count(guest => guest.has_had_all_three())
-    == day.guest_count
+  guests = hosted_by_advice(day, day.minutes, pace).afternoon.gathering.guests
+  expect guests.count(guest => guest.has_had_all_three()) == day.guest_count
 }
 
 test "the advice is never refused, whoever comes" (seed: Int) {
-  expect follow_advice(:any_day, 1, seed: seed).guests.size == 12
+  afternoon = hosted_by_advice(:any_day, Day.any_day.minutes, 1, seed: seed).afternoon
+  expect afternoon.is_over() and afternoon.gathering.guests.size == 12
 }
 
 // Any move at all, which may well be refused.

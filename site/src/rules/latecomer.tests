@@ -4,15 +4,10 @@ import ./afternoon { Afternoon, Arrival }
 import ./days { Day }
 import ./gathering { Gathering }
 import ./guest { Place, all_seats }
+import ./positions { seated_tuesday }
 import ./refusal { Refusal }
 
-// It's 16:30 on Tuesday, with Ousmane and Awa in the first two seats.
-fn tuesday() -> Afternoon {
-  var afternoon = Day.tuesday.begin()
-  afternoon.make(:seat(:ousmane, 0))
-  afternoon.make(:seat(:awa, 1))
-  afternoon
-}
+fn tuesday() -> Afternoon { seated_tuesday().afternoon }
 
 fn wait_until(edit afternoon: Afternoon, hour: Int, minute: Int) {
   for _ in afternoon.now..hour * 60 + minute { afternoon.pass_minute() }

@@ -1,6 +1,7 @@
 import test_tabs { css, wait }
 import ../steps {
-  host, host_until_tea_is_ready, latest_news, patience, pour_from, seat, time, wait_until,
+  host, host_tuesday, host_until_tea_is_ready, latest_news, patience, pour_from, seat, time,
+  wait_until,
 }
 
 with test_tabs
@@ -51,9 +52,7 @@ test "moving a guest to a taken seat swaps the two" {
 }
 
 test "the ring closes over half an hour of talk, and the friendship is counted" {
-  tab = host("A quiet Tuesday")
-  seat(tab, "Ousmane", 1)
-  seat(tab, "Awa", 2)
+  tab = host_tuesday()
   wait_until(tab, "16:59")
   expect tab.attribute(css(".progress"), "stroke-dasharray") == "29 30"
   expect tab.texts(css(".to-come, .tally li"))
@@ -79,9 +78,7 @@ test "resting on a name tag says who the guest is" {
 }
 
 test "a name tag has the guest's two topics, and a gauge that's full at fifty minutes" {
-  tab = host("A quiet Tuesday")
-  seat(tab, "Ousmane", 1)
-  seat(tab, "Awa", 2)
+  tab = host_tuesday()
   for (name, topics, percent) in [
     ("Awa", ["the sea", "cooking"], 96),
     ("Ousmane", ["politics", "the sea"], 100),
@@ -141,9 +138,7 @@ test "a guest who's short of time isn't restless while they sip" {
 }
 
 test "two guests who are talking turn to each other" {
-  tab = host("A quiet Tuesday")
-  seat(tab, "Ousmane", 1)
-  seat(tab, "Awa", 2)
+  tab = host_tuesday()
   for (name, turn) in [("Ousmane", 3), ("Awa", -3)] {
     expect tab.is_visible(css("[data-guest={name}] .head [transform='translate({turn} 0)']"))
   }

@@ -1,4 +1,4 @@
-import test_tabs { BrowserTab, css, in_row, wait }
+import test_tabs { BrowserTab, css, wait }
 import ../steps {
   host, host_until_tea_is_ready, latest_news, pour_from, seat, step, sweeten, time, tray,
   wait_until,

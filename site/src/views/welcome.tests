@@ -1,12 +1,10 @@
 import test_tabs { css, open_blank_tab, open_tab, wait }
-import ../steps { host, seat }
+import ../steps { host, host_tuesday, seat_ousmane_and_awa }
 
 with test_tabs
 
 test "a day's card keeps its best score through a worse afternoon and a reload" {
-  tab = host("A quiet Tuesday")
-  seat(tab, "Ousmane", 1)
-  seat(tab, "Awa", 2)
+  tab = host_tuesday()
   wait(3m)
   tab.click("Host it again")
   wait(3m)
@@ -30,8 +28,7 @@ test "a better afternoon replaces the best score" {
   tab = host("A quiet Tuesday")
   wait(3m)
   tab.click("Host it again")
-  seat(tab, "Ousmane", 1)
-  seat(tab, "Awa", 2)
+  seat_ousmane_and_awa(tab)
   wait(3m)
   tab.click("Choose another day")
   expect tab.texts(css(".best"))[0] == "Best: 0 of 6, and 1 friendship"
