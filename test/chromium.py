@@ -11,6 +11,13 @@ import sys
 import tempfile
 import threading
 
+# Any steps that are run in a tab can use these.
+WAITS = """
+const sleep = ms => new Promise(done => setTimeout(done, ms))
+const frame = () => new Promise(requestAnimationFrame)
+const until = async holds => { while (!holds()) await frame() }
+"""
+
 
 class QuietHandler(http.server.SimpleHTTPRequestHandler):
     def log_message(self, *_):
@@ -73,7 +80,7 @@ class Tab:
 
     def run(self, steps):
         """Runs the body of an async function, and gives what it returns."""
-        script = f"(async () => {{ {steps} }})()"
+        script = f"(async () => {{ {WAITS} {steps} }})()"
         answer = self.call(
             "Runtime.evaluate", expression=script, awaitPromise=True, returnByValue=True
         )

@@ -11,9 +11,6 @@ from chromium import open_site
 HELPERS = """
 const texts = selector => [...document.querySelectorAll(selector)].map(it => it.textContent.trim())
 const click = selector => document.querySelector(selector).click()
-const sleep = ms => new Promise(done => setTimeout(done, ms))
-const frame = () => new Promise(requestAnimationFrame)
-const until = async holds => { while (!holds()) await frame() }
 const send = (type, key) =>
   document.activeElement.dispatchEvent(new KeyboardEvent(type, { bubbles: true, ...key }))
 const press = key => { send("keydown", key); send("keyup", key) }

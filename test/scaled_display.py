@@ -17,9 +17,6 @@ HELPERS = """
 const page = () => frames[0].document
 const find = selector => page().querySelector(selector)
 const all = selector => [...page().querySelectorAll(selector)]
-const frame = () => new Promise(requestAnimationFrame)
-const until = async holds => { while (!holds()) await frame() }
-const sleep = ms => new Promise(done => setTimeout(done, ms))
 const settle = async () => { for (let i = 0; i < 4; i++) await frame() }
 const resize = async (width, height) => {
   Object.assign(frames[0].frameElement.style, { width: `${width}px`, height: `${height}px` })

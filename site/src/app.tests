@@ -1,10 +1,10 @@
-import test_tabs { BrowserTab, css, in_row, open_blank_tab, open_tab, wait }
-import ./art/kitchen { enamel_of }
+import test_tabs { BrowserTab, css, open_blank_tab, open_tab, wait }
+import ./acting_out { act_out }
 import ./rules/advice { advise }
-import ./rules/afternoon { Afternoon, Move, clock_time }
+import ./rules/afternoon { Afternoon, clock_time }
 import ./rules/days { Day }
 import ./screen { expect_forecasts, expect_screen }
-import ./steps { host, host_until_tea_is_ready, pour_from, step, wait_until }
+import ./steps { host, host_until_tea_is_ready, step, wait_until }
 
 with test_tabs
 
@@ -13,30 +13,13 @@ test "the page opens on the courtyard" {
   expect tab.texts(css("h1")) == ["Three Glasses Each"] and tab.count(css(".sun")) == 1
 }
 
-fn act_out(tab: BrowserTab, move: Move) {
-  match move {
-    :seat(who, seat) => {
-      tab.click(css("#tag-{who.name}"))
-      tab.click("Seat {seat + 1}")
-    }
-    :serve(_, who) => tab.click("Serve {who.label}")
-    :chore(:brew(pot) | :sweeten(pot)) => tab.click(step(enamel_of(pot).name))
-    :chore(:pour(pot, _)) => pour_from(tab, enamel_of(pot).name)
-    :chore(:tip_out(pot)) => tab.click(in_row(enamel_of(pot).label, "Tip out"))
-    :chore(:change_leaves(pot)) => tab.click(in_row(enamel_of(pot).label, "New leaves"))
-    :chore(:rinse(glass)) => tab.click("Glass {glass + 1}")
-    :chore(:pour_back(_)) => panic("the aunt pours nothing back")
-    :plan(_) => panic("the aunt makes no plans")
-  }
-}
-
 // Makes one advised move a minute on the page, keeping a copy of the afternoon to get advice from
 // and to compare the screen with.
 fn play_along(tab: BrowserTab, day: Day, minutes: Int) -> Afternoon {
   var afternoon = day.begin()
   for _ in 0..minutes {
     if advise(afternoon) is some(move) {
-      act_out(tab, move)
+      act_out(tab, afternoon, move, :usual)
       afternoon.make(move)
     }
 

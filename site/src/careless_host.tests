@@ -2,19 +2,16 @@
 // cold tea, refusals, swaps and plans, which a good host never sees. The page has to keep up with
 // the rules, even though it's reloaded now and then.
 import random
-import test_tabs { BrowserTab, becomes_true, css, in_row, wait }
-import ./art/kitchen { enamel_of }
+import test_tabs { BrowserTab, becomes_true, css, wait }
+import ./acting_out { act_out }
 import ./rules/advice { advise }
 import ./rules/afternoon { Afternoon, Move, clock_time }
 import ./rules/days { Day }
 import ./rules/guest { all_seats }
-import ./rules/latecomer { Plan, any_plan }
-import ./rules/tea { Foam }
+import ./rules/latecomer { any_plan }
 import ./rules/tea_set { Chore, TeaSet }
-import ./screen {
-  expect_ending, expect_forecasts, expect_glass_in_hand, expect_list, expect_screen,
-}
-import ./steps { close_list, host, keep_seat, pour_from, time }
+import ./screen { expect_ending, expect_screen }
+import ./steps { host, time }
 
 with test_tabs
 
@@ -52,64 +49,8 @@ fn chores_on_offer(set: TeaSet) -> List<Chore> {
   chores
 }
 
-table hold_for(foam: Foam) -> Duration {
-  :flat  => 400ms
-  :thin  => 750ms
-  :thick => 1150ms
-}
-
-fn act_out(tab: BrowserTab, afternoon: Afternoon, move: Move) {
-  match move {
-    :seat(who, seat) => {
-      tab.click(css("#tag-{who.name}"))
-      expect_forecasts(tab, afternoon, who)
-      if tab.is_visible("Seat {seat + 1}") { tab.click("Seat {seat + 1}") }
-    }
-    :serve(glass, who) => {
-      tab.click("Glass {glass + 1}")
-      expect_glass_in_hand(tab, afternoon, glass)
-      tab.click("Serve {who.label}")
-    }
-    :chore(:brew(pot) | :sweeten(pot)) => {
-      tab.press("{pot + 1}")
-      wait(300ms)
-    }
-    :chore(:pour(pot, foam)) => pour_from(tab, enamel_of(pot).name, held: hold_for(foam))
-    :chore(:tip_out(pot)) => tab.click(in_row(enamel_of(pot).label, "Tip out"))
-    :chore(:change_leaves(pot)) => tab.click(in_row(enamel_of(pot).label, "New leaves"))
-    :chore(:rinse(glass)) => {
-      tab.click("Glass {glass + 1}")
-      is_full = afternoon.tea_set.glasses[glass].tea() is not none
-      expect tab.is_visible("Pour away") == is_full
-      if is_full { tab.click("Pour away") }
-    }
-    :chore(:pour_back(glass)) => {
-      tab.click("Glass {glass + 1}")
-      expect_glass_in_hand(tab, afternoon, glass)
-      tab.click("Pour back")
-    }
-    :plan(plan) => {
-      tab.press("g")
-      expect_list(tab, afternoon)
-      act_out_plan(tab, plan)
-      close_list(tab)
-    }
-  }
-}
-
-fn act_out_plan(tab: BrowserTab, plan: Plan) {
-  match plan {
-    :keep_seat(who, seat) => keep_seat(tab, who, seat + 1)
-    :give_up_seat(who) => {
-      give_up = "Give up {who.label}'s seat"
-      if tab.is_visible(give_up) { tab.click(give_up) }
-    }
-    :send_word(who, shift) => tab.click("Ask {who.label} to come {shift.name}")
-  }
-}
-
 fn try_move(tab: BrowserTab, edit afternoon: Afternoon, move: Move) {
-  act_out(tab, afternoon, move)
+  act_out(tab, afternoon, move, :other)
   afternoon.make(move) catch _ {
     // Whatever was picked up stays in hand, to be tried somewhere else.
     expect tab.is_visible(css(".picked"))
