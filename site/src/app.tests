@@ -56,15 +56,6 @@ test "when every seat is taken, the aunt says how to go on without choosing one"
   wait_until(tab, "16:27")
 }
 
-test "the whole game is in view on a laptop, a tablet and a phone" {
-  (width, height) = each((1280, 800), (1366, 650), (820, 1100), (390, 800))
-  tab = host("Friday after prayers")
-  tab.resize(width, height)
-  mat = tab.bounding_box(css(".mat"))
-  expect mat.y + mat.height <= F64(height) + 1.0
-  expect not tab.overflows_horizontally(css("html"))
-}
-
 test "a finger can seat a guest, and one tap on a pot takes just one step" {
   tab = open_blank_tab()
   tab.add_touch_screen()

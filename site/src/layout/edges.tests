@@ -1,11 +1,17 @@
-// Where one layout gives way to the next.
+// Where one layout gives way to the next. site/layouts.css names them.
 import test_tabs { BoundingBox, css, role }
-import ./rules/diary { Hosted }
-import ./steps { open_on }
+import ../rules/diary { Hosted }
+import ../steps { open_on }
 
 with test_tabs
 
 type Place = beside | below
+
+fn place_of(box: BoundingBox, other: BoundingBox) -> Place? {
+  // A browser gives positions to a fraction of a pixel, so two edges that touch may seem to cross.
+  if box.x >= other.x + other.width - 0.5 { return :beside }
+  if box.y >= other.y + other.height - 0.5 { :below } else { none }
+}
 
 test "the layouts meet at widths of 630 and 781, heights of 550 and 780, and a square window" {
   set_time_limit(2m)
@@ -28,10 +34,4 @@ test "the layouts meet at widths of 630 and 781, heights of 550 and 780, and a s
   tab.click("Pause and help")
   expect tab.count(role(:tab)) == help_tabs
   expect tab.count(css("dialog section:has(h3)")) == if help_tabs == 0 { 3 } else { 1 }
-}
-
-fn place_of(box: BoundingBox, other: BoundingBox) -> Place? {
-  // A browser gives positions to a fraction of a pixel, so two edges that touch may seem to cross.
-  if box.x >= other.x + other.width - 0.5 { return :beside }
-  if box.y >= other.y + other.height - 0.5 { :below } else { none }
 }
