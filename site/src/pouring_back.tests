@@ -100,8 +100,8 @@ test "thick foam is lost in the pot, and a glass that has been served can't go b
   }
 }
 
-// The version before "Pour back" kept this at 16:42, with one glass poured.
-const kept_by_the_last_version = `{"day":"tuesday","seed":359800,"entries":[`
+// A version that had no "Pour back" kept this at 16:42, with one glass poured.
+const kept_before_pouring_back = `{"day":"tuesday","seed":359800,"entries":[`
   + `{"move":{"seat":["ousmane",0]}},{"move":{"seat":["awa",1]}},{"move":{"chore":{"brew":0}}},`
   + `"minute",`.repeat(10)
   + `{"move":{"chore":{"sweeten":0}}},"minute",{"move":{"chore":{"pour":[0,"thick"]}}},"minute"]}`
@@ -112,7 +112,7 @@ test "a glass can be poured back after a reload, and another reload keeps that" 
     pour_from(tab, "blue")
     wait_until(tab, "16:42")
   } else {
-    tab.store(:local, "afternoon", kept_by_the_last_version)
+    tab.store(:local, "afternoon", kept_before_pouring_back)
   }
 
   tab.reload()

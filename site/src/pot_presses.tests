@@ -1,3 +1,4 @@
+// A pot ignores a hasty press, which is one that comes within 0.3 seconds of its last step.
 import test_tabs { BrowserTab, becomes_true, css, in_row, wait }
 import ./steps { condition_of, host, host_until_tea_is_ready, pour_from, step, tray, wait_until }
 
