@@ -1,7 +1,7 @@
 // A tea glass, which goes from the tray to a guest, and through the basin back to the tray.
 import ./laws/glasses { is_hygienic_step }
 import ./refusal { Refusal }
-import ./tea { Round, Tea }
+import ./tea { Tea }
 import ./tea_set { PotIndex }
 
 pub const sipping_minutes = 5
